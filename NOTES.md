@@ -1,0 +1,22 @@
+# Notes
+
+## Open questions
+The spec is a short brief, so these were decided here.
+- **Two messages with the same conversation and time.** They have the same key. An exact repeat is
+  skipped, so that an import can be run again. One with another text is refused, since keeping either
+  would lose the other. A chat that can have such ties needs a finer unit of time.
+- **What counts as a run.** Inserts that each land right next to the one before, in one direction: 8 of
+  them, or as many as the leaf holds. Rising keys that fall between stored ones count as scattered.
+- **Which pages a run leaves full.** Leaves, and "full" means that one more of its messages wouldn't
+  fit. The pages where a run starts may be partly empty, as it shares them with what was there.
+  Branch pages are about 1% of the file, and are split in half.
+- **Deleting and editing.** The spec speaks only of inserts, so there's neither.
+
+## Rules that must always hold
+1. Every scan returns each stored message once, in key order, with the text that it was given.
+2. A command that is killed or loses power, even during a three-page change, stores all of its
+   messages or none. One that reports success has stored them for good.
+3. A steady run of equal-sized inserts leaves the pages behind it full.
+4. A scattered insert causes a split only when the neighboring pages can't help.
+5. A stored message is never replaced by another.
+6. A damaged page is reported, and is never read as if it were messages.
