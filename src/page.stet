@@ -1,0 +1,45 @@
+// What all pages have in common: a size, and a checksum in front of the payload.
+must not panic
+
+import crc
+
+pub const size = 4096
+const checksum_size = 4
+pub const payload_size = size - checksum_size
+
+// A page's position in the file. The bound is that of a file's size in bytes.
+pub type PageNumber = Int where 0 <= it < 1 << 48
+
+// The archive's files aren't what this program wrote.
+pub data Damaged { page: Int, problem: Text }
+
+pub fn damaged(page: Int, problem: Str) -> Damaged { Damaged { page, problem } }
+
+// It covers the page's number too, to catch a sound page that's in the wrong place.
+fn checksum(number: PageNumber, payload: [u8]) -> u32 {
+  crc.crc32c(crc.crc32c(0, u64(number).le_bytes()), payload)
+}
+
+// Returns the page as it's stored, with its payload padded with zeros.
+pub fn seal(number: PageNumber, payload: [u8]) -> List<u8> {
+  require payload.size <= payload_size
+  claim result.size == size
+
+  var image = List.filled(size, u8(0))
+  image[checksum_size..checksum_size + payload.size].copy_from(payload)
+  image.store_le32(0, checksum(number, image[checksum_size..]))
+  image
+}
+
+// Returns the payload of a stored page, with its padding.
+pub fn unseal(number: PageNumber, image: [u8]) -> [u8] {
+  claim if succeeds { result.size == payload_size }
+
+  if image.size != size { fail damaged(number, "it's cut short") }
+  payload = image[checksum_size..]
+  if image.load_le32(0) != checksum(number, payload) {
+    fail damaged(number, "its checksum is wrong")
+  }
+
+  payload
+}

@@ -1,0 +1,18 @@
+test "a sealed page gives back its payload" {
+  image = seal(7, "hello")
+  payload = unseal(7, image)
+  expect payload.starts_with("hello") and payload[5..].all(byte => byte == 0)
+}
+
+test "a changed byte is noticed" (position: u16, flipped: u8) {
+  var image = seal(7, "hello")
+  image[Int(position) % size] ^= max(flipped, 1)
+  expect unseal(7, image) fails Damaged { page: 7, .. }
+}
+
+test "a page that's misplaced, cut short or blank is noticed" {
+  image = seal(7, "hello")
+  expect unseal(8, image) fails Damaged { page: 8, .. }
+  expect unseal(7, image[..100]) fails Damaged { page: 7, .. }
+  expect unseal(0, List.filled(size, u8(0))) fails Damaged { page: 0, .. }
+}
