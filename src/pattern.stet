@@ -1,0 +1,81 @@
+// Tells runs from scattered inserts, by remembering where a leaf's latest inserts landed.
+import ./key { Key }
+
+// A leaf may hold the ends of several conversations, so it follows this many trails at once.
+pub const max_trails = 8
+
+// A trail this long is a run. Shorter ones come about by chance, or are bursts that soon stop.
+pub const run_length = 8
+
+pub type Direction = ascending | descending
+pub type TrailLength = Int where 1 <= it <= run_length
+
+// Inserts that each landed right next to the one before.
+pub data Trail {
+  tip: Key,               // the latest of them
+  arrival: Size,          // when that one came, counted in messages
+  direction: Direction?,  // none for a lone insert
+  length: TrailLength,
+}
+
+// Returns the run's direction, if this is one. A trail is also a run once it's as long as its leaf,
+// or large messages would have left several pages behind before they were noticed.
+pub fn Trail.as_run(self, entries_in_leaf: Size) -> Direction? {
+  if @length >= min(run_length, entries_in_leaf) { @direction } else { none }
+}
+
+// The trails of one leaf, oldest first.
+pub data History { trails: List<Trail> = [] }
+
+pub fn History.trail_at(self, tip: Key?) -> Trail? {
+  @trails.first_where(trail => tip == trail.tip)
+}
+
+// Notes an insert between the keys `before` and `after`, and returns the trail that it's the tip
+// of.
+pub fn History.record(edit self, tip: Key, arrival: Size, before: Key?, after: Key?) -> Trail {
+  var trail = Trail { tip, arrival, direction: none, length: 1 }
+  if followed(tip, @trail_at(before), @trail_at(after)) is some((earlier, direction)) {
+    goes_on = earlier.direction == direction
+    trail.direction = direction
+    trail.length = if goes_on { min(earlier.length + 1, run_length) } else { 2 }
+
+    // After a turn, or a step into another conversation, the earlier trail may still go on by
+    // itself.
+    if goes_on and earlier.tip.conversation == tip.conversation {
+      @trails.retain(other => other.tip != earlier.tip)
+    }
+  }
+
+  @trails.push(trail)
+  @forget_oldest()
+  trail
+}
+
+// Picks the trail that an insert extends. Between two tips, it's the closer one.
+fn followed(new: Key, before: Trail?, after: Trail?) -> (Trail, Direction)? {
+  below = before else return (try after, :descending)
+  above = after else return (below, :ascending)
+  if key.distance(new, above.tip) < key.distance(below.tip, new) {
+    (above, :descending)
+  } else {
+    (below, :ascending)
+  }
+}
+
+// Removes and returns the trails whose tips are at `first` or above.
+pub fn History.split_off(edit self, first: Key) -> History {
+  upper = History { trails: @trails.filter(trail => trail.tip >= first) }
+  @trails.retain(trail => trail.tip < first)
+  upper
+}
+
+pub fn History.merge(edit self, take other: History) {
+  @trails.append(other.trails)
+  @trails.sort_by(trail => trail.arrival)
+  @forget_oldest()
+}
+
+fn History.forget_oldest(edit self) {
+  if @trails.size > max_trails { @trails.remove_range(0, @trails.size - max_trails) }
+}
