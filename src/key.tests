@@ -1,4 +1,4 @@
-fn at(conversation: Int, time: Int) -> Key { Key { conversation, time } }
+import ./samples { at }
 
 test "keys sort by conversation, and then by time" {
   expect [at(2, -5), at(1, 9), at(-1, 20), at(1, -9)].sorted()

@@ -1,4 +1,4 @@
-fn at(conversation: Int, time: Int) -> Key { Key { conversation, time } }
+import ./samples { at }
 
 // Inserts the keys into one large leaf, and says which run each was seen to be part of.
 fn runs_seen(inserts: [Key]) -> List<Direction?> {

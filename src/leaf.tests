@@ -1,0 +1,57 @@
+import ./samples { at, entry_of, leaf_of, times_in }
+
+fn reread(stored: Leaf) -> Leaf? {
+  var out = List<u8>()
+  stored.encode_to(edit out)
+  expect out.size == head_size + stored.used
+  decode(out)
+}
+
+test "entries are kept in key order" {
+  held = leaf_of([5, -1, 9, 3])
+  expect times_in(held) == [-1, 3, 5, 9] and held.used == 400
+  expect held.get(at(1, 3))?.arrival == 3 and held.get(at(1, 4)) is none
+}
+
+test "a leaf reads back with its history" (times: List<i8>) {
+  held = leaf_of(Set.of(times.first_items(40)).keys().map(time => Int(time)))
+  expect reread(held) == held
+}
+
+test "a leaf of the smallest entries reads back" {
+  held = leaf_of(List.filled_by(capacity / 26, i => i), size: 26)
+  expect reread(held) == held
+}
+
+test "a run is noticed even if the leaf is stored between inserts" {
+  var held = leaf_of([5000, 100, 3000, 400, 1000, 200, 4000, 300])
+
+  // The insert at 1000 is still remembered, so it's the first of the eight.
+  for step in 1..=7 {
+    expect not held.has_run()
+    insertion = held.insert(entry_of(1000 - step, 100, 20 + step))
+    expect insertion == Insertion { at: 4, run: if step == 7 { :descending } else { none } }
+    held = reread(held) else panic("it reads back")
+  }
+}
+
+test "splitting and appending lose nothing" {
+  whole = leaf_of([5, 1, 9, 3, 4])
+  var lower = copy whole
+  upper = lower.split_off(each(0..5))
+  expect lower.used + upper.used == 500
+  lower.append(upper)
+  expect lower == whole
+}
+
+test "the gap between two leaves goes to the right one if it grows down" {
+  expect fence_between(leaf_of([1, 2]), leaf_of([50, 60])) == at(1, 50)
+  expect fence_between(leaf_of([1, 2]), leaf_of([60, 50])) == at(1, 3)
+}
+
+test "entries that are out of order are refused" {
+  var out = List<u8>()
+  leaf_of([1, 2]).encode_to(edit out)
+  out[head_size + 8] = 2  // This is the low byte of the first entry's time.
+  expect decode(out) is none
+}
