@@ -1,0 +1,100 @@
+import sim
+import system { FakeDisk }
+import ./page { Damaged }
+
+with Fs, Disk, FileInfo, FileControl = FakeDisk.new()
+
+// In these tests each page holds one byte, and that of page 0 is the number of pages.
+const before: List<u8> = [3, 'a', 'b']
+const after: List<u8> = [4, 'A', 'B', 'C']
+
+fn begun() -> PageFile {
+  var file = open_to_write("db", before.map(byte => [byte]))
+  file.begin(file.read(0, payload => payload[0]))
+  file
+}
+
+fn change() {
+  var file = begun()
+  file.write(2, "?")
+  for number in 1..4 { file.write(number, [after[number]]) }
+  file.commit([after[0]])
+}
+
+fn contents() -> List<u8> {
+  file = open_to_read("db")
+  List.filled_by(file.read(0, payload => payload[0]), n => file.read(n, payload => payload[0]))
+}
+
+test "a commit leaves just the pages" {
+  change()
+  expect contents() == after and io.list_names("db") == ["pages"]
+}
+
+test "a writer sees its own changes, and they can be discarded" {
+  var file = begun()
+  file.write(1, "x")
+  file.write(3, "y")
+  expect [1, 2, 3].map(number => file.read(number, payload => payload[0])) == "xby".bytes
+  file.discard()
+  _ = take file
+  expect contents() == before and io.list_names("db") == ["pages"]
+  expect io.read("db/pages").size == 3 * page.size
+}
+
+test "a power cut at any point leaves the old pages or the new ones" {
+  _ = begun()
+  Disk.power_loss_after = each(0..24)
+  is_acknowledged = {
+    change()
+    true
+  } catch _ {
+    false
+  }
+
+  Disk.restart(each(0..10))
+  seen = contents()
+  expect seen == after or (seen == before and not is_acknowledged)
+
+  // The next writer agrees with what the reader saw.
+  _ = begun()
+  expect contents() == seen and io.list_names("db") == ["pages"]
+}
+
+// Leaves a change that's committed, but not yet copied into place.
+fn leave_journal() {
+  var file = begun()
+  for number in 1..4 { file.write(number, [after[number]]) }
+  file.write_to_draft(0, [after[0]])
+  io.rename("db/journal.new", "db/journal")
+}
+
+test "a reader sees a committed journal, and leaves it for the next writer" {
+  leave_journal()
+  expect contents() == after and io.exists("db/journal")
+  _ = begun()
+  expect contents() == after and not io.exists("db/journal")
+}
+
+test "a damaged journal is reported, and none of it is applied" {
+  leave_journal()
+  pages = io.read("db/pages")
+  var journal = io.read("db/journal")
+  match each(0..3) {
+    0 => journal.truncate(2 * slot_size)
+    1 => journal[slot_size + 100] ^= 1
+    else => journal[slot_size + 7] = 0xff
+  }
+
+  io.save("db/journal", journal)
+  expect contents() fails Damaged { .. }
+  expect begun() fails Damaged { .. }
+  expect io.read("db/pages") == pages
+}
+
+test "a file that has lost pages isn't written to" {
+  _ = begun()
+  io.save("db/pages", io.read("db/pages")[..2 * page.size])
+  expect contents() fails Damaged { page: 2, .. }
+  expect begun() fails Damaged { page: 2, .. }
+}
