@@ -68,7 +68,7 @@ pub fn decode(bytes: [u8]) -> Entry? {
 fn decode_body(length: u16, bytes: [u8]) -> Body? {
   if length == long_marker {
     return :long(LongText {
-      page: try PageNumber.of(try bytes.le_i64(0)),
+      page: try page.number_at(bytes, 0),
       offset: try Size.of(try bytes.le_i64(8)),
       size: try Size.of(try bytes.le_i64(16)),
     })

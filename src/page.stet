@@ -10,6 +10,8 @@ pub const payload_size = size - checksum_size
 // A page's position in the file. The bound is that of a file's size in bytes.
 pub type PageNumber = Int where 0 <= it < 1 << 48
 
+pub fn number_at(bytes: [u8], at: Size) -> PageNumber? { PageNumber.of(try bytes.le_i64(at)) }
+
 // The archive's files aren't what this program wrote.
 pub data Damaged { page: Int, problem: Text }
 

@@ -58,8 +58,7 @@ fn committed_journal(folder: Path) -> Journal? {
   var offsets = Map<PageNumber, Size>(), at: Size = 0
   while not offsets.has(0) {
     slot = file.read_exact(at, slot_size) else fail damaged(0, "the journal is cut short")
-    number =
-      PageNumber.of(Int.wrap(slot.load_le64(0))) else fail damaged(0, "the journal is garbled")
+    number = page.number_at(slot, 0) else fail damaged(0, "the journal is garbled")
     _ = page.unseal(number, slot[8..]) catch _ {
       fail damaged(number, "its journal copy is garbled")
     }

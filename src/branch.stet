@@ -1,0 +1,74 @@
+// A branch page: the pages below it, and the fences between them.
+import ./key { Key }
+import ./page { PageNumber }
+
+// The payload has the page's kind, the number of fences and the first child. Then each fence is
+// followed by the child that starts there.
+const head_size = 1 + 8
+const pair_size = key.stored_size + 8
+pub const max_fences = (page.payload_size - 1 - head_size) / pair_size
+
+// `children[i]` has the keys from `fences[i - 1]` up to, but not including, `fences[i]`.
+pub type Branch { pub readonly fences: List<Key>, pub readonly children: List<PageNumber> }
+  claim @children.size == @fences.size + 1
+
+pub fn above(left: PageNumber, fence: Key, right: PageNumber) -> Branch {
+  Branch { fences: [fence], children: [left, right] }
+}
+
+pub fn Branch.fits(self) -> Bool { @fences.size <= max_fences }
+
+// The position of the child that's responsible for `wanted`.
+pub fn Branch.slot_for(self, wanted: Key) -> Size {
+  claim result <= @fences.size
+  claim if result > 0 { @fences[result - 1] <= wanted }
+  claim if result < @fences.size { wanted < @fences[result] }
+
+  @fences.partition_point(fence => fence <= wanted)
+}
+
+// Hands `child` the keys from `fence` on, of those that the child before it had.
+pub fn Branch.insert(edit self, fence: Key, child: PageNumber) {
+  slot = @slot_for(fence)
+  @fences.insert(slot, fence)
+  @children.insert(slot + 1, child)
+}
+
+pub fn Branch.move_fence(edit self, position: Size, to: Key) { @fences[position] = to }
+
+// Removes the upper half, and returns it with the fence in front of it.
+pub fn Branch.split(edit self) -> (Key, Branch) {
+  require @fences.size > 0
+  claim @fences + [result.0] + result.1.fences == old @fences
+  claim @children + result.1.children == old @children
+
+  kept = @fences.size / 2
+  upper = Branch { fences: @fences.split_off(kept + 1), children: @children.split_off(kept + 1) }
+  (@fences.remove(kept), upper)
+}
+
+pub fn Branch.encode_to(self, edit out: List<u8>) {
+  require @fits()
+
+  out.push(u8(@fences.size))
+  out.put_le_i64(@children[0])
+  for position, fence in @fences {
+    fence.encode_to(edit out)
+    out.put_le_i64(@children[position + 1])
+  }
+}
+
+pub fn decode(bytes: [u8]) -> Branch? {
+  claim never panics
+
+  var fences = List<Key>(), children: List<PageNumber> = [try page.number_at(bytes, 1)]
+  for position in 0..Int(bytes[0]) {
+    at = head_size + position * pair_size
+    fence = try key.decode_at(bytes, at)
+    if fences.last() is some(last) and last >= fence { return none }
+    fences.push(fence)
+    children.push(try page.number_at(bytes, at + key.stored_size))
+  }
+
+  Branch { fences, children }
+}

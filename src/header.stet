@@ -1,0 +1,27 @@
+// Page 0, which says where the tree is and what it holds.
+import bytes { Bytes }
+import ./page { PageNumber, damaged }
+
+// It names the version of the page layouts too.
+const magic = "splits 1\n"
+
+// The levels of branches above the leaves. No file has room for more.
+pub type Height = Int where 0 <= it <= 8
+
+// The defaults are those of a new archive, whose root is an empty leaf.
+pub data Header {
+  root: PageNumber = 1,
+  height: Height = 0,
+  page_count: PageNumber = 2,
+  message_count: Size = 0,
+}
+
+Header is Bytes { is_saved = true }
+
+pub fn Header.encode(self) -> List<u8> { concat([magic, bytes.encode(self)]) }
+
+pub fn decode(payload: [u8]) -> Header {
+  if not payload.starts_with(magic) { fail damaged(0, "it isn't this program's header") }
+  var at = magic.size
+  bytes.try_decode_at<Header>(payload, edit at) else fail damaged(0, "its contents are invalid")
+}

@@ -1,0 +1,141 @@
+// The pages of an open archive, decoded and cached.
+import io
+import lru { Lru }
+import ./branch { Branch }
+import ./header { Header }
+import ./leaf { Leaf }
+import ./page { Damaged, PageNumber, damaged }
+import ./page_file { PageFile }
+
+// A writer comes back to its growing points, and this many pages take about 100 MB. A reader only
+// comes back to the branches above it.
+pub const writer_cache_pages = 16_384
+const reader_cache_pages = 64
+
+pub type Node = leaf(Leaf) | branch(Branch)
+
+// The first byte of a page's payload.
+const leaf_kind = 'L'
+const branch_kind = 'B'
+
+fn Node.encode(self) -> List<u8> {
+  var out = List<u8>()
+  out.reserve(page.payload_size)
+  match self {
+    :leaf(held) => {
+      out.push(leaf_kind)
+      held.encode_to(edit out)
+    }
+    :branch(held) => {
+      out.push(branch_kind)
+      held.encode_to(edit out)
+    }
+  }
+
+  out
+}
+
+fn decode_node(payload: [u8]) -> Node? {
+  match try payload.first() {
+    pager.leaf_kind => :leaf(try leaf.decode(payload[1..]))
+    pager.branch_kind => :branch(try branch.decode(payload[1..]))
+    else => none
+  }
+}
+
+type Cached { node: Node, is_dirty: Bool }
+
+// Only `trim` evicts, so a page may be overfull or half rearranged until then.
+pub type Pager {
+  pub header: Header,
+  file: PageFile,
+  cache_pages: Size,
+  cache: Lru<PageNumber, Cached> = Lru.new(max_entries: Int.max_value(), max_weight: 0),
+}
+
+pub fn open_to_read(folder: Path) -> Pager {
+  file = page_file.open_to_read(folder)
+  Pager { header: file.read(0, header.decode), file, cache_pages: reader_cache_pages }
+}
+
+// Commits all that `edits` does, or none of it if that fails. It creates a missing archive.
+pub fn change<E>(
+  folder: Path,
+  cache_pages: Size = writer_cache_pages,
+  edits: fn(edit Pager) fails E,
+) {
+  var file = page_file.open_to_write(folder, [Header {}.encode(), Node.leaf(leaf.empty()).encode()])
+  committed = file.read(0, header.decode)
+  file.begin(committed.page_count)
+
+  var pager = Pager { header: committed, file, cache_pages }
+  edits(edit pager) catch failure {
+    pager.file.discard() catch _ {}  // This only frees space, and the next writer does it too.
+    fail failure
+  }
+
+  // Every insert is counted in the header.
+  if pager.header != committed { pager.commit() }
+}
+
+fn Pager.commit(take self) {
+  for number in @cache.entries.map(cached => cached.key).sorted() {
+    cached = @cache.lookup(number) else panic("it was just listed")
+    if cached.is_dirty { @file.write(number, cached.node.encode()) }
+  }
+
+  @file.commit(@header.encode())
+}
+
+// Brings the cache back down to its size. Call it between operations.
+pub fn Pager.trim(edit self) {
+  while @cache.size() > @cache_pages and @cache.pop_oldest() is some((number, cached)) {
+    if cached.is_dirty { @file.write(number, cached.node.encode()) }
+  }
+}
+
+// Stores a new page at the end of the file.
+pub fn Pager.add(edit self, take node: Node) -> PageNumber {
+  number = @header.page_count
+  @header.page_count += 1
+  _ = @cache.put(number, Cached { node, is_dirty: true }, weight: 0)
+  number
+}
+
+fn Pager.node(edit self, number: PageNumber, will_edit: Bool) -> edit Node
+    fails io.Error | Damaged {
+  index = @cache.find_index(number) else @load(number)
+  edit cached = @cache.value(index)
+  if will_edit { cached.is_dirty = true }
+  cached.node
+}
+
+// Returns the page's index in the cache.
+fn Pager.load(edit self, number: PageNumber) -> Int {
+  if number >= @header.page_count { fail damaged(number, "it's past the last page") }
+  node = @file.read(number, decode_node) else fail damaged(number, "its contents are invalid")
+  _ = @cache.put(number, Cached { node, is_dirty: false }, weight: 0)
+  @cache.peek_index(number) else panic("it was just cached")
+}
+
+// `leaf` and `branch` are only for reading. A change is saved if it's made through an `edit_` call.
+pub fn Pager.leaf(edit self, number: PageNumber) -> edit Leaf fails io.Error | Damaged {
+  :leaf(held) = edit @node(number, will_edit: false) else fail damaged(number, "it isn't a leaf")
+  held
+}
+
+pub fn Pager.edit_leaf(edit self, number: PageNumber) -> edit Leaf fails io.Error | Damaged {
+  :leaf(held) = edit @node(number, will_edit: true) else fail damaged(number, "it isn't a leaf")
+  held
+}
+
+pub fn Pager.branch(edit self, number: PageNumber) -> edit Branch fails io.Error | Damaged {
+  :branch(held) =
+    edit @node(number, will_edit: false) else fail damaged(number, "it isn't a branch")
+  held
+}
+
+pub fn Pager.edit_branch(edit self, number: PageNumber) -> edit Branch fails io.Error | Damaged {
+  :branch(held) = edit @node(number, will_edit: true) else fail damaged(number, "it isn't a branch")
+  held
+}

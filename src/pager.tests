@@ -1,0 +1,42 @@
+import system { FakeDisk }
+import ./samples { entry_of, leaf_of, times_in }
+
+with Fs, Disk, FileInfo, FileControl = FakeDisk.new()
+
+type Stop {}
+
+// Adds pages 2 to 11, and goes back to page 1 after each.
+fn add_leaves(edit pager: Pager) {
+  for time in 2..12 {
+    _ = pager.add(:leaf(leaf_of([time])))
+    _ = pager.edit_leaf(1).insert(entry_of(time, 50))
+    pager.trim()
+    expect pager.cache.size() <= pager.cache_pages
+  }
+}
+
+test "changes are kept, whatever the size of the cache" {
+  change("db", each(0, 3, 100), add_leaves)
+  var pager = open_to_read("db")
+  expect times_in(pager.leaf(1)) == List.filled_by(10, i => i + 2)
+  for number in 2..12 { expect times_in(pager.leaf(number)) == [number] }
+}
+
+test "a change that fails leaves the file as it was" {
+  change("db", edits: (edit _pager) => {})
+  before = io.read("db/pages")
+  expect change("db", 0, (edit pager) => {
+    add_leaves(edit pager)
+    fail Stop {}
+  }) fails Stop {}
+
+  expect io.read("db/pages") == before and io.list_names("db") == ["pages"]
+}
+
+test "a pointer to the wrong kind of page, or to none, is damage" {
+  change("db", edits: (edit _pager) => {})
+  var pager = open_to_read("db")
+  expect pager.branch(1) fails Damaged { page: 1, .. }
+  expect pager.leaf(0) fails Damaged { page: 0, .. }
+  expect pager.leaf(2) fails Damaged { page: 2, .. }
+}
