@@ -1,0 +1,38 @@
+import system { FakeDisk }
+import ./samples { at }
+
+with Fs, Disk, FileInfo, FileControl = FakeDisk.new()
+
+test "a lone leaf covers every key, and has no neighbors" {
+  pager.change("db", edits: (edit pages) => {
+    spot = locate(edit pages, each(key.lowest, at(1, 1), key.highest))
+    expect spot == Spot { page: 1, low: key.lowest, high: none }
+    expect left_of(edit pages, spot) is none and right_of(edit pages, spot) is none
+  })
+}
+
+// Enough for three levels of branches. The index never opens a leaf, so these needn't exist.
+const leaf_count = 30_011
+
+test "leaves stay in a row as branches split and fences move" {
+  stride = each(1, leaf_count - 1, 7_919)  // These add them ascending, descending and scattered.
+  pager.change("db", edits: (edit pages) => {
+    for step in 1..leaf_count {
+      n = step * stride % leaf_count
+      add_leaf(edit pages, at(1, 10 * n), 1 + n)
+    }
+
+    expect pages.header.height == 3
+    for n in 1..leaf_count { move_fence(edit pages, at(1, 10 * n), at(1, 10 * n + 5)) }
+
+    var spot = locate(edit pages, key.lowest)
+    for n in 1..leaf_count {
+      next = right_of(edit pages, spot) else panic("the row ended early")
+      expect next.page == 1 + n and next.low == at(1, 10 * n + 5)
+      expect left_of(edit pages, next) == spot
+      spot = next
+    }
+
+    expect spot.high is none
+  })
+}
