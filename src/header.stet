@@ -14,6 +14,7 @@ pub data Header {
   height: Height = 0,
   page_count: PageNumber = 2,
   message_count: Size = 0,
+  last_text_page: PageNumber? = none,
 }
 
 Header is Bytes { is_saved = true }

@@ -6,17 +6,19 @@ import ./header { Header }
 import ./leaf { Leaf }
 import ./page { Damaged, PageNumber, damaged }
 import ./page_file { PageFile }
+import ./text_page { TextPage }
 
 // A writer comes back to its growing points, and this many pages take about 100 MB. A reader only
 // comes back to the branches above it.
 pub const writer_cache_pages = 16_384
 const reader_cache_pages = 64
 
-pub type Node = leaf(Leaf) | branch(Branch)
+pub type Node = leaf(Leaf) | branch(Branch) | text(TextPage)
 
 // The first byte of a page's payload.
 const leaf_kind = 'L'
 const branch_kind = 'B'
+const text_kind = 'T'
 
 fn Node.encode(self) -> List<u8> {
   var out = List<u8>()
@@ -30,6 +32,10 @@ fn Node.encode(self) -> List<u8> {
       out.push(branch_kind)
       held.encode_to(edit out)
     }
+    :text(held) => {
+      out.push(text_kind)
+      held.encode_to(edit out)
+    }
   }
 
   out
@@ -39,6 +45,7 @@ fn decode_node(payload: [u8]) -> Node? {
   match try payload.first() {
     pager.leaf_kind => :leaf(try leaf.decode(payload[1..]))
     pager.branch_kind => :branch(try branch.decode(payload[1..]))
+    pager.text_kind => :text(try text_page.decode(payload[1..]))
     else => none
   }
 }
@@ -118,7 +125,8 @@ fn Pager.load(edit self, number: PageNumber) -> Int {
   @cache.peek_index(number) else panic("it was just cached")
 }
 
-// `leaf` and `branch` are only for reading. A change is saved if it's made through an `edit_` call.
+// `leaf`, `branch` and `text` are only for reading. A change is saved if it's made through the
+// matching `edit_` call.
 pub fn Pager.leaf(edit self, number: PageNumber) -> edit Leaf fails io.Error | Damaged {
   :leaf(held) = edit @node(number, will_edit: false) else fail damaged(number, "it isn't a leaf")
   held
@@ -137,5 +145,15 @@ pub fn Pager.branch(edit self, number: PageNumber) -> edit Branch fails io.Error
 
 pub fn Pager.edit_branch(edit self, number: PageNumber) -> edit Branch fails io.Error | Damaged {
   :branch(held) = edit @node(number, will_edit: true) else fail damaged(number, "it isn't a branch")
+  held
+}
+
+pub fn Pager.text(edit self, number: PageNumber) -> edit TextPage fails io.Error | Damaged {
+  :text(held) = edit @node(number, will_edit: false) else fail damaged(number, "it isn't text")
+  held
+}
+
+pub fn Pager.edit_text(edit self, number: PageNumber) -> edit TextPage fails io.Error | Damaged {
+  :text(held) = edit @node(number, will_edit: true) else fail damaged(number, "it isn't text")
   held
 }
