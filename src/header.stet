@@ -8,6 +8,15 @@ const magic = "splits 1\n"
 // The levels of branches above the leaves. No file has room for more.
 pub type Height = Int where 0 <= it <= 8
 
+// How often room has been made in each way.
+pub data Tally {
+  ascending_splits: Size = 0,
+  descending_splits: Size = 0,
+  shifts: Size = 0,
+  three_way_splits: Size = 0,
+  half_splits: Size = 0,
+}
+
 // The defaults are those of a new archive, whose root is an empty leaf.
 pub data Header {
   root: PageNumber = 1,
@@ -15,6 +24,7 @@ pub data Header {
   page_count: PageNumber = 2,
   message_count: Size = 0,
   last_text_page: PageNumber? = none,
+  tally: Tally = Tally {},
 }
 
 Header is Bytes { is_saved = true }

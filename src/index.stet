@@ -1,8 +1,10 @@
 // The branches of the tree, seen as a row of leaves with a fence between each two. So two leaves
 // are neighbors whether or not they have the same parent.
+import io
 import ./branch
 import ./key { Key }
-import ./page { PageNumber }
+import ./leaf { Leaf }
+import ./page { Damaged, PageNumber, damaged }
 import ./pager { Pager }
 
 // A leaf's page, and the keys that it's responsible for: from `low` up to, but not including,
@@ -28,6 +30,18 @@ pub fn locate(edit pages: Pager, wanted: Key) -> Spot {
   }
 
   spot
+}
+
+// The leaf at a spot, to read. Since it's checked against its fences, a walk along the leaves can't
+// meet a key twice or out of order.
+pub fn leaf_at(edit pages: Pager, spot: Spot) -> edit Leaf fails io.Error | Damaged {
+  edit held = pages.leaf(spot.page)
+  if held.entries.size > 0
+      and not (spot.covers(held.first_key()) and spot.covers(held.last_key())) {
+    fail damaged(spot.page, "it has keys that belong elsewhere")
+  }
+
+  held
 }
 
 pub fn left_of(edit pages: Pager, spot: Spot) -> Spot? {

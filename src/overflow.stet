@@ -1,0 +1,93 @@
+// Chooses how to make room in an overfull leaf, and carries that out on the tree's pages.
+import ./index { Spot }
+import ./leaf { Insertion, Leaf }
+import ./pager { Pager }
+import ./pattern { Direction }
+import ./placement
+import ./shifting { Neighbor, Shift }
+
+pub fn make_room(edit pages: Pager, own: Spot, insertion: Insertion) {
+  if insertion.run is some(direction) {
+    split_for_run(edit pages, own, insertion.at, direction)
+  } else {
+    shift_or_split(edit pages, own)
+  }
+}
+
+fn split_for_run(edit pages: Pager, own: Spot, at: Size, direction: Direction) {
+  upper = placement.split_at_growing_point(edit pages.edit_leaf(own.page), at, direction)
+  add_after(edit pages, own, upper)
+  match direction {
+    :ascending => pages.header.tally.ascending_splits += 1
+    :descending => pages.header.tally.descending_splits += 1
+  }
+}
+
+fn shift_or_split(edit pages: Pager, own: Spot) {
+  // A leaf is only added once the neighbors have been found unable to help.
+  claim before index.add_leaf(_, _, _) { shifting.plan returned none }
+
+  left = index.left_of(edit pages, own)
+  right = index.right_of(edit pages, own)
+  (to_left, to_right) = (neighbor_at(edit pages, left), neighbor_at(edit pages, right))
+  if shifting.plan(pages.leaf(own.page), to_left, to_right) is some(shift) {
+    shift_sideways(edit pages, left, own, right, shift)
+  } else if right is some(upper) {
+    split_in_three(edit pages, own, upper)
+  } else if left is some(lower) {
+    split_in_three(edit pages, lower, own)
+  } else {
+    upper = placement.split_in_half(edit pages.edit_leaf(own.page))
+    add_after(edit pages, own, upper)
+    pages.header.tally.half_splits += 1
+  }
+}
+
+fn neighbor_at(edit pages: Pager, spot: Spot?) -> Neighbor {
+  found = spot else return shifting.no_neighbor
+  shifting.neighbor(index.leaf_at(edit pages, found))
+}
+
+fn shift_sideways(edit pages: Pager, left: Spot?, own: Spot, right: Spot?, shift: Shift) {
+  var kept = take_leaf(edit pages, own)
+
+  // The right side goes first, since moving entries to the left renumbers the rest.
+  if shift.to < kept.entries.size {
+    spot = right else panic("a missing neighbor has no room")
+    edit upper = pages.edit_leaf(spot.page)
+    shifting.move_right(edit kept, edit upper, shift.to)
+    fence = leaf.fence_between(kept, upper)
+    index.move_fence(edit pages, spot.low, fence)
+  }
+
+  if shift.from > 0 {
+    spot = left else panic("a missing neighbor has no room")
+    edit lower = pages.edit_leaf(spot.page)
+    shifting.move_left(edit lower, edit kept, shift.from)
+    fence = leaf.fence_between(lower, kept)
+    index.move_fence(edit pages, own.low, fence)
+  }
+
+  pages.edit_leaf(own.page) = kept
+  pages.header.tally.shifts += 1
+}
+
+fn split_in_three(edit pages: Pager, left: Spot, right: Spot) {
+  var upper = take_leaf(edit pages, right)
+  middle = placement.split_in_three(edit pages.edit_leaf(left.page), edit upper)
+  index.move_fence(edit pages, right.low, leaf.fence_between(middle, upper))
+  pages.edit_leaf(right.page) = upper
+  add_after(edit pages, left, middle)
+  pages.header.tally.three_way_splits += 1
+}
+
+// Gives a page of its own to a leaf that was split off the one at `lower`.
+fn add_after(edit pages: Pager, lower: Spot, take new: Leaf) {
+  fence = leaf.fence_between(pages.leaf(lower.page), new)
+  index.add_leaf(edit pages, fence, pages.add(:leaf(new)))
+}
+
+// Only one cached page can be edited at a time, so the other of a pair is taken out and put back.
+fn take_leaf(edit pages: Pager, spot: Spot) -> Leaf {
+  replace(edit pages.edit_leaf(spot.page), leaf.empty())
+}

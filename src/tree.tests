@@ -1,0 +1,89 @@
+import random
+import system { FakeDisk }
+import ./page { Damaged }
+import ./samples { at }
+
+with Fs, Disk, FileInfo, FileControl = FakeDisk.new()
+
+type Message = (Key, List<u8>)
+
+fn scanned(first: Key = key.lowest, last: Key = key.highest) -> List<Message> {
+  var pages = pager.open_to_read("db"), found = List<Message>()
+  scan(edit pages, first, last, (stored, text) => found.push((stored, copy text)))
+  found
+}
+
+fn store_all(messages: [Message], cache_pages: Size = 4) {
+  pager.change("db", cache_pages, (edit pages) => {
+    for (new, text) in messages { _ = insert(edit pages, new, text) }
+  })
+}
+
+test "a repeat is skipped, and another text under the same key is refused" {
+  text = List.filled(each(0, 5, 5000), u8('a'))
+  pager.change("db", edits: (edit pages) => {
+    expect insert(edit pages, at(1, 1), text) == :stored
+    expect insert(edit pages, at(1, 1), text) == :repeat
+    expect insert(edit pages, at(1, 1), text + ['b']) fails Conflict { key: at(1, 1) }
+  })
+
+  expect scanned() == [(at(1, 1), text)]
+}
+
+test "keys at the ends of their range are stored like any others" {
+  ends = [Int.min_value(), Int.min_value() + 1, -1, 0, Int.max_value() - 1, Int.max_value()]
+  ordered = ends.flat_map(c => ends.map(time => (at(c, time), List.filled(990, u8('x')))))
+  stride = each(1, 35, 11)
+  store_all(List.filled_by(36, i => ordered[i * stride % 36]))
+  expect scanned() == ordered
+}
+
+table Order | step: Int {
+  forward   | 1
+  backward  | -1
+  striding  | 7
+  scattered | 389
+}
+
+table Length | least: Size | spread: Size {
+  tiny       | 0           | 1
+  usual      | 20          | 200
+  widest     | 990         | 1
+  mixed      | 0           | 1200
+}
+
+type Burst { conversation: Small, start: u8, order: Order, count: u8, length: Length }
+type Small = Int where 0 <= it <= 2
+type Bursts = List<Burst> where it.size <= 8
+
+test "scans agree with a plain map" (bursts: Bursts, seed: u64, from: Small, time: u8) {
+  var rng = random.new(seed), model = Map<Key, List<u8>>()
+  store_all([])
+  for burst in bursts {
+    var messages = List<Message>()
+    for i in 0..Int(burst.count) {
+      new = at(burst.conversation, (4 * Int(burst.start) + i * burst.order.step).floor_mod(1009))
+      size = burst.length.least + rng.below(burst.length.spread)
+      messages.push((new, model.get_or_insert(new, List.filled(size, u8(rng.below(256))))))
+    }
+
+    store_all(messages)
+  }
+
+  expected = model.map((stored, text) => (stored, copy text)).sorted_by(message => message.0)
+  expect scanned() == expected
+
+  (first, last) = (at(from, time), at(1, 600))
+  expect scanned(first, last) == expected.filter(message => first <= message.0 <= last)
+}
+
+test "a leaf that has another's keys is damage" {
+  store_all(List.filled_by(12, i => (at(1, i), List.filled(990, u8('x')))))
+  pager.change("db", edits: (edit pages) => {
+    first = copy pages.leaf(1)
+    pages.edit_leaf(2) = first
+    pages.header.message_count += 1
+  })
+
+  expect scanned() fails Damaged { page: 2, .. }
+}
