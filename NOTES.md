@@ -5,8 +5,9 @@ The spec is a short brief, so these were decided here.
 - **Two messages with the same conversation and time.** They have the same key. An exact repeat is
   skipped, so that an import can be run again. One with another text is refused, since keeping either
   would lose the other. A chat that can have such ties needs a finer unit of time.
-- **What counts as a run.** Inserts that each land right next to the one before, in one direction: 8 of
-  them, or as many as the leaf holds. Rising keys that fall between stored ones count as scattered.
+- **What counts as a run.** Eight inserts that each land right next to the one before, in one
+  direction, or fewer if they're all that the archive holds. Each stray insert in the same leaf sets
+  the count back by one. Rising keys that fall between stored ones count as scattered.
 - **Which pages a run leaves full.** Leaves, and "full" means that one more of its messages wouldn't
   fit. The pages where a run starts may be partly empty, as it shares them with what was there.
   Branch pages are about 1% of the file, and are split in half.

@@ -41,8 +41,8 @@ pub fn Leaf.get(self, wanted: Key) -> read Entry? {
   if at < @entries.size and @entries[at].key == wanted { @entries[at] } else { none }
 }
 
-// Where an entry went, and the direction of the run that it's part of, unless it's scattered.
-pub data Insertion { at: Size, run: Direction? }
+// Where an entry went, and the trail that it's now the tip of.
+pub data Insertion { at: Size, trail: Trail }
 
 pub fn Leaf.insert(edit self, take new: Entry) -> Insertion {
   require @get(new.key) is none
@@ -53,13 +53,11 @@ pub fn Leaf.insert(edit self, take new: Entry) -> Insertion {
   trail = @history.record(new.key, new.arrival, @entries.get(at - 1)?.key, @entries.get(at)?.key)
   @used += new.size()
   @entries.insert(at, new)
-  Insertion { at, run: trail.as_run(@entries.size) }
+  Insertion { at, trail }
 }
 
 // Whether one of its recent inserts was part of a run.
-pub fn Leaf.has_run(self) -> Bool {
-  @history.trails.any(trail => trail.as_run(@entries.size) is not none)
-}
+pub fn Leaf.has_run(self) -> Bool { @history.trails.any(trail => trail.as_run() is not none) }
 
 // Removes the entries from `at` on, and returns them as a leaf, with their trails.
 pub fn Leaf.split_off(edit self, at: Size) -> Leaf {

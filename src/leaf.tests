@@ -30,7 +30,8 @@ test "a run is noticed even if the leaf is stored between inserts" {
   for step in 1..=7 {
     expect not held.has_run()
     insertion = held.insert(entry_of(1000 - step, 100, 20 + step))
-    expect insertion == Insertion { at: 4, run: if step == 7 { :descending } else { none } }
+    expect insertion.at == 4
+    expect insertion.trail.as_run() == if step == 7 { :descending } else { none }
     held = reread(held) else panic("it reads back")
   }
 }

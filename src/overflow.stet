@@ -2,16 +2,23 @@
 import ./index { Spot }
 import ./leaf { Insertion, Leaf }
 import ./pager { Pager }
-import ./pattern { Direction }
+import ./pattern { Direction, Trail }
 import ./placement
 import ./shifting { Neighbor, Shift }
 
 pub fn make_room(edit pages: Pager, own: Spot, insertion: Insertion) {
-  if insertion.run is some(direction) {
+  if run_of(edit pages, own, insertion.trail) is some(direction) {
     split_for_run(edit pages, own, insertion.at, direction)
   } else {
     shift_or_split(edit pages, own)
   }
+}
+
+// Large messages fill the first leaf before there are enough of them for a run. That leaf has no
+// neighbors and has to split anyway, so there it's enough that all of them are one trail.
+fn run_of(edit pages: Pager, own: Spot, trail: Trail) -> Direction? {
+  is_whole_tree = pages.header.height == 0 and trail.length == pages.leaf(own.page).entries.size
+  if is_whole_tree { trail.direction } else { trail.as_run() }
 }
 
 fn split_for_run(edit pages: Pager, own: Spot, at: Size, direction: Direction) {

@@ -18,10 +18,9 @@ pub data Trail {
   length: TrailLength,
 }
 
-// Returns the run's direction, if this is one. A trail is also a run once it's as long as its leaf,
-// or large messages would have left several pages behind before they were noticed.
-pub fn Trail.as_run(self, entries_in_leaf: Size) -> Direction? {
-  if @length >= min(run_length, entries_in_leaf) { @direction } else { none }
+// Returns the run's direction, if this is one.
+pub fn Trail.as_run(self) -> Direction? {
+  if @length == run_length { @direction } else { none }
 }
 
 // The trails of one leaf, oldest first.
@@ -34,7 +33,7 @@ pub fn History.trail_at(self, tip: Key?) -> Trail? {
 // Notes an insert between the keys `before` and `after`, and returns the trail that it's the tip
 // of.
 pub fn History.record(edit self, tip: Key, arrival: Size, before: Key?, after: Key?) -> Trail {
-  var trail = Trail { tip, arrival, direction: none, length: 1 }
+  var trail = Trail { tip, arrival, direction: none, length: 1 }, goes_on = false
   if followed(tip, @trail_at(before), @trail_at(after)) is some((earlier, direction)) {
     goes_on = earlier.direction == direction
     trail.direction = direction
@@ -45,6 +44,12 @@ pub fn History.record(edit self, tip: Key, arrival: Size, before: Key?, after: K
     if goes_on and earlier.tip.conversation == tip.conversation {
       @trails.retain(other => other.tip != earlier.tip)
     }
+  }
+
+  // In a leaf of large messages nearly every entry is a tip, and random inserts would build runs by
+  // chance. So each insert that breaks the pattern counts against the other trails.
+  if not goes_on {
+    for edit other in @trails { other.length = max(other.length - 1, 1) }
   }
 
   @trails.push(trail)

@@ -7,7 +7,7 @@ fn runs_seen(inserts: [Key]) -> List<Direction?> {
     position = stored.count(other => other < new)
     trail = history.record(new, arrival, stored.get(position - 1), stored.get(position))
     stored.insert(position, new)
-    seen.push(trail.as_run(100))
+    seen.push(trail.as_run())
     expect history.trails.size <= max_trails
   }
 
@@ -22,6 +22,13 @@ test "the eighth insert in a row makes a run" {
 
 test "scattered inserts make no run" {
   expect runs_seen(List.filled_by(100, i => at(1, i * 37 % 101))).all(run => run is none)
+}
+
+test "a run outlasts strays between its inserts" {
+  stray_or_next =
+    List.filled_by(60, i => if i % 2 == 0 { at(0, i * i * 37 % 1009) } else { at(1, 10 + i) })
+  seen = runs_seen(List.filled_by(10, i => at(1, i)) + stray_or_next)
+  for i in 11..70 by 2 { expect seen[i] == :ascending }
 }
 
 test "eight conversations can grow in one leaf at once" {
@@ -39,11 +46,6 @@ test "runs that grow toward each other are told apart" {
 
 test "a run goes on from one conversation into the next" {
   expect runs_seen(List.filled_by(30, i => at(i / 2, i)))[7..].all(run => run == :ascending)
-}
-
-test "a trail as long as its leaf is a run" {
-  trail = Trail { tip: at(1, 1), arrival: 0, direction: :ascending, length: 5 }
-  expect trail.as_run(5) == :ascending and trail.as_run(6) is none
 }
 
 fn lone(time: Size) -> Trail {

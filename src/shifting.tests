@@ -32,9 +32,9 @@ test "a run is still followed after its tip has moved to the neighbor" {
   var own = leaf_of(List.filled_by(20, i => i)), right = leaf_of([500, 900, 700])
   move_right(edit own, edit right, 18)
   expect times_in(right) == [18, 19, 500, 700, 900]
-  expect right.insert(entry_of(20, 100, arrival: 30)).run == :ascending
+  expect right.insert(entry_of(20, 100, arrival: 30)).trail.as_run() == :ascending
 
   move_left(edit own, edit right, 3)
   expect times_in(right) == [500, 700, 900]
-  expect own.insert(entry_of(21, 100, arrival: 31)).run == :ascending
+  expect own.insert(entry_of(21, 100, arrival: 31)).trail.as_run() == :ascending
 }

@@ -29,6 +29,8 @@ pub fn insert(edit pages: Pager, new: Key, text: [u8]) -> Outcome {
   pages.header.message_count += 1
 
   edit own = pages.edit_leaf(spot.page)
+
+  // allow(slow-guard): the check that the key is new is a binary search.
   insertion = own.insert(added)
   if not own.fits() { overflow.make_room(edit pages, spot, insertion) }
   :stored

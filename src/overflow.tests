@@ -1,0 +1,133 @@
+// The promises about how full the leaves get, tried on whole trees.
+import random
+import system { FakeDisk }
+import ./key { Key }
+import ./samples { at }
+import ./tree
+
+with Fs, Disk, FileInfo, FileControl = FakeDisk.new()
+
+// A leaf has 4,065 bytes for entries, and each takes 26 beside its text.
+const room = 4065
+const overhead = 26
+
+type TextSize = Int where 0 <= it <= 990
+
+fn put(edit pages: Pager, new: Key, size: TextSize) {
+  _ = tree.insert(edit pages, new, List.filled(size, u8('x')))
+}
+
+fn leaves(edit pages: Pager) -> List<Leaf> {
+  var found = List<Leaf>()
+  tree.each_leaf(edit pages, visit: (edit _open, _, held) => found.push(held))
+  found
+}
+
+fn is_full(held: Leaf, size: TextSize) -> Bool { held.used + overhead + size > room }
+
+test "one run leaves every page but its last full" (size: TextSize, is_backward: Bool) {
+  pager.change("db", edits: (edit pages) => {
+    count = 10 * (room / (overhead + size)) + 1
+    for i in 0..count {
+      put(edit pages, at(1, if is_backward { -i } else { i }), size)
+    }
+
+    from_start = if is_backward { leaves(edit pages).reversed() } else { leaves(edit pages) }
+    expect from_start.map(held => is_full(held, size)) == List.filled(10, true) + [false]
+  })
+}
+
+test "a run in the middle of stored messages fills its pages" (size: TextSize, is_backward: Bool) {
+  pager.change("db", edits: (edit pages) => {
+    for i in 0..200 { put(edit pages, at(1, i * 10_000), 300) }
+    count = 12 * (room / (overhead + size))
+    for i in 1..=count {
+      put(edit pages, at(1, 1_000_000 + if is_backward { -i } else { i }), size)
+    }
+
+    // The first and the last of these hold the run's two ends.
+    of_run = leaves(edit pages).filter(held => held.entries.any(entry => entry.arrival >= 200))
+    expect of_run.size >= 12
+    expect of_run[2..of_run.size - 2].all(held => is_full(held, size))
+  })
+}
+
+type Conversations = List<Bool> where 1 <= it.size <= 12
+
+test "many runs at once leave full pages behind them" (has_history: Conversations, seed: u64) {
+  var rng = random.new(seed)
+  size = 100 + rng.below(800)
+  pager.change("db", edits: (edit pages) => {
+    // Each conversation grows forward, and some get their history backward at the same time.
+    for step in 0..12 * (room / (overhead + size)) {
+      for conversation, is_importing in has_history {
+        put(edit pages, at(conversation, step), size)
+        if is_importing { put(edit pages, at(conversation, -1 - step), size) }
+      }
+    }
+
+    // Past the pages where they began, only the growing ends have room.
+    began = 3 * (room / (overhead + size))
+    for conversation, is_importing in has_history {
+      own = leaves(edit pages).filter(held => held.first_key().conversation == conversation)
+      forward = own.filter(held => held.first_key().time > began)
+      expect forward.size >= 8 and forward[..forward.size - 1].all(held => is_full(held, size))
+      if is_importing {
+        backward = own.filter(held => held.last_key().time < -began)
+        expect backward.size >= 7 and backward[1..].all(held => is_full(held, size))
+      }
+    }
+  })
+}
+
+// The sizes of the entries in a key's leaf and the two beside it, as they'd be with the key added.
+fn sizes_around(edit pages: Pager, new: Key, size: TextSize) -> (List<Int>, Int) {
+  own = index.locate(edit pages, new)
+  var sizes: List<(Key, Int)> = [(new, overhead + size)], leaf_count = 0
+  for spot in [index.left_of(edit pages, own), own, index.right_of(edit pages, own)] {
+    found = spot else continue
+    sizes.append(pages.leaf(found.page).entries.map(entry => (entry.key, Int(entry.size()))))
+    leaf_count += 1
+  }
+
+  (sizes.sorted().map(sized => sized.1), leaf_count)
+}
+
+// Packing each page to the brim in turn takes the fewest pages.
+fn fewest_pages(sizes: [Int]) -> Int {
+  var count = 1, used = 0
+  for size in sizes {
+    if used + size > room { (count, used) = (count + 1, 0) }
+    used += size
+  }
+
+  count
+}
+
+test "a scattered insert adds a leaf only if the neighbors can't help" (seed: u64, varies: Bool) {
+  var rng = random.new(seed)
+  pager.change("db", edits: (edit pages) => {
+    for _ in 0..2500 {
+      (new, size) =
+        (at(rng.below(5), rng.below(1 << 60)), if varies { rng.below(991) } else { 400 })
+      (sizes, leaf_count) = sizes_around(edit pages, new, size)
+      before = pages.header
+      put(edit pages, new, size)
+
+      // Very rarely, random keys happen to form a run.
+      tally = pages.header.tally
+      was_run = tally.ascending_splits + tally.descending_splits
+        > before.tally.ascending_splits + before.tally.descending_splits
+      if pages.header.page_count > before.page_count and not was_run {
+        expect fewest_pages(sizes) > leaf_count
+      }
+    }
+
+    // With two levels of branches, some neighbors had different parents.
+    tally = pages.header.tally
+    expect pages.header.height == 2
+    expect 100 * (tally.ascending_splits + tally.descending_splits) < tally.three_way_splits
+    all = leaves(edit pages)
+    expect all.sum(held => held.used) * 100 > 78 * room * all.size
+  })
+}
