@@ -56,8 +56,10 @@ pub fn Leaf.insert(edit self, take new: Entry) -> Insertion {
   Insertion { at, trail }
 }
 
-// Whether one of its recent inserts was part of a run.
-pub fn Leaf.has_run(self) -> Bool { @history.trails.any(trail => trail.as_run() is not none) }
+// The direction of the last run that it remembers, if there is one.
+pub fn Leaf.latest_run(self) -> Direction? {
+  (try @history.trails.last_where(trail => trail.as_run() is not none)).direction
+}
 
 // Removes the entries from `at` on, and returns them as a leaf, with their trails.
 pub fn Leaf.split_off(edit self, at: Size) -> Leaf {

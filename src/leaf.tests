@@ -28,7 +28,7 @@ test "a run is noticed even if the leaf is stored between inserts" {
 
   // The insert at 1000 is still remembered, so it's the first of the eight.
   for step in 1..=7 {
-    expect not held.has_run()
+    expect held.latest_run() is none
     insertion = held.insert(entry_of(1000 - step, 100, 20 + step))
     expect insertion.at == 4
     expect insertion.trail.as_run() == if step == 7 { :descending } else { none }

@@ -6,6 +6,7 @@ import ./key { Key }
 import ./lines
 import ./page
 import ./pager
+import ./report
 import ./tree
 
 // Keeps a chat archive in a folder. A line of input or output is CONVERSATION, TIME and TEXT, with
@@ -15,6 +16,8 @@ type Command =
   | import_lines(archive: cli.File, file: cli.File?)  // store all the lines of a file or the input
   | get(archive: cli.File, conversation: Int, time: Int)  // print one message
   | scan(archive: cli.File, Range)  // print messages in key order
+  | report(archive: cli.File)  // compare the leaves' fullness with plain halving
+  | leaves(archive: cli.File)  // list each leaf, and how full it is
 
 Command is cli.Cli { import_lines as "import" }
 
@@ -103,12 +106,27 @@ fn scan(archive: Path, range: Range) {
   _ = print_messages(archive, first, last)
 }
 
+fn print_report(archive: Path) {
+  var pages = pager.open_to_read(archive)
+  Console.print(report.summary(edit pages))
+}
+
+fn print_leaves(archive: Path) {
+  var pages = pager.open_to_read(archive)
+  Console.print(report.leaf_heading)
+  tree.each_leaf(edit pages, visit: (edit _open, spot, held) => {
+    Console.print(report.leaf_line(spot, held))
+  })
+}
+
 fn run(command: Command) {
   match command {
     :add(archive, conversation, time, text) => add(archive.path(), Key { conversation, time }, text)
     :import_lines(archive, file) => import_lines(archive.path(), file?.path())
     :get(archive, conversation, time) => get(archive.path(), Key { conversation, time })
     :scan(archive, range) => scan(archive.path(), range)
+    :report(archive) => print_report(archive.path())
+    :leaves(archive) => print_leaves(archive.path())
   }
 }
 

@@ -12,7 +12,7 @@ pub fn neighbor(beside: Leaf) -> Neighbor {
   require beside.fits()
   claim beside.used + result.room == capacity
 
-  Neighbor { room: capacity - beside.used, has_run: beside.has_run() }
+  Neighbor { room: capacity - beside.used, has_run: beside.latest_run() is not none }
 }
 
 // The leaf keeps its entries `from..to`. Those before go to the left, and those after to the right.
