@@ -2,6 +2,7 @@
 import cli
 import io
 import system
+import ./audit
 import ./key { Key }
 import ./lines
 import ./page
@@ -18,6 +19,7 @@ type Command =
   | scan(archive: cli.File, Range)  // print messages in key order
   | report(archive: cli.File)  // compare the leaves' fullness with plain halving
   | leaves(archive: cli.File)  // list each leaf, and how full it is
+  | check(archive: cli.File)  // read every page, and look for damage
 
 Command is cli.Cli { import_lines as "import" }
 
@@ -119,6 +121,13 @@ fn print_leaves(archive: Path) {
   })
 }
 
+fn check(archive: Path) {
+  var pages = pager.open_to_read(archive)
+  audit.check(edit pages)
+  messages = pages.header.message_count.with_noun("message", "messages")
+  Console.print("ok: {messages} in {pages.header.page_count.with_noun("page", "pages")}")
+}
+
 fn run(command: Command) {
   match command {
     :add(archive, conversation, time, text) => add(archive.path(), Key { conversation, time }, text)
@@ -127,6 +136,7 @@ fn run(command: Command) {
     :scan(archive, range) => scan(archive.path(), range)
     :report(archive) => print_report(archive.path())
     :leaves(archive) => print_leaves(archive.path())
+    :check(archive) => check(archive.path())
   }
 }
 

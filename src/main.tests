@@ -1,5 +1,5 @@
 // These tests run the real main on a simulated machine.
-import server/scenarios { CommandResult, run_command, start_command, write_file }
+import server/scenarios { CommandResult, read_file_bytes, run_command, start_command, write_file }
 
 fn with_tool(scene: fn()) { scenarios.run(main, autostart: false, scene) }
 
@@ -124,5 +124,19 @@ test "an empty archive has one empty leaf" with scenarios {
     expect output_of("scan db") == ""
     expect output_of("leaves db").ends_with("\n1\t-\t-\t0\t0.0%\t-\n")
     expect output_of("report db").contains("with plain halving             1  0.0% full")
+  })
+}
+
+test "each command that meets damage exits with 3" with scenarios {
+  with_tool(() => {
+    _ = output_of("import db", chat)
+    expect output_of("check db") == "ok: 4 messages in 2 pages\n"
+
+    var contents = read_file_bytes("db/pages") else panic("it was just made")
+    contents[5000] ^= 1
+    write_file("db/pages", contents)
+    for command in ["check db", "scan db", "get db 7 10", "report db", "add db 1 1 hi"] {
+      expect run_command(command) == refused(3, "page 1 is damaged: its checksum is wrong")
+    }
   })
 }

@@ -125,6 +125,10 @@ fn Pager.load(edit self, number: PageNumber) -> Int {
   @cache.peek_index(number) else panic("it was just cached")
 }
 
+pub fn Pager.is_leaf(edit self, number: PageNumber) -> Bool {
+  @node(number, will_edit: false) is :leaf(_)
+}
+
 // `leaf`, `branch` and `text` are only for reading. A change is saved if it's made through the
 // matching `edit_` call.
 pub fn Pager.leaf(edit self, number: PageNumber) -> edit Leaf fails io.Error | Damaged {
