@@ -1,5 +1,8 @@
 // These tests run the real main on a simulated machine.
-import server/scenarios { CommandResult, read_file_bytes, run_command, start_command, write_file }
+import server/scenarios {
+  CommandResult, check_all_or_nothing, check_concurrent, read_file_bytes, run_command,
+  start_command, write_file,
+}
 
 fn with_tool(scene: fn()) { scenarios.run(main, autostart: false, scene) }
 
@@ -139,4 +142,65 @@ test "each command that meets damage exits with 3" with scenarios {
       expect run_command(command) == refused(3, "page 1 is damaged: its checksum is wrong")
     }
   })
+}
+
+// Leaves two full leaves, so that a wide message at time 15 has to make three of them.
+fn store_two_full_leaves() {
+  _ = output_of("import db", wide(1, List.filled_by(8, i => 10 * i)))
+}
+
+const state: List<Text> = ["scan db", "check db", "leaves db"]
+
+test "a three-page change is all or nothing, whatever fails" with scenarios {
+  with_tool(() => {
+    store_two_full_leaves()
+    check_all_or_nothing("import db", input: wide(1, [15]), reads: state)
+    expect output_of("report db").contains("two pages into three           1")
+    expect output_of("scan db") == wide(1, [0, 10, 15, 20, 30, 40, 50, 60, 70])
+  })
+}
+
+test "so is an import with every kind of change" with scenarios {
+  with_tool(() => {
+    store_two_full_leaves()
+    _ = output_of("add db 3 1 {"y".repeat(2000)}")
+    input =
+      wide(1, [15, 16, 17, 5]) + wide(2, List.filled_by(12, i => -i)) + "3\t2\t{"z".repeat(5000)}"
+    check_all_or_nothing("import db", input: input, reads: state)
+  })
+}
+
+test "a failure while an archive is created doesn't stop the next try" with scenarios {
+  with_tool(() => {
+    first_try = simulate(() => run_command("import db", input: wide(1, [1, 2, 3, 4, 5])))
+    stored = output_of("import db", wide(1, [1, 2, 3, 4, 5]))
+    expect stored == "stored 0 messages, skipped 5 already there\n"
+      or (first_try.exit_code != 0 and stored == "stored 5 messages, skipped 0 already there\n")
+    expect output_of("scan db") == wide(1, [1, 2, 3, 4, 5])
+  })
+}
+
+table Concurrent | arguments: Str     | times: List<Int> {
+  split          | "import db"        | [15]
+  extend         | "import db"        | [80, 90]
+  conflict       | "add db 1 15 mine" | []
+  scan           | "scan db"          | []
+}
+
+test "two commands at once act as if one ran after the other" with scenarios {
+  (first, second) = (each(Concurrent.all), each(Concurrent.all))
+  with_tool(() => {
+    store_two_full_leaves()
+    check_concurrent(
+      first.arguments,
+      second.arguments,
+      reads: state,
+      first_input: wide(1, first.times),
+      second_input: wide(1, second.times),
+    )
+  })
+}
+
+test "two commands can both be the first to use an archive" with scenarios {
+  with_tool(() => check_concurrent("add db 1 1 one", "add db 1 2 two", reads: state))
 }
