@@ -6,11 +6,15 @@ import ./pattern { Direction, Trail }
 import ./placement
 import ./shifting { Neighbor, Shift }
 
+// An overfull leaf, and those on either side of it.
+data Row { left: Spot?, own: Spot, right: Spot? }
+
 pub fn make_room(edit pages: Pager, own: Spot, insertion: Insertion) {
+  (left, right) = (index.left_of(edit pages, own), index.right_of(edit pages, own))
   if run_of(edit pages, own, insertion.trail) is some(direction) {
-    split_for_run(edit pages, own, insertion.at, direction)
+    cut_for_run(edit pages, Row { left, own, right }, insertion.at, direction)
   } else {
-    shift_or_split(edit pages, own)
+    shift_or_split(edit pages, Row { left, own, right })
   }
 }
 
@@ -21,7 +25,14 @@ fn run_of(edit pages: Pager, own: Spot, trail: Trail) -> Direction? {
   if is_whole_tree { trail.direction } else { trail.as_run() }
 }
 
-fn split_for_run(edit pages: Pager, own: Spot, at: Size, direction: Direction) {
+fn cut_for_run(edit pages: Pager, row: Row, at: Size, direction: Direction) {
+  Row { left, own, right } = row
+  (to_left, to_right) = (neighbor_at(edit pages, left), neighbor_at(edit pages, right))
+  if shifting.plan_for_run(pages.leaf(own.page), at, direction, to_left, to_right) is some(shift) {
+    shift_sideways(edit pages, row, shift)
+    return
+  }
+
   upper = placement.split_at_growing_point(edit pages.edit_leaf(own.page), at, direction)
   add_after(edit pages, own, upper)
   match direction {
@@ -30,15 +41,14 @@ fn split_for_run(edit pages: Pager, own: Spot, at: Size, direction: Direction) {
   }
 }
 
-fn shift_or_split(edit pages: Pager, own: Spot) {
+fn shift_or_split(edit pages: Pager, row: Row) {
   // A leaf is only added once the neighbors have been found unable to help.
   claim before index.add_leaf(_, _, _) { shifting.plan returned none }
 
-  left = index.left_of(edit pages, own)
-  right = index.right_of(edit pages, own)
+  Row { left, own, right } = row
   (to_left, to_right) = (neighbor_at(edit pages, left), neighbor_at(edit pages, right))
   if shifting.plan(pages.leaf(own.page), to_left, to_right) is some(shift) {
-    shift_sideways(edit pages, left, own, right, shift)
+    shift_sideways(edit pages, row, shift)
   } else if right is some(upper) {
     split_in_three(edit pages, own, upper)
   } else if left is some(lower) {
@@ -55,7 +65,8 @@ fn neighbor_at(edit pages: Pager, spot: Spot?) -> Neighbor {
   shifting.neighbor(index.leaf_at(edit pages, found))
 }
 
-fn shift_sideways(edit pages: Pager, left: Spot?, own: Spot, right: Spot?, shift: Shift) {
+fn shift_sideways(edit pages: Pager, row: Row, shift: Shift) {
+  Row { left, own, right } = row
   var kept = take_leaf(edit pages, own)
 
   // The right side goes first, since moving entries to the left renumbers the rest.

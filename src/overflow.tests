@@ -1,6 +1,7 @@
 // The promises about how full the leaves get, tried on whole trees.
 import random
 import system { FakeDisk }
+import ./halving
 import ./key { Key }
 import ./samples { at }
 import ./tree
@@ -129,5 +130,21 @@ test "a scattered insert adds a leaf only if the neighbors can't help" (seed: u6
     expect 100 * (tally.ascending_splits + tally.descending_splits) < tally.three_way_splits
     all = leaves(edit pages)
     expect all.sum(held => held.used) * 100 > 78 * room * all.size
+  })
+}
+
+test "many short runs take fewer leaves than halving would" {
+  var rng = random.new(1), inserts = List<halving.Insert>()
+  step = each(1, -1)
+  pager.change("db", edits: (edit pages) => {
+    for _ in 0..1000 {
+      conversation = rng.below(1 << 40)
+      for i in 0..8 + rng.below(23) {
+        put(edit pages, at(conversation, i * step), 74)
+        inserts.push(halving.Insert { key: at(conversation, i * step), size: 100 })
+      }
+    }
+
+    expect leaves(edit pages).size < halving.leaf_count(inserts)
   })
 }

@@ -1,5 +1,6 @@
 // Makes room in an overfull leaf by moving entries sideways, into the leaves next to it.
 import ./leaf { Leaf, bytes_of, capacity }
+import ./pattern { Direction }
 
 pub type Room = Int where 0 <= it <= capacity
 
@@ -67,6 +68,37 @@ fn should_take(beside: Neighbor, entry_size: Size, kept: Size) -> Bool {
   if entry_size > beside.room { return false }
   if kept > capacity { return true }
   not beside.has_run and beside.room - entry_size >= capacity - (kept - entry_size)
+}
+
+// Plans a cut at a run's growing point, after which the entries ahead of the run join the neighbor
+// on that side. Otherwise each short run would leave a few of them on a page of their own. Returns
+// none if that wouldn't make room.
+pub fn plan_for_run(
+  own: Leaf,
+  at: Size,
+  direction: Direction,
+  left: Neighbor,
+  right: Neighbor,
+) -> Shift? {
+  require at < own.entries.size
+  claim if result is some(shift) { all_fit(own, left, right, shift.from, shift.to) }
+
+  // Nothing behind the run moves.
+  claim if result is some(shift) {
+    if direction == :ascending {
+      shift.from == 0 and shift.to == at + 1
+    } else {
+      shift.from == at and shift.to == own.entries.size
+    }
+  }
+
+  (shift, room) = match direction {
+    :ascending => (Shift { from: 0, to: at + 1 }, right.room)
+    :descending => (Shift { from: at, to: own.entries.size }, left.room)
+  }
+
+  kept = own.entries[shift.from..shift.to].sum(each => each.size())
+  if kept <= capacity and own.used - kept <= room { shift } else { none }
 }
 
 // Moves the entries before `from` to the end of the left neighbor.

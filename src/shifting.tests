@@ -38,3 +38,16 @@ test "a run is still followed after its tip has moved to the neighbor" {
   expect times_in(right) == [500, 700, 900]
   expect own.insert(entry_of(21, 100, arrival: 31)).trail.as_run() == :ascending
 }
+
+fn plan_run_in_41(at: Size, direction: Direction, left: Room, right: Room) -> Shift? {
+  plan_for_run(leaf_of(List.filled_by(41, i => i)), at, direction, still(left), still(right))
+}
+
+test plan_run_in_41 {
+  37, :ascending, 0, 300     => Shift { from: 0, to: 38 }
+  37, :ascending, 4000, 299  => none
+  40, :ascending, 4000, 4000 => none
+  3, :descending, 300, 0     => Shift { from: 3, to: 41 }
+  3, :descending, 299, 4000  => none
+  0, :descending, 4000, 4000 => none
+}
