@@ -149,12 +149,17 @@ pub fn PageFile.commit(take self, first_payload: [u8]) {
 }
 
 fn publish(folder: Path, draft: Journal, pages: io.File) {
-  // The new pages are safe before the commit, and no old one is overwritten until after it.
-  claim before io.rename(_, _, _) { io.File.sync(pages) returned _ }
+  // The new pages and the journal are safe before the commit, and no old page is overwritten until
+  // after it.
+  claim before io.rename(_, _, _) {
+    io.File.sync(pages) returned _ and io.File.sync(draft.file) returned _
+  }
+
   claim before io.File.write_at(_, _, _) { io.rename(durable: true) returned _ }
   claim if succeeds { io.rename(durable: true) returned _ }
 
   pages.sync()
-  io.rename(draft_path(folder), journal_path(folder))  // This syncs the file and its new name.
+  draft.file.sync()
+  io.rename(draft_path(folder), journal_path(folder))
   apply(folder, draft, pages)
 }

@@ -1,0 +1,49 @@
+#!/usr/bin/env python3
+"""Imports more than the cache holds, in each pattern, and compares the scan with a plain sort."""
+import os
+import random
+import re
+import shutil
+import subprocess
+
+PROGRAM = os.environ["PROGRAM"]
+COUNT = 500_000
+rng = random.Random(1)
+
+# Each pattern's key for message i, and the least fullness that it has to reach. Twenty of these
+# messages fill a leaf to 98.4%.
+PATTERNS = {
+    "ascending": (lambda i: (1, i), 98.4),
+    "descending": (lambda i: (1, -i), 98.4),
+    "live and imported": (lambda i: (rng.randrange(500), rng.choice([i, -i])), 95),
+    "scattered": (lambda i: (rng.randrange(1000), rng.getrandbits(60)), 86),
+}
+
+
+def run(*arguments, input=b""):
+    return subprocess.run([PROGRAM, *arguments], input=input, stdout=subprocess.PIPE, check=True).stdout
+
+
+def lines(keys):
+    return b"".join(b"%d\t%d\t%0174d\n" % (conversation, time, time) for conversation, time in keys)
+
+
+for name, (key_of, least_fullness) in PATTERNS.items():
+    keys = [key_of(i) for i in range(COUNT)]
+
+    # The second import rewrites committed pages, so those go through the journal.
+    run("import", "chat", input=lines(keys[: COUNT * 3 // 4]))
+    run("import", "chat", input=lines(keys[COUNT * 3 // 4 :]))
+    assert run("scan", "chat") == lines(sorted(keys)), name
+    run("check", "chat")
+
+    ours, halving = map(float, re.findall(rb"([\d.]+)% full", run("report", "chat")))
+    print(f"{name}: {ours}% full, and {halving}% with halving")
+    assert ours >= least_fullness and halving < 70, name
+    shutil.rmtree("chat")
+
+# A message may be larger than the cache too.
+huge = b"1\t1\t" + b"0123456789" * 10_000_000 + b"\n"
+run("import", "chat", input=huge)
+assert run("get", "chat", "1", "1") == huge
+shutil.rmtree("chat")
