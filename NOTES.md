@@ -21,3 +21,17 @@ The spec is a short brief, so these were decided here.
 4. A scattered insert causes a split only when the neighboring pages can't help.
 5. A stored message is never replaced by another.
 6. A damaged page is reported, and is never read as if it were messages.
+
+## Other rules
+- A command that writes waits for all others on that archive, and they wait for it. An import holds
+  its turn until its input ends, so a scan can't be piped into an import of the same archive.
+- A command that only reads changes nothing on disk, even after a crash. The next writer tidies up.
+- After a file error, a command's messages may all have been stored. Running it again settles that.
+- A refused or failed first command may leave an empty archive.
+- A scan that meets damage stops there, after printing the messages before it.
+- `--from` and `--to` include their ends, and need `--conversation`.
+- Pages are 4,096 bytes. A message takes 26 bytes of a leaf beside its text. A text of over 990 bytes
+  is kept outside the leaves, takes 24 there, and otherwise doesn't count in their fullness.
+- A shift evens the pages out, but a neighbor that has a run takes only what it must.
+- A run's cut that needs no new page counts as a shift in the report.
+- `report` and `check` take memory in proportion to the number of messages, under 100 bytes for each.
