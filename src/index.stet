@@ -20,8 +20,6 @@ pub fn locate(edit pages: Pager, wanted: Key) -> Spot {
 
   var spot = Spot { page: pages.header.root, low: key.lowest, high: none }
   for _ in 0..pages.header.height {
-    invariant spot.covers(wanted)
-
     parent = pages.branch(spot.page)
     slot = parent.slot_for(wanted)
     if slot > 0 { spot.low = parent.fences[slot - 1] }

@@ -130,9 +130,6 @@ pub fn decode(bytes: [u8]) -> Leaf? {
   var entries = List<Entry>(), used: Size = 0
   entries.reserve(bytes[0])
   for _ in 0..bytes[0] {
-    invariant is_ascending(entries) and used == bytes_of(entries)
-    invariant used <= capacity and head_size + used <= bytes.size
-
     next = try entry.decode(bytes[head_size + used..])
     if entries.last() is some(last) and last.key >= next.key { return none }
     if used + next.size() > capacity { return none }

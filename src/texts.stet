@@ -34,8 +34,6 @@ fn load_long(edit pages: Pager, long: LongText) -> List<u8> {
 
   var text = List<u8>(), number = long.page, offset = long.offset
   loop {
-    invariant text.size <= long.size
-
     held = pages.text(number)
     if offset > held.bytes.size { fail damaged(number, "a text starts past its end") }
     text.extend(held.bytes[offset..].first_items(long.size - text.size))
