@@ -34,4 +34,4 @@ The spec is a short brief, so these were decided here.
   is kept outside the leaves, takes 24 there, and otherwise doesn't count in their fullness.
 - A shift evens the pages out, but a neighbor that has a run takes only what it must.
 - A run's cut that needs no new page counts as a shift in the report.
-- `report` and `check` take memory in proportion to the number of messages, under 100 bytes for each.
+- `report` and `check` take memory in proportion to the number of messages, up to about 100 bytes for each.

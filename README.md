@@ -48,14 +48,15 @@ in the middle. These are its figures for a million messages of 100 bytes, of whi
 ## What's proved
 - A leaf's messages are always in key order, with no key twice. No insert into a leaf, split or shift
   loses, repeats or reorders one.
-- When a run's split starts a new page, the page behind had no room for the new message. Telling a
-  run from scattered inserts is only tested.
+- A run's split cuts right at the new message, and moves the run on to another page only if the one
+  behind has no room for that message. Telling a run from scattered inserts is only tested.
 - A scattered insert adds a leaf only after a search for a shift has failed, and that search fails
   only if no shift to the left, the right or both would make room. Finding the neighbors is only
   tested.
 - Each part of a split is nonempty and fits its page, and a planned shift fits the room it was told of.
-- A commit syncs the new pages and the journal before it names the journal, and overwrites no old page
-  until then. The journal is only removed once the pages are synced.
+- A commit syncs the new pages and the journal before it names the journal, and copies nothing over
+  the old pages until then. The journal is only removed once the pages are synced. That a change
+  leaves the old pages alone before its commit is only tested, and so is recovery.
 - No bytes can make the decoder of a leaf, a branch or a text page panic.
 
 ## What's tested, or checked as it runs
