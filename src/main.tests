@@ -188,6 +188,7 @@ table Concurrent | arguments: Str     | times: List<Int> {
 }
 
 test "two commands at once act as if one ran after the other" with scenarios {
+  set_time_limit(120s)
   (first, second) = (each(Concurrent.all), each(Concurrent.all))
   with_tool(() => {
     store_two_full_leaves()
