@@ -37,6 +37,12 @@ pub fn open_to_read(folder: Path) -> PageFile {
 
 // Waits until nobody else is reading or writing. A new archive starts with `first_payloads`.
 pub fn open_to_write(folder: Path, first_payloads: [List<u8>]) -> PageFile {
+  // The last writer may have been killed between naming a file and syncing that name. A power cut
+  // could then take back its journal, or bring back the one before, so nothing is built on those
+  // names until they're synced.
+  claim before apply(_, _, _) { io.sync(folder) returned _ }
+  claim if succeeds { io.sync(folder) returned _ }
+
   io.make_folders(folder)
   lock = io.lock("{folder}/")
   if not io.exists(pages_path(folder)) {
@@ -45,7 +51,6 @@ pub fn open_to_write(folder: Path, first_payloads: [List<u8>]) -> PageFile {
     io.save_new(pages_path(folder), images)
   }
 
-  // The last writer may have been killed between naming a file and syncing that name.
   io.sync(folder)
   pages = io.open_to_write(pages_path(folder), create: false)
   if committed_journal(folder) is some(journal) { apply(folder, journal, pages) }

@@ -61,6 +61,45 @@ test "a power cut at any point leaves the old pages or the new ones" {
   expect contents() == seen and io.list_names("db") == ["pages"]
 }
 
+// Commits `before` as a change of its own. The removal of its journal isn't synced.
+fn commit_before() {
+  var file = begun()
+  for number in 1..3 { file.write(number, [before[number]]) }
+  file.commit([before[0]])
+}
+
+// More than the number of times that a writer changes the disk in these tests.
+const max_steps = 20
+
+// Runs `change`, and returns the disk as a kill after that many steps would have left it.
+fn disk_after_kill(steps: Int) -> FakeDisk {
+  commit_before()
+  Disk.snapshot_at = steps
+  change()
+  expect steps < max_steps or not Disk.has_snapshot()
+  Disk.at_snapshot()
+}
+
+test "what a writer finds after a kill is there for good" {
+  with Fs, Disk, FileInfo, FileControl = disk_after_kill(each(0..=max_steps)) {
+    found = contents()
+
+    // An import that's run again and finds all of its messages does no more than this.
+    _ = begun()
+    Disk.restart(each(0..16))
+    expect contents() == found
+  }
+}
+
+test "a power cut while recovering from a kill leaves the old pages or the new ones" {
+  with Fs, Disk, FileInfo, FileControl = disk_after_kill(each(0..=max_steps)) {
+    Disk.power_loss_after = each(0..12)
+    _ = begun() catch io.Error(_) {}
+    Disk.restart(each(0..6))
+    expect [before, after].has(contents())
+  }
+}
+
 // Leaves a change that's committed, but not yet copied into place.
 fn leave_journal() {
   var file = begun()
