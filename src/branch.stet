@@ -27,6 +27,11 @@ pub fn Branch.slot_for(self, wanted: Key) -> Size {
   @fences.partition_point(fence => fence <= wanted)
 }
 
+pub fn Branch.position_of(self, fence: Key) -> Size? {
+  slot = @slot_for(fence)
+  if @fences.get(slot - 1) == fence { slot - 1 } else { none }
+}
+
 // Hands `child` the keys from `fence` on, of those that the child before it had.
 pub fn Branch.insert(edit self, fence: Key, child: PageNumber) {
   slot = @slot_for(fence)

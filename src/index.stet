@@ -1,10 +1,9 @@
 // The branches of the tree, seen as a row of leaves with a fence between each two. So two leaves
 // are neighbors whether or not they have the same parent.
-import io
-import ./branch
+import ./branch { Branch }
 import ./key { Key }
 import ./leaf { Leaf }
-import ./page { Damaged, PageNumber, damaged }
+import ./page { PageNumber, damaged }
 import ./pager { Pager }
 
 // A leaf's page, and the keys that it's responsible for: from `low` up to, but not including,
@@ -20,26 +19,36 @@ pub fn locate(edit pages: Pager, wanted: Key) -> Spot {
 
   var spot = Spot { page: pages.header.root, low: key.lowest, high: none }
   for _ in 0..pages.header.height {
-    parent = pages.branch(spot.page)
-    slot = parent.slot_for(wanted)
-    if slot > 0 { spot.low = parent.fences[slot - 1] }
-    if slot < parent.fences.size { spot.high = parent.fences[slot] }
-    spot.page = parent.children[slot]
+    spot = pages.read_branch(spot.page, parent => step_down(spot, parent, wanted))
   }
 
   spot
 }
 
-// The leaf at a spot, to read. Since it's checked against its fences, a walk along the leaves can't
-// meet a key twice or out of order.
-pub fn leaf_at(edit pages: Pager, spot: Spot) -> edit Leaf fails io.Error | Damaged {
-  edit held = pages.leaf(spot.page)
+// The spot of the child that's responsible for `wanted`, of the branch that's at `spot`.
+fn step_down(spot: Spot, parent: Branch, wanted: Key) -> Spot {
+  slot = parent.slot_for(wanted)
+  Spot {
+    page: parent.children[slot],
+    low: if slot > 0 { parent.fences[slot - 1] } else { spot.low },
+    high: if slot < parent.fences.size { parent.fences[slot] } else { spot.high },
+  }
+}
+
+// Lends `use` the leaf at a spot. Since it's checked against its fences, a walk along the leaves
+// can't meet a key twice or out of order.
+pub fn read_leaf<T: Owned>(edit pages: Pager, spot: Spot, use: fn(Leaf) -> T) -> T {
+  pages.read_leaf(spot.page, held => {
+    check_leaf(spot, held)
+    use(held)
+  })
+}
+
+fn check_leaf(spot: Spot, held: Leaf) {
   if held.entries.size > 0
       and not (spot.covers(held.first_key()) and spot.covers(held.last_key())) {
     fail damaged(spot.page, "it has keys that belong elsewhere")
   }
-
-  held
 }
 
 pub fn left_of(edit pages: Pager, spot: Spot) -> Spot? {
@@ -50,16 +59,11 @@ pub fn right_of(edit pages: Pager, spot: Spot) -> Spot? { locate(edit pages, try
 
 // Moves the fence between two leaves. It has to stay between the fences on either side of it.
 pub fn move_fence(edit pages: Pager, from: Key, to: Key) {
-  var number = pages.header.root
-  for _ in 0..pages.header.height {
-    parent = pages.branch(number)
-    slot = parent.slot_for(from)
-    if parent.fences.get(slot - 1) == from {
-      pages.edit_branch(number).move_fence(slot - 1, to)
+  for number in branches_above(edit pages, from) {
+    if pages.read_branch(number, parent => parent.position_of(from)) is some(position) {
+      pages.edit_branch(number).move_fence(position, to)
       return
     }
-
-    number = parent.children[slot]
   }
 
   panic("a fence that `locate` gave is on the path to its key")
@@ -86,8 +90,7 @@ fn branches_above(edit pages: Pager, wanted: Key) -> List<PageNumber> {
   var path = List<PageNumber>(), number = pages.header.root
   for _ in 0..pages.header.height {
     path.push(number)
-    parent = pages.branch(number)
-    number = parent.children[parent.slot_for(wanted)]
+    number = pages.read_branch(number, parent => parent.children[parent.slot_for(wanted)])
   }
 
   path

@@ -21,14 +21,19 @@ pub fn make_room(edit pages: Pager, own: Spot, insertion: Insertion) {
 // Large messages fill the first leaf before there are enough of them for a run. That leaf has no
 // neighbors and has to split anyway, so there it's enough that all of them are one trail.
 fn run_of(edit pages: Pager, own: Spot, trail: Trail) -> Direction? {
-  is_whole_tree = pages.header.height == 0 and trail.length == pages.leaf(own.page).entries.size
+  is_whole_tree = pages.header.height == 0
+    and pages.read_leaf(own.page, held => held.entries.size == trail.length)
   if is_whole_tree { trail.direction } else { trail.as_run() }
 }
 
 fn cut_for_run(edit pages: Pager, row: Row, at: Size, direction: Direction) {
   Row { left, own, right } = row
   (to_left, to_right) = (neighbor_at(edit pages, left), neighbor_at(edit pages, right))
-  if shifting.plan_for_run(pages.leaf(own.page), at, direction, to_left, to_right) is some(shift) {
+  planned = index.read_leaf(edit pages, own, held => {
+    shifting.plan_for_run(held, at, direction, to_left, to_right)
+  })
+
+  if planned is some(shift) {
     shift_sideways(edit pages, row, shift)
     return
   }
@@ -47,7 +52,8 @@ fn shift_or_split(edit pages: Pager, row: Row) {
 
   Row { left, own, right } = row
   (to_left, to_right) = (neighbor_at(edit pages, left), neighbor_at(edit pages, right))
-  if shifting.plan(pages.leaf(own.page), to_left, to_right) is some(shift) {
+  planned = index.read_leaf(edit pages, own, held => shifting.plan(held, to_left, to_right))
+  if planned is some(shift) {
     shift_sideways(edit pages, row, shift)
   } else if right is some(upper) {
     split_in_three(edit pages, own, upper)
@@ -62,7 +68,7 @@ fn shift_or_split(edit pages: Pager, row: Row) {
 
 fn neighbor_at(edit pages: Pager, spot: Spot?) -> Neighbor {
   found = spot else return shifting.no_neighbor
-  shifting.neighbor(index.leaf_at(edit pages, found))
+  index.read_leaf(edit pages, found, shifting.neighbor)
 }
 
 fn shift_sideways(edit pages: Pager, row: Row, shift: Shift) {
@@ -101,7 +107,7 @@ fn split_in_three(edit pages: Pager, left: Spot, right: Spot) {
 
 // Gives a page of its own to a leaf that was split off the one at `lower`.
 fn add_after(edit pages: Pager, lower: Spot, take new: Leaf) {
-  fence = leaf.fence_between(pages.leaf(lower.page), new)
+  fence = pages.read_leaf(lower.page, held => leaf.fence_between(held, new))
   index.add_leaf(edit pages, fence, pages.add(:leaf(new)))
 }
 

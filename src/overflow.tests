@@ -87,7 +87,10 @@ fn sizes_around(edit pages: Pager, new: Key, size: TextSize) -> (List<Int>, Int)
   var sizes: List<(Key, Int)> = [(new, overhead + size)], leaf_count = 0
   for spot in [index.left_of(edit pages, own), own, index.right_of(edit pages, own)] {
     found = spot else continue
-    sizes.append(pages.leaf(found.page).entries.map(entry => (entry.key, Int(entry.size()))))
+    pages.read_leaf(found.page, held => {
+      sizes.append(held.entries.map(entry => (entry.key, Int(entry.size()))))
+    })
+
     leaf_count += 1
   }
 

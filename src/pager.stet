@@ -129,11 +129,15 @@ pub fn Pager.is_leaf(edit self, number: PageNumber) -> Bool {
   @node(number, will_edit: false) is :leaf(_)
 }
 
-// `leaf`, `branch` and `text` are only for reading. A change is saved if it's made through the
-// matching `edit_` call.
-pub fn Pager.leaf(edit self, number: PageNumber) -> edit Leaf fails io.Error | Damaged {
-  :leaf(held) = edit @node(number, will_edit: false) else fail damaged(number, "it isn't a leaf")
-  held
+// A `read_` call lends its page to `use`, which can't change it. So every change is made through an
+// `edit_` call, which marks the page to be saved.
+pub fn Pager.read_leaf<T: Owned, E>(
+  edit self,
+  number: PageNumber,
+  use: fn(Leaf) -> T fails E,
+) -> T {
+  :leaf(held) = @node(number, will_edit: false) else fail damaged(number, "it isn't a leaf")
+  use(held)
 }
 
 pub fn Pager.edit_leaf(edit self, number: PageNumber) -> edit Leaf fails io.Error | Damaged {
@@ -141,10 +145,13 @@ pub fn Pager.edit_leaf(edit self, number: PageNumber) -> edit Leaf fails io.Erro
   held
 }
 
-pub fn Pager.branch(edit self, number: PageNumber) -> edit Branch fails io.Error | Damaged {
-  :branch(held) =
-    edit @node(number, will_edit: false) else fail damaged(number, "it isn't a branch")
-  held
+pub fn Pager.read_branch<T: Owned, E>(
+  edit self,
+  number: PageNumber,
+  use: fn(Branch) -> T fails E,
+) -> T {
+  :branch(held) = @node(number, will_edit: false) else fail damaged(number, "it isn't a branch")
+  use(held)
 }
 
 pub fn Pager.edit_branch(edit self, number: PageNumber) -> edit Branch fails io.Error | Damaged {
@@ -152,9 +159,13 @@ pub fn Pager.edit_branch(edit self, number: PageNumber) -> edit Branch fails io.
   held
 }
 
-pub fn Pager.text(edit self, number: PageNumber) -> edit TextPage fails io.Error | Damaged {
-  :text(held) = edit @node(number, will_edit: false) else fail damaged(number, "it isn't text")
-  held
+pub fn Pager.read_text<T: Owned, E>(
+  edit self,
+  number: PageNumber,
+  use: fn(TextPage) -> T fails E,
+) -> T {
+  :text(held) = @node(number, will_edit: false) else fail damaged(number, "it isn't text")
+  use(held)
 }
 
 pub fn Pager.edit_text(edit self, number: PageNumber) -> edit TextPage fails io.Error | Damaged {

@@ -18,8 +18,8 @@ fn add_leaves(edit pager: Pager) {
 test "changes are kept, whatever the size of the cache" {
   change("db", each(0, 3, 100), add_leaves)
   var pager = open_to_read("db")
-  expect times_in(pager.leaf(1)) == List.filled_by(10, i => i + 2)
-  for number in 2..12 { expect times_in(pager.leaf(number)) == [number] }
+  expect pager.read_leaf(1, times_in) == List.filled_by(10, i => i + 2)
+  for number in 2..12 { expect pager.read_leaf(number, times_in) == [number] }
 }
 
 test "a change that fails leaves the file as it was" {
@@ -36,7 +36,8 @@ test "a change that fails leaves the file as it was" {
 test "a pointer to the wrong kind of page, or to none, is damage" {
   change("db", edits: (edit _pager) => {})
   var pager = open_to_read("db")
-  expect pager.branch(1) fails Damaged { page: 1, .. }
-  expect pager.leaf(0) fails Damaged { page: 0, .. }
-  expect pager.leaf(2) fails Damaged { page: 2, .. }
+  expect pager.read_branch(1, _ => {}) fails Damaged { page: 1, .. }
+  expect pager.read_text(1, _ => {}) fails Damaged { page: 1, .. }
+  expect pager.read_leaf(0, times_in) fails Damaged { page: 0, .. }
+  expect pager.read_leaf(2, times_in) fails Damaged { page: 2, .. }
 }

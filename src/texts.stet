@@ -8,7 +8,8 @@ pub fn store(edit pages: Pager, text: [u8]) -> Body {
   if text.size <= entry.max_short_text { return :short(copy text) }
 
   var tail = pages.header.last_text_page else pages.add(:text(TextPage {}))
-  start = LongText { page: tail, offset: pages.text(tail).bytes.size, size: text.size }
+  offset = pages.read_text(tail, held => held.bytes.size)
+  start = LongText { page: tail, offset, size: text.size }
   var stored = pages.edit_text(tail).fill(text)
   while stored < text.size {
     next = pages.add(:text(TextPage {}))
@@ -34,13 +35,16 @@ fn load_long(edit pages: Pager, long: LongText) -> List<u8> {
 
   var text = List<u8>(), number = long.page, offset = long.offset
   loop {
-    held = pages.text(number)
-    if offset > held.bytes.size { fail damaged(number, "a text starts past its end") }
-    text.extend(held.bytes[offset..].first_items(long.size - text.size))
+    following = pages.read_text(number, held => {
+      if offset > held.bytes.size { fail damaged(number, "a text starts past its end") }
+      text.extend(held.bytes[offset..].first_items(long.size - text.size))
+      held.next
+    })
+
     if text.size == long.size { return text }
 
     // The chain only leads forward, so a damaged one can't go in circles.
-    next = held.next else fail damaged(number, "a text is cut short")
+    next = following else fail damaged(number, "a text is cut short")
     if next <= number { fail damaged(number, "its next page comes before it") }
     (number, offset) = (next, 0)
     pages.trim()

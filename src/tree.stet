@@ -15,8 +15,8 @@ pub data Conflict { key: Key }
 pub fn insert(edit pages: Pager, new: Key, text: [u8]) -> Outcome {
   pages.trim()
   spot = index.locate(edit pages, new)
-  if index.leaf_at(edit pages, spot).get(new) is some(existing) {
-    if texts.load(edit pages, existing.body) != text { fail Conflict { key: new } }
+  if index.read_leaf(edit pages, spot, held => held.get(new)?.body) is some(existing) {
+    if texts.load(edit pages, existing) != text { fail Conflict { key: new } }
     return :repeat
   }
 
@@ -47,7 +47,7 @@ pub fn each_leaf<E>(
   while from <= last {
     pages.trim()
     spot = index.locate(edit pages, from)
-    held = copy index.leaf_at(edit pages, spot)
+    held = index.read_leaf(edit pages, spot, found => found)
     visit(edit pages, spot, held)
     from = spot.high else return
   }

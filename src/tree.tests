@@ -80,7 +80,7 @@ test "scans agree with a plain map" (bursts: Bursts, seed: u64, from: Small, tim
 test "a leaf that has another's keys is damage" {
   store_all(List.filled_by(12, i => (at(1, i), List.filled(990, u8('x')))))
   pager.change("db", edits: (edit pages) => {
-    first = copy pages.leaf(1)
+    first = pages.read_leaf(1, held => held)
     pages.edit_leaf(2) = first
     pages.header.message_count += 1
   })
