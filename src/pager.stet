@@ -58,6 +58,7 @@ pub type Pager {
   file: PageFile,
   cache_pages: Size,
   cache: Lru<PageNumber, Cached> = Lru.new(max_entries: Int.max_value(), max_weight: 0),
+  has_edits: Bool = false,  // to any page, even one that has left the cache since
 }
 
 pub fn open_to_read(folder: Path) -> Pager {
@@ -81,8 +82,7 @@ pub fn change<E>(
     fail failure
   }
 
-  // Every insert is counted in the header.
-  if pager.header != committed { pager.commit() }
+  if pager.has_edits or pager.header != committed { pager.commit() }
 }
 
 fn Pager.commit(take self) {
@@ -113,7 +113,7 @@ fn Pager.node(edit self, number: PageNumber, will_edit: Bool) -> edit Node
     fails io.Error | Damaged {
   index = @cache.find_index(number) else @load(number)
   edit cached = @cache.value(index)
-  if will_edit { cached.is_dirty = true }
+  if will_edit { (cached.is_dirty, @has_edits) = (true, true) }
   cached.node
 }
 

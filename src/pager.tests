@@ -22,6 +22,23 @@ test "changes are kept, whatever the size of the cache" {
   for number in 2..12 { expect pager.read_leaf(number, times_in) == [number] }
 }
 
+test "an edit is saved even if the header stays as it was" {
+  change("db", each(0, 100), (edit pager) => {
+    _ = pager.edit_leaf(1).insert(entry_of(7, 50))
+    pager.trim()
+  })
+
+  var pager = open_to_read("db")
+  expect pager.read_leaf(1, times_in) == [7]
+}
+
+test "a change that only reads writes nothing" {
+  change("db", edits: (edit _pager) => {})
+  writes = Disk.write_at.calls.size
+  change("db", edits: (edit pager) => { _ = pager.read_leaf(1, times_in) })
+  expect Disk.write_at.calls.size == writes
+}
+
 test "a change that fails leaves the file as it was" {
   change("db", edits: (edit _pager) => {})
   before = io.read("db/pages")

@@ -10,10 +10,7 @@ test "texts read back, each stored by a change of its own" {
   sizes = [0, 990, full, 991, full - 991, 2 * full + 1, 1000, 100_000]
   var bodies = List<Body>()
   for size in sizes {
-    pager.change("db", 2, (edit pages) => {
-      bodies.push(store(edit pages, text_of(size)))
-      pages.header.message_count += 1
-    })
+    pager.change("db", 2, (edit pages) => bodies.push(store(edit pages, text_of(size))))
   }
 
   var pages = pager.open_to_read("db")

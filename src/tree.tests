@@ -82,7 +82,6 @@ test "a leaf that has another's keys is damage" {
   pager.change("db", edits: (edit pages) => {
     first = pages.read_leaf(1, held => held)
     pages.edit_leaf(2) = first
-    pages.header.message_count += 1
   })
 
   expect scanned() fails Damaged { page: 2, .. }
