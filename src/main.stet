@@ -6,9 +6,41 @@ import ./audit
 import ./key { Key }
 import ./lines
 import ./page
+import ./page_file { PageFile }
 import ./pager
 import ./report
 import ./tree
+
+// Only these change an archive's files, and each has claims about when it may.
+claim never uses files except [
+  files.read,
+  page_file.open_to_read,
+  page_file.open_to_write,
+  PageFile.begin,
+  PageFile.write,
+  PageFile.discard,
+  PageFile.commit,
+]
+
+claim never uses page_file.open_to_write except [pager.change]
+claim never uses io.rename except [PageFile.commit]
+
+// Those claims are about `write_at` and `resize`, and nothing else changes an existing file's
+// bytes.
+claim never uses files except [
+  files.read,
+  io.lock,
+  io.make_folders,
+  io.save_new,
+  io.open_to_write,
+  io.create_new,
+  io.sync,
+  io.rename,
+  io.remove,
+  io.File.write_at,
+  io.File.resize,
+  io.File.sync,
+]
 
 // Keeps a chat archive in a folder. A line of input or output is CONVERSATION, TIME and TEXT, with
 // tabs between them.

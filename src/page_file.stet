@@ -22,6 +22,25 @@ pub type PageFile {
   journal: Journal?,  // a reader's is committed, and a writer's is the one that it's drafting
   fresh_from: PageNumber? = none,  // the first page that no commit refers to, once a change begins
 }
+  claim if @fresh_from is not none and @journal is some(draft) { is_draft(@folder, draft.file) }
+
+  // Until its commit, a change neither overwrites a committed page nor cuts one off.
+  claim every method except [begin] { @fresh_from == old @fresh_from }
+  claim every method except [begin] {
+    before io.File.write_at(file, at, _) {
+      is_draft(old @folder, file) or is_past_committed(old @fresh_from, at)
+    }
+  }
+
+  claim every method except [begin] {
+    before io.File.resize(_, size) { is_past_committed(old @fresh_from, size) }
+  }
+
+spec fn is_draft(folder: Path, file: io.File) -> Bool { file.name == draft_path(folder).display() }
+
+spec fn is_past_committed(fresh_from: PageNumber?, at: Int) -> Bool {
+  fresh_from is some(first) and at >= first * page.size
+}
 
 fn pages_path(folder: Path) -> Path { "{folder}/pages" }
 fn journal_path(folder: Path) -> Path { "{folder}/journal" }
@@ -42,6 +61,10 @@ pub fn open_to_write(folder: Path, first_payloads: [List<u8>]) -> PageFile {
   // names until they're synced.
   claim before apply(_, _, _) { io.sync(folder) returned _ }
   claim if succeeds { io.sync(folder) returned _ }
+
+  // It only writes over pages to finish a change that was committed.
+  claim before io.File.write_at(_, _, _) { committed_journal(folder) returned some(_) }
+  claim io.File.resize never called
 
   io.make_folders(folder)
   lock = io.lock("{folder}/")
@@ -107,6 +130,11 @@ pub fn PageFile.read<T: Owned, E>(self, number: PageNumber, use: fn([u8]) -> T f
 
 // Starts a change to an archive that has `page_count` committed pages.
 pub fn PageFile.begin(edit self, page_count: PageNumber) {
+  require @fresh_from is none and @journal is none
+  claim if succeeds { @fresh_from == page_count }
+  claim before io.File.resize(_, size) { size >= page_count * page.size }
+  claim io.File.write_at never called
+
   if @pages.size() < page_count * page.size {
     fail damaged(page_count - 1, "it's past the end of the file")
   }
@@ -136,6 +164,8 @@ pub fn PageFile.write(edit self, number: PageNumber, payload: [u8]) {
 }
 
 fn PageFile.write_to_draft(edit self, number: PageNumber, payload: [u8]) {
+  require @fresh_from is not none
+
   if @journal is none {
     @journal = Journal { file: io.create_new(draft_path(@folder), replacing: pages_path(@folder)) }
   }
@@ -148,6 +178,13 @@ fn PageFile.write_to_draft(edit self, number: PageNumber, payload: [u8]) {
 
 // Ends the change with a new page 0, and makes it durable.
 pub fn PageFile.commit(take self, first_payload: [u8]) {
+  claim before io.File.write_at(file, _, _) {
+    is_draft(@folder, file) or io.rename(durable: true) returned _
+  }
+
+  claim io.File.resize never called
+  claim if succeeds { io.rename(durable: true) returned _ }
+
   @write_to_draft(0, first_payload)
   draft = @journal.take() else panic("page 0 is in it")
   publish(@folder, draft, @pages)

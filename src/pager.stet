@@ -72,6 +72,11 @@ pub fn change<E>(
   cache_pages: Size = writer_cache_pages,
   edits: fn(edit Pager) fails E,
 ) {
+  // The pages that the file keeps safe are those that the committed header counts.
+  claim before PageFile.begin(_, page_count) {
+    last header.decode returned found and page_count == found.page_count
+  }
+
   var file = page_file.open_to_write(folder, [Header {}.encode(), Node.leaf(leaf.empty()).encode()])
   committed = file.read(0, header.decode)
   file.begin(committed.page_count)

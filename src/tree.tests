@@ -1,5 +1,7 @@
+import io
 import random
 import system { FakeDisk }
+import ./audit
 import ./page { Damaged }
 import ./samples { at }
 
@@ -85,4 +87,58 @@ test "a leaf that has another's keys is damage" {
   })
 
   expect scanned() fails Damaged { page: 2, .. }
+}
+
+fn wide(times: [Int]) -> List<Message> {
+  times.map(time => (at(1, time), List.filled(990, u8.wrap(time))))
+}
+
+// Two full leaves, and the start of a text page.
+const committed: List<Message> =
+  wide(List.filled_by(8, i => 10 * i)) + [(at(0, 0), List.filled(1000, u8('y')))]
+
+// These shift entries, turn two leaves into three and go on in that text page.
+const pending: List<Message> = wide([15, 55, 5, 35]) + [(at(0, 1), List.filled(5000, u8('z')))]
+
+fn in_order(messages: [Message]) -> List<Message> { messages.sorted_by(message => message.0) }
+
+// The commands' cache is too large for their tests to fill. With none, each page that's changed is
+// written before the next insert.
+test "a change that outgrows the cache leaves the committed pages alone until its commit" {
+  store_all(committed)
+  before = io.read("db/pages")
+  pager.change("db", 0, (edit pages) => {
+    for (new, text) in pending {
+      _ = insert(edit pages, new, text)
+      pages.trim()
+      expect io.read("db/pages").starts_with(before) and io.exists("db/journal.new")
+    }
+
+    expect pages.header.tally.three_way_splits > 0 and pages.header.tally.shifts > 0
+  })
+
+  expect scanned() == in_order(committed + pending)
+}
+
+test "a power cut in such a change stores all of its messages or none" {
+  store_all(committed)
+  steps = each(0..=50)
+  Disk.power_loss_after = steps
+  is_acknowledged = {
+    store_all(pending, cache_pages: 0)
+    true
+  } catch io.Error(_) {
+    false
+  }
+
+  expect is_acknowledged or steps < 50
+  Disk.restart(each(0..4))
+  seen = scanned()
+  expect seen == in_order(committed + pending)
+    or (seen == in_order(committed) and not is_acknowledged)
+
+  store_all(pending)
+  expect scanned() == in_order(committed + pending)
+  var pages = pager.open_to_read("db")
+  audit.check(edit pages)
 }
