@@ -11,6 +11,7 @@ pub const max_fences = (page.payload_size - 1 - head_size) / pair_size
 // `children[i]` has the keys from `fences[i - 1]` up to, but not including, `fences[i]`.
 pub type Branch { pub readonly fences: List<Key>, pub readonly children: List<PageNumber> }
   claim @children.size == @fences.size + 1
+  claim every i in 1..@fences.size { @fences[i - 1] < @fences[i] }
 
 pub fn above(left: PageNumber, fence: Key, right: PageNumber) -> Branch {
   Branch { fences: [fence], children: [left, right] }
@@ -21,25 +22,45 @@ pub fn Branch.fits(self) -> Bool { @fences.size <= max_fences }
 // The position of the child that's responsible for `wanted`.
 pub fn Branch.slot_for(self, wanted: Key) -> Size {
   claim result <= @fences.size
-  claim if result > 0 { @fences[result - 1] <= wanted }
-  claim if result < @fences.size { wanted < @fences[result] }
+  claim every position, fence in @fences { (fence <= wanted) == (position < result) }
 
   @fences.partition_point(fence => fence <= wanted)
 }
 
 pub fn Branch.position_of(self, fence: Key) -> Size? {
+  claim if result is some(position) {
+    @fences.get(position) == fence
+  } else {
+    not @fences.has(fence)
+  }
+
   slot = @slot_for(fence)
   if @fences.get(slot - 1) == fence { slot - 1 } else { none }
 }
 
 // Hands `child` the keys from `fence` on, of those that the child before it had.
 pub fn Branch.insert(edit self, fence: Key, child: PageNumber) {
+  require @position_of(fence) is none
+  claim @fences
+    == (old @fences)[..old @slot_for(fence)] + [fence] + (old @fences)[old @slot_for(fence)..]
+  claim @children
+    == (old @children)[..old @slot_for(fence) + 1]
+      + [child]
+      + (old @children)[old @slot_for(fence) + 1..]
+
   slot = @slot_for(fence)
   @fences.insert(slot, fence)
   @children.insert(slot + 1, child)
 }
 
-pub fn Branch.move_fence(edit self, position: Size, to: Key) { @fences[position] = to }
+pub fn Branch.move_fence(edit self, position: Size, to: Key) {
+  require position < @fences.size
+  require position == 0 or @fences[position - 1] < to
+  require position == @fences.size - 1 or to < @fences[position + 1]
+  claim @fences == (old @fences).with_item_at(position, to) and @children == old @children
+
+  @fences[position] = to
+}
 
 // Removes the upper half, and returns it with the fence in front of it.
 pub fn Branch.split(edit self) -> (Key, Branch) {

@@ -26,3 +26,17 @@ test "a split passes the middle fence up" {
   (fence, upper) = lower.split()
   expect fence == at(1, 30) and lower.children == [0, 1, 2] and upper.children == [3, 4, 5]
 }
+
+test "a fence can move up to the ones beside it" {
+  var held = with_fences(3)
+  time = each(11, 29)
+  held.move_fence(1, at(1, time))
+  expect held.fences == [at(1, 10), at(1, time), at(1, 30)]
+}
+
+test "fences that are out of order are refused" {
+  var out = List<u8>()
+  with_fences(2).encode_to(edit out)
+  out[head_size + 8] = each(20, 21)  // This is the low byte of the first fence's time.
+  expect decode(out) is none
+}
