@@ -27,6 +27,18 @@ pub fn locate(edit pages: Pager, wanted: Key) -> Spot {
 
 // The spot of the child that's responsible for `wanted`, of the branch that's at `spot`.
 fn step_down(spot: Spot, parent: Branch, wanted: Key) -> Spot {
+  // A child is only responsible for keys that its parent is.
+  claim if succeeds {
+    every other: Key { not result.covers(other) or spot.covers(other) }
+  }
+
+  // An outdated branch has a sound checksum, and could make a walk along the leaves skip some.
+  if parent.fences.first() is some(first)
+      and parent.fences.last() is some(last)
+      and not (spot.low < first and spot.covers(last)) {
+    fail damaged(spot.page, "it has fences that belong elsewhere")
+  }
+
   slot = parent.slot_for(wanted)
   Spot {
     page: parent.children[slot],
@@ -45,6 +57,8 @@ pub fn read_leaf<T: Owned>(edit pages: Pager, spot: Spot, use: fn(Leaf) -> T) ->
 }
 
 fn check_leaf(spot: Spot, held: Leaf) {
+  claim succeeds == every found in held.entries { spot.covers(found.key) }
+
   if held.entries.size > 0
       and not (spot.covers(held.first_key()) and spot.covers(held.last_key())) {
     fail damaged(spot.page, "it has keys that belong elsewhere")
@@ -59,6 +73,12 @@ pub fn right_of(edit pages: Pager, spot: Spot) -> Spot? { locate(edit pages, try
 
 // Moves the fence between two leaves. It has to stay between the fences on either side of it.
 pub fn move_fence(edit pages: Pager, from: Key, to: Key) {
+  // The fences on either side may be in other branches, which `Branch.move_fence` can't see.
+  target = locate(edit pages, to)
+  if target.low != from and (target.high != from or target.low == to) {
+    panic("a fence stays between those beside it")
+  }
+
   for number in branches_above(edit pages, from) {
     if pages.read_branch(number, parent => parent.position_of(from)) is some(position) {
       pages.edit_branch(number).move_fence(position, to)

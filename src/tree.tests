@@ -2,6 +2,7 @@ import io
 import random
 import system { FakeDisk }
 import ./audit
+import ./branch
 import ./page { Damaged }
 import ./samples { at }
 
@@ -87,6 +88,19 @@ test "a leaf that has another's keys is damage" {
   })
 
   expect scanned() fails Damaged { page: 2, .. }
+}
+
+// A disk may say that it has written a page, and keep the old one.
+test "a branch whose split was lost is damage, and no scan passes over it" {
+  per_branch = 4 * (branch.max_fences + 1)
+  store_all(wide(List.filled_by(per_branch, i => 2 * i)))
+  (old_root, old_contents) = (pager.open_to_read("db").header.root, io.read("db/pages"))
+
+  // This adds a leaf in the middle, so the fence that rises to the new root is new too.
+  store_all(wide([per_branch - 5]))
+  start = old_root * page.size
+  io.open_to_write("db/pages").write_at(start, old_contents[start..start + page.size])
+  expect scanned() fails Damaged { page: old_root, .. }
 }
 
 fn wide(times: [Int]) -> List<Message> {
