@@ -33,6 +33,9 @@ pub fn Leaf.fits(self) -> Bool { @used <= capacity }
 
 // The position of the first entry whose key is `wanted` or above.
 pub fn Leaf.position_of(self, wanted: Key) -> Size {
+  claim result <= @entries.size
+  claim every position, each in @entries { (each.key < wanted) == (position < result) }
+
   @entries.partition_point(each => each.key < wanted)
 }
 

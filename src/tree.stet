@@ -36,18 +36,22 @@ pub fn insert(edit pages: Pager, new: Key, text: [u8]) -> Outcome {
   :stored
 }
 
-// Calls `visit` with each leaf that may have keys from `first` to `last`, in order.
-pub fn each_leaf<E>(
-  edit pages: Pager,
-  first: Key = key.lowest,
-  last: Key = key.highest,
-  visit: fn(edit Pager, Spot, Leaf) fails E,
-) {
-  var from = first
-  while from <= last {
-    pages.trim()
-    spot = index.locate(edit pages, from)
-    held = index.read_leaf(edit pages, spot, found => found)
+// One step of a walk along the leaves: the leaf that's responsible for `wanted`.
+fn leaf_for(edit pages: Pager, wanted: Key) -> (Spot, Leaf) {
+  claim if succeeds {
+    result.0.covers(wanted) and every found in result.1.entries { result.0.covers(found.key) }
+  }
+
+  pages.trim()
+  spot = index.locate(edit pages, wanted)
+  (spot, index.read_leaf(edit pages, spot, held => held))
+}
+
+// Calls `visit` with each leaf, in order.
+pub fn each_leaf<E>(edit pages: Pager, visit: fn(edit Pager, Spot, Leaf) fails E) {
+  var from = key.lowest
+  loop {
+    (spot, held) = leaf_for(edit pages, from)
     visit(edit pages, spot, held)
     from = spot.high else return
   }
@@ -55,13 +59,67 @@ pub fn each_leaf<E>(
 
 // Calls `visit` with each message whose key is from `first` to `last`, in order.
 pub fn scan<E>(edit pages: Pager, first: Key, last: Key, visit: fn(Key, [u8]) fails E) {
-  each_leaf(edit pages, first, last, (edit open, _, held) => {
-    for found in held.entries[held.position_of(first)..] {
-      if found.key > last { break }
-      match found.body {
-        :short(text) => visit(found.key, text)
-        :long(_) => visit(found.key, texts.load(edit open, found.body))
-      }
+  // Whatever the pages hold, no key is visited twice, out of order or outside the range.
+  claim before deliver(_, found, _) {
+    first <= found.key <= last
+      and every deliver(_, earlier, _) returned _ { earlier.key < found.key }
+  }
+
+  // It makes no message up.
+  claim before deliver(_, found, _) { last leaf_for returned (_, held) and held.entries.has(found) }
+
+  // It passes over none in the leaf that's responsible for it.
+  claim if succeeds {
+    every wanted: Key {
+      if first <= wanted <= last { was_covered(wanted) }
     }
-  })
+  }
+
+  var from = first
+  while from <= last {
+    invariant first <= from and every deliver(_, earlier, _) returned _ { earlier.key < from }
+    invariant every wanted: Key {
+      if first <= wanted < from and wanted <= last { was_covered(wanted) }
+    }
+
+    (spot, held) = leaf_for(edit pages, from)
+    start = held.position_of(from)
+    for position in start..held.entries.size {
+      invariant every done in start..position { was_visited(held.entries[done].key) }
+
+      found = held.entries[position]
+      if found.key > last { break }
+      deliver(edit pages, found, visit)
+    }
+
+    prove every found in held.entries {
+      if from <= found.key <= last { was_visited(found.key) }
+    }
+
+    prove every wanted: Key {
+      if from <= wanted <= last and spot.covers(wanted) { was_covered(wanted) }
+    }
+
+    from = spot.high else return
+  }
+}
+
+spec fn was_visited(wanted: Key) -> Bool {
+  any deliver(_, found, _) returned _ { found.key == wanted }
+}
+
+// The key's leaf has been read, and its message has been visited if it has one there.
+spec fn was_covered(wanted: Key) -> Bool {
+  any leaf_for(_, _) returned (spot, held) {
+    spot.covers(wanted)
+      and (was_visited(wanted) or every found in held.entries { found.key != wanted })
+  }
+}
+
+// A scan only calls `visit` through this, since a claim can't name a parameter's calls.
+fn deliver<E>(edit pages: Pager, found: Entry, visit: fn(Key, [u8]) fails E) {
+  match found.body {
+    :short(text) => visit(found.key, text)
+    :long(_) => visit(found.key, texts.load(edit pages, found.body))
+  }
 }
