@@ -1,6 +1,6 @@
 // A branch page: the pages below it, and the fences between them.
 import ./key { Key }
-import ./page { PageNumber }
+import ./page { PageNumber, stored_number }
 
 // The payload has the page's kind, the number of fences and the first child. Then each fence is
 // followed by the child that starts there.
@@ -73,12 +73,53 @@ pub fn Branch.split(edit self) -> (Key, Branch) {
   (@fences.remove(kept), upper)
 }
 
+pub spec fn stored(written: Branch) -> [u8] {
+  claim result.size == head_size + written.fences.size * pair_size
+
+  stored_up_to(written, written.fences.size)
+}
+
+// The start of a branch, as far as the child after its first `count` fences.
+spec fn stored_up_to(written: Branch, count: Int) -> [u8] {
+  require 0 <= count <= written.fences.size
+  claim result.size == head_size + count * pair_size
+
+  child = stored_number(written.children[count])
+  if count == 0 { return [u8.wrap(written.fences.size)] + child }
+  stored_up_to(written, count - 1) + key.stored(written.fences[count - 1]) + child
+}
+
+// Says where the decoder will find each part.
+proof fn has_each_part(bytes: [u8], written: Branch, count: Int) {
+  require 0 <= count <= written.fences.size, bytes.starts_with(stored_up_to(written, count))
+  decreases count
+  claim has_parts(bytes, written, count)
+
+  if count > 0 { has_each_part(bytes, written, count - 1) }
+}
+
+spec fn has_parts(bytes: [u8], written: Branch, count: Int) -> Bool {
+  require 0 <= count <= written.fences.size
+
+  bytes.size >= head_size
+    and bytes[0] == u8.wrap(written.fences.size)
+    and appears_at(bytes, stored_number(written.children[0]), 1)
+    and every position in 0..count {
+      at = head_size + position * pair_size
+      appears_at(bytes, key.stored(written.fences[position]), at)
+        and appears_at(bytes, stored_number(written.children[position + 1]), at + key.stored_size)
+    }
+}
+
 pub fn Branch.encode_to(self, edit out: List<u8>) {
   require @fits()
+  claim out == old out + stored(self)
 
   out.push(u8(@fences.size))
   out.put_le_i64(@children[0])
   for position, fence in @fences {
+    invariant out == old out + stored_up_to(self, position)
+
     fence.encode_to(edit out)
     out.put_le_i64(@children[position + 1])
   }
@@ -86,9 +127,26 @@ pub fn Branch.encode_to(self, edit out: List<u8>) {
 
 pub fn decode(bytes: [u8]) -> Branch? {
   claim never panics
+  claim every written: Branch {
+    if written.fits() and bytes.starts_with(stored(written)) { result == written }
+  }
+
+  prove every written: Branch {
+    if bytes.starts_with(stored(written)) { has_parts(bytes, written, written.fences.size) }
+  } by {
+    has_each_part(bytes, written, written.fences.size)
+  }
 
   var fences = List<Key>(), children: List<PageNumber> = [try page.number_at(bytes, 1)]
   for position in 0..Int(bytes[0]) {
+    invariant every written: Branch {
+      if written.fits() and bytes.starts_with(stored(written)) {
+        bytes[0] == written.fences.size
+          and fences == written.fences[..position]
+          and children == written.children[..position + 1]
+      }
+    }
+
     at = head_size + position * pair_size
     fence = try key.decode_at(bytes, at)
     if fences.last() is some(last) and last >= fence { return none }

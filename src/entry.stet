@@ -1,6 +1,6 @@
 // One message, as a leaf holds it.
 import ./key { Key }
-import ./page { PageNumber }
+import ./page { PageNumber, stored_number }
 
 // A quarter of a leaf. With entries no larger, two full leaves and one more entry always fit in
 // three.
@@ -34,7 +34,31 @@ pub fn Entry.size(self) -> EntrySize {
   }
 }
 
+pub spec fn stored(written: Entry) -> List<u8> {
+  claim result.size == written.size()
+
+  key.stored(written.key)
+    + stored_number(written.arrival)
+    + stored_length(written.body).le_bytes()
+    + stored_body(written.body)
+}
+
+spec fn stored_length(body: Body) -> u16 {
+  match body {
+    :short(text) => u16(text.size)
+    :long(_) => long_marker
+  }
+}
+
+spec fn stored_body(body: Body) -> [u8] {
+  match body {
+    :short(text) => text
+    :long(long) => stored_number(long.page) + stored_number(long.offset) + stored_number(long.size)
+  }
+}
+
 pub fn Entry.encode_to(self, edit out: List<u8>) {
+  claim out == old out + stored(self)
   claim out.size == old out.size + @size()
 
   @key.encode_to(edit out)
@@ -56,6 +80,9 @@ pub fn Entry.encode_to(self, edit out: List<u8>) {
 // Reads the entry that `bytes` starts with.
 pub fn decode(bytes: [u8]) -> Entry? {
   claim if result is some(entry) { entry.size() <= bytes.size }
+  claim every written: Entry {
+    if bytes.starts_with(stored(written)) { result == written }
+  }
 
   length = try bytes.le16(head_size - 2)
   Entry {
@@ -66,6 +93,10 @@ pub fn decode(bytes: [u8]) -> Entry? {
 }
 
 fn decode_body(length: u16, bytes: [u8]) -> Body? {
+  claim every body: Body {
+    if length == stored_length(body) and bytes.starts_with(stored_body(body)) { result == body }
+  }
+
   if length == long_marker {
     return :long(LongText {
       page: try page.number_at(bytes, 0),

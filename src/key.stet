@@ -1,4 +1,5 @@
 // The keys of the archive, which sort by conversation and then by time.
+import ./page { stored_number }
 
 pub data Key { conversation: Int, time: Int }
 
@@ -56,11 +57,23 @@ pub fn fence_between(left_last: Key, right_first: Key, right_grows_down: Bool) -
   start_of(if right_grows_down { left_last.conversation + 1 } else { right_first.conversation })
 }
 
+pub spec fn stored(written: Key) -> [u8] {
+  claim result.size == stored_size
+
+  stored_number(written.conversation) + stored_number(written.time)
+}
+
 pub fn Key.encode_to(self, edit out: List<u8>) {
+  claim out == old out + stored(self)
+
   out.put_le_i64(@conversation)
   out.put_le_i64(@time)
 }
 
 pub fn decode_at(bytes: [u8], at: Size) -> Key? {
+  claim every written: Key {
+    if appears_at(bytes, stored(written), at) { result == written }
+  }
+
   Key { conversation: try bytes.le_i64(at), time: try bytes.le_i64(at + 8) }
 }

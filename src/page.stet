@@ -10,7 +10,22 @@ pub const payload_size = size - checksum_size
 // A page's position in the file. The bound is that of a file's size in bytes.
 pub type PageNumber = Int where 0 <= it < 1 << 48
 
-pub fn number_at(bytes: [u8], at: Size) -> PageNumber? { PageNumber.of(try bytes.le_i64(at)) }
+// Each part of a page has a spec function like this one, which gives its bytes. Its writer claims
+// to add those, and its reader claims that if it meets them, it returns the same value.
+pub spec fn stored_number(number: Int) -> [u8] {
+  require Int.min_value() <= number <= Int.max_value()
+  claim result.size == 8
+
+  u64.wrap(number).le_bytes()
+}
+
+pub fn number_at(bytes: [u8], at: Size) -> PageNumber? {
+  claim every number: PageNumber {
+    if appears_at(bytes, stored_number(number), at) { result == number }
+  }
+
+  PageNumber.of(try bytes.le_i64(at))
+}
 
 // The archive's files aren't what this program wrote.
 pub data Damaged { page: Int, problem: Text }
