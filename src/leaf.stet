@@ -1,4 +1,6 @@
 // A leaf page: entries in key order, and the history of its latest inserts.
+part proofs/leaf
+
 import ./entry { Entry }
 import ./key { Key }
 import ./page
@@ -20,6 +22,14 @@ pub type Leaf {
 }
   claim is_ascending(@entries)
   claim @used == bytes_of(@entries)
+
+  // A page has room for only so many trails, and names each one's tip by its position.
+  claim @history.trails.size <= pattern.max_trails
+  claim every trail in @history.trails { has_tip(@entries, trail) }
+
+spec fn has_tip(entries: [Entry], trail: Trail) -> Bool {
+  any each in entries { each.key == trail.tip and each.arrival == trail.arrival }
+}
 
 pub spec fn is_ascending(entries: [Entry]) -> Bool {
   every i in 1..entries.size { entries[i - 1].key < entries[i].key }
@@ -111,28 +121,100 @@ pub fn fence_between(left: Leaf, right: Leaf) -> Key {
 
 const stored_directions: List<Direction?> = [none, :ascending, :descending]
 
+pub spec fn stored(written: Leaf) -> [u8] {
+  claim result.size == head_size + written.used by { size_of_entries(written.entries) }
+
+  stored_head(written) + written.entries.flat_map(entry.stored)
+}
+
+spec fn stored_head(written: Leaf) -> [u8] {
+  claim result.size == head_size
+
+  count = written.history.trails.size
+  stored_trails(written, count) + repeated_byte(0, (pattern.max_trails - count) * trail_size)
+}
+
+// The start of a leaf, as far as its first `count` trails.
+spec fn stored_trails(written: Leaf, count: Int) -> [u8] {
+  require 0 <= count <= written.history.trails.size
+  claim result.size == 2 + count * trail_size
+
+  if count == 0 {
+    return [u8.wrap(written.entries.size), u8(written.history.trails.size)]
+  }
+
+  stored_trails(written, count - 1)
+    + stored_trail(written.entries, written.history.trails[count - 1])
+}
+
+spec fn stored_trail(entries: [Entry], trail: Trail) -> [u8] {
+  claim result.size == trail_size
+
+  position = entries.find_where(each => each.key == trail.tip) else 0
+  direction: u8 = match trail.direction {
+    none => 0
+    some(:ascending) => 1
+    some(:descending) => 2
+  }
+
+  [u8.wrap(position), direction, u8(trail.length)]
+}
+
 pub fn Leaf.encode_to(self, edit out: List<u8>) {
   require @fits()
+  claim out == old out + stored(self)
 
   out.push(u8(@entries.size))
   out.push(u8(@history.trails.size))
-  for trail in @history.trails {
+  for index, trail in @history.trails {
+    invariant out == old out + stored_trails(self, index)
+
     out.push(u8(@position_of(trail.tip)))
     out.push(u8(stored_directions.find(trail.direction) else panic("every direction is listed")))
     out.push(u8(trail.length))
   }
 
   out.grow_by((pattern.max_trails - @history.trails.size) * trail_size, 0)
-  for each in @entries { each.encode_to(edit out) }
+  for position, each in @entries {
+    invariant out == old out + stored_head(self) + @entries[..position].flat_map(entry.stored)
+
+    each.encode_to(edit out)
+  }
 }
 
 pub fn decode(bytes: [u8]) -> Leaf? {
   claim never panics
+  claim every written: Leaf {
+    if written.fits() and bytes.starts_with(stored(written)) { result == written }
+  }
+
+  prove every written: Leaf {
+    if is_stored(bytes, written) { has_trails(bytes, written, written.history.trails.size) }
+  } by {
+    has_each_trail(bytes, written, written.history.trails.size)
+  }
+
+  prove every written: Leaf {
+    if is_stored(bytes, written) { bytes[0] == written.entries.size }
+  }
 
   if bytes.size < head_size or bytes[1] > pattern.max_trails { return none }
   var entries = List<Entry>(), used: Size = 0
   entries.reserve(bytes[0])
-  for _ in 0..bytes[0] {
+  for position in 0..Int(bytes[0]) {
+    invariant used == bytes_of(entries)
+    invariant every written: Leaf {
+      if is_stored(bytes, written) { entries == written.entries[..position] }
+    }
+
+    prove every written: Leaf {
+      if is_stored(bytes, written) {
+        bytes[head_size + used..].starts_with(entry.stored(written.entries[position]))
+      }
+    } by {
+      has_entry(bytes, written, position)
+    }
+
     next = try entry.decode(bytes[head_size + used..])
     if entries.last() is some(last) and last.key >= next.key { return none }
     if used + next.size() > capacity { return none }
@@ -142,7 +224,22 @@ pub fn decode(bytes: [u8]) -> Leaf? {
 
   var history = History {}
   for index in 0..Int(bytes[1]) {
+    invariant every written: Leaf {
+      if is_stored(bytes, written) { history.trails == written.history.trails[..index] }
+    }
+
     at = 2 + index * trail_size
+    prove every written: Leaf {
+      if is_stored(bytes, written) {
+        appears_at(bytes, stored_trail(written.entries, written.history.trails[index]), at)
+      }
+    }
+
+    prove every written: Leaf {
+      if is_stored(bytes, written) { bytes[at + 1] < 3 }
+    }
+
+    prove stored_directions.size == 3
     tip = try entries.get(bytes[at])
     history.trails.push(Trail {
       tip: tip.key,

@@ -33,6 +33,12 @@ pub fn History.trail_at(self, tip: Key?) -> Trail? {
 // Notes an insert between the keys `before` and `after`, and returns the trail that it's the tip
 // of.
 pub fn History.record(edit self, tip: Key, arrival: Size, before: Key?, after: Key?) -> Trail {
+  claim @trails.size <= max_trails
+  claim every kept in @trails {
+    (kept.tip == tip and kept.arrival == arrival)
+      or any had in old @trails { had.tip == kept.tip and had.arrival == kept.arrival }
+  }
+
   var trail = Trail { tip, arrival, direction: none, length: 1 }, goes_on = false
   if followed(tip, @trail_at(before), @trail_at(after)) is some((earlier, direction)) {
     goes_on = earlier.direction == direction
@@ -70,12 +76,19 @@ fn followed(new: Key, before: Trail?, after: Trail?) -> (Trail, Direction)? {
 
 // Removes and returns the trails whose tips are at `first` or above.
 pub fn History.split_off(edit self, first: Key) -> History {
+  claim @trails.size <= old @trails.size and result.trails.size <= old @trails.size
+  claim every trail in @trails { trail.tip < first and (old @trails).has(trail) }
+  claim every trail in result.trails { trail.tip >= first and (old @trails).has(trail) }
+
   upper = History { trails: @trails.filter(trail => trail.tip >= first) }
   @trails.retain(trail => trail.tip < first)
   upper
 }
 
 pub fn History.merge(edit self, take other: History) {
+  claim @trails.size <= max_trails
+  claim every trail in @trails { (old @trails).has(trail) or other.trails.has(trail) }
+
   @trails.append(other.trails)
   @trails.sort_by(trail => trail.arrival)
   @forget_oldest()
