@@ -36,3 +36,8 @@ pub fn decode(payload: [u8]) -> Header {
   var at = magic.size
   bytes.try_decode_at<Header>(payload, edit at) else fail damaged(0, "its contents are invalid")
 }
+
+// A page pads it with zeros.
+pub proof fn reads_back(written: Header, padding: [u8]) {
+  claim decode(concat([written.encode(), padding])) == written
+}

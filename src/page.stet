@@ -37,10 +37,15 @@ fn checksum(number: PageNumber, payload: [u8]) -> u32 {
   crc.crc32c(crc.crc32c(0, u64(number).le_bytes()), payload)
 }
 
+pub spec fn is_sealed(number: PageNumber, image: [u8]) -> Bool {
+  image.size == size and image.le32(0) == checksum(number, image[checksum_size..])
+}
+
 // Returns the page as it's stored, with its payload padded with zeros.
 pub fn seal(number: PageNumber, payload: [u8]) -> List<u8> {
   require payload.size <= payload_size
-  claim result.size == size
+  claim result.size == size and is_sealed(number, result)
+  claim result[checksum_size..].starts_with(payload)
 
   var image = List.filled(size, u8(0))
   image[checksum_size..checksum_size + payload.size].copy_from(payload)
@@ -50,7 +55,10 @@ pub fn seal(number: PageNumber, payload: [u8]) -> List<u8> {
 
 // Returns the payload of a stored page, with its padding.
 pub fn unseal(number: PageNumber, image: [u8]) -> [u8] {
-  claim if succeeds { result.size == payload_size }
+  claim succeeds == is_sealed(number, image)
+  claim if succeeds {
+    result.size == payload_size and result == image[checksum_size..]
+  }
 
   if image.size != size { fail damaged(number, "it's cut short") }
   payload = image[checksum_size..]

@@ -119,6 +119,8 @@ fn read_image(file: io.File, at: Size, number: PageNumber) -> List<u8> {
 
 // Passes `use` the payload of the page's latest version.
 pub fn PageFile.read<T: Owned, E>(self, number: PageNumber, use: fn([u8]) -> T fails E) -> T {
+  claim if succeeds { page.unseal(number) returned _ }
+
   image = if @journal is some(journal) and journal.offsets.get(number) is some(at) {
     read_image(journal.file, at, number)
   } else {

@@ -20,7 +20,25 @@ const leaf_kind = 'L'
 const branch_kind = 'B'
 const text_kind = 'T'
 
+spec fn stored(node: Node) -> [u8] {
+  match node {
+    :leaf(held) => [leaf_kind] + leaf.stored(held)
+    :branch(held) => [branch_kind] + branch.stored(held)
+    :text(held) => [text_kind] + text_page.stored(held)
+  }
+}
+
+spec fn fits(node: Node) -> Bool {
+  match node {
+    :leaf(held) => held.fits()
+    :branch(held) => held.fits()
+    :text(_) => true
+  }
+}
+
 fn Node.encode(self) -> List<u8> {
+  claim fits(self) and result == stored(self) and result.size <= page.payload_size
+
   var out = List<u8>()
   out.reserve(page.payload_size)
   match self {
@@ -42,11 +60,22 @@ fn Node.encode(self) -> List<u8> {
 }
 
 fn decode_node(payload: [u8]) -> Node? {
+  claim every node: Node {
+    if fits(node) and payload.starts_with(stored(node)) { result == node }
+  }
+
   match try payload.first() {
     pager.leaf_kind => :leaf(try leaf.decode(payload[1..]))
     pager.branch_kind => :branch(try branch.decode(payload[1..]))
     pager.text_kind => :text(try text_page.decode(payload[1..]))
     else => none
+  }
+}
+
+// A leaf, a branch or a text page reads back as it was written.
+pub proof fn pages_read_back(number: PageNumber, node: Node) {
+  claim if node.encode() returns payload {
+    decode_node(page.unseal(number, page.seal(number, payload))) == node
   }
 }
 
