@@ -1,5 +1,6 @@
 // Chooses how to make room in an overfull leaf, and carries that out on the tree's pages.
 import ./index { Spot }
+import ./key { Key }
 import ./leaf { Insertion, Leaf }
 import ./pager { Pager }
 import ./pattern { Direction, Trail }
@@ -10,11 +11,40 @@ import ./shifting { Neighbor, Shift }
 data Row { left: Spot?, own: Spot, right: Spot? }
 
 pub fn make_room(edit pages: Pager, own: Spot, insertion: Insertion) {
+  // A scattered insert only adds a leaf once its neighbors have been found unable to help. A tree
+  // of one leaf has none.
+  claim before index.add_leaf(_, _, _) {
+    insertion.trail.as_run() is not none or old pages.header.height == 0 or found_no_shift(own)
+  }
+
+  // A run is never spread over its neighbors, or split anywhere but at its growing point.
+  claim if insertion.trail.as_run() is not none { shift_or_split never called }
+  claim before cut_for_run(_, row, at, direction) {
+    row.own == own and at == insertion.at and insertion.trail.direction == direction
+  }
+
   (left, right) = (index.left_of(edit pages, own), index.right_of(edit pages, own))
   if run_of(edit pages, own, insertion.trail) is some(direction) {
     cut_for_run(edit pages, Row { left, own, right }, insertion.at, direction)
   } else {
     shift_or_split(edit pages, Row { left, own, right })
+  }
+}
+
+// A search for a shift has failed, for this leaf and the room in those that have the keys just
+// outside its range.
+spec fn found_no_shift(own: Spot) -> Bool {
+  any shifting.plan(held, left, right) returned none {
+    any index.check_leaf(spot, checked) returned _ { spot == own and checked == held }
+      and (own.low == key.lowest or is_room_for(own.low.previous(), left.room))
+      and (own.high is not some(high) or is_room_for(high, right.room))
+  }
+}
+
+// The leaf that's responsible for `wanted` has been read, and has this much room.
+spec fn is_room_for(wanted: Key, room: Int) -> Bool {
+  any index.check_leaf(spot, held) returned _ {
+    index.locate(wanted: wanted) returned spot and held.used + room == leaf.capacity
   }
 }
 
