@@ -50,6 +50,12 @@ pub fn Leaf.position_of(self, wanted: Key) -> Size {
 }
 
 pub fn Leaf.get(self, wanted: Key) -> read Entry? {
+  claim if result is some(found) {
+    found.key == wanted and @entries.has(found)
+  } else {
+    every each in @entries { each.key != wanted }
+  }
+
   at = @position_of(wanted)
   if at < @entries.size and @entries[at].key == wanted { @entries[at] } else { none }
 }

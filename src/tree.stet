@@ -13,6 +13,20 @@ pub type Outcome = stored | repeat
 pub data Conflict { key: Key }
 
 pub fn insert(edit pages: Pager, new: Key, text: [u8]) -> Outcome {
+  // A message is only added if its key's leaf has none under that key.
+  claim before Leaf.insert(_, added) {
+    added.key == new and any index.check_leaf(spot, held) returned _ {
+      index.locate(wanted: new) returned spot and held.get(new) is none
+    }
+  }
+
+  claim if succeeds { (result == :stored) == (Leaf.insert called) }
+
+  // Only the very same text is skipped.
+  claim if succeeds and result == :repeat {
+    any texts.load(_, _) returned had { had == text }
+  }
+
   pages.trim()
   spot = index.locate(edit pages, new)
   if index.read_leaf(edit pages, spot, held => held.get(new)?.body) is some(existing) {

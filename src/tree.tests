@@ -28,6 +28,10 @@ test "a repeat is skipped, and another text under the same key is refused" {
     expect insert(edit pages, at(1, 1), text) == :stored
     expect insert(edit pages, at(1, 1), text) == :repeat
     expect insert(edit pages, at(1, 1), text + ['b']) fails Conflict { key: at(1, 1) }
+    if text.size > 0 {
+      expect insert(edit pages, at(1, 1), text[1..] + ['b']) fails Conflict { key: at(1, 1) }
+      expect insert(edit pages, at(1, 1), text[1..]) fails Conflict { key: at(1, 1) }
+    }
   })
 
   expect scanned() == [(at(1, 1), text)]
