@@ -93,6 +93,8 @@ pub fn add_leaf(edit pages: Pager, fence: Key, new_leaf: PageNumber) {
   var rising_fence = fence, rising_page = new_leaf
   for number in reverse branches_above(edit pages, fence) {
     edit parent = pages.edit_branch(number)
+
+    // allow(slow-guard): the check that the fence is new is a binary search.
     parent.insert(rising_fence, rising_page)
     if parent.fits() { return }
 

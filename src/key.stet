@@ -57,6 +57,19 @@ pub fn fence_between(left_last: Key, right_first: Key, right_grows_down: Bool) -
   start_of(if right_grows_down { left_last.conversation + 1 } else { right_first.conversation })
 }
 
+// A fence that shares the gap between two keys evenly, for when both sides grow into it.
+pub fn halfway(left_last: Key, right_first: Key) -> Key {
+  require left_last < right_first
+  claim left_last < result and result <= right_first
+
+  if left_last.conversation != right_first.conversation {
+    return start_of(right_first.conversation)
+  }
+
+  time = Int((i128(left_last.time) + i128(right_first.time) + 1) >> 1)
+  Key { conversation: left_last.conversation, time }
+}
+
 pub spec fn stored(written: Key) -> [u8] {
   claim result.size == stored_size
 

@@ -12,6 +12,13 @@ test fence_between {
   at(1, 10), at(5, 20), true  => start_of(2)
 }
 
+test halfway {
+  at(1, 10), at(1, 20)                           => at(1, 15)
+  at(1, -2), at(1, -1)                           => at(1, -1)
+  at(1, Int.min_value()), at(1, Int.max_value()) => at(1, 0)
+  at(1, 10), at(5, 20)                           => start_of(5)
+}
+
 test "stepping crosses from one conversation to the next" {
   expect at(3, Int.max_value()).next() == start_of(4)
   expect start_of(4).previous() == at(3, Int.max_value())

@@ -120,9 +120,23 @@ pub fn Leaf.last_key(self) -> Key {
   @entries[@entries.size - 1].key
 }
 
+// The trail whose tip is the leaf's last entry and that ascends, or its first and that descends.
+pub fn Leaf.trail_leaving(self, direction: Direction) -> Trail? {
+  edge = if direction == :ascending { @entries.last()?.key } else { @entries.first()?.key }
+  trail = try @history.trail_at(edge)
+  if trail.direction == direction { trail } else { none }
+}
+
 pub fn fence_between(left: Leaf, right: Leaf) -> Key {
-  first = right.first_key()
-  key.fence_between(left.last_key(), first, right.history.trail_at(first)?.direction == :descending)
+  (last, first) = (left.last_key(), right.first_key())
+  right_grows_down = right.trail_leaving(:descending) is not none
+  if right_grows_down
+      and last.conversation == first.conversation
+      and left.trail_leaving(:ascending) is not none {
+    return key.halfway(last, first)
+  }
+
+  key.fence_between(last, first, right_grows_down)
 }
 
 const stored_directions: List<Direction?> = [none, :ascending, :descending]

@@ -47,7 +47,11 @@ test "splitting and appending lose nothing" {
 
 test "the gap between two leaves goes to the right one if it grows down" {
   expect fence_between(leaf_of([1, 2]), leaf_of([50, 60])) == at(1, 50)
-  expect fence_between(leaf_of([1, 2]), leaf_of([60, 50])) == at(1, 3)
+  expect fence_between(leaf_of([2, 1]), leaf_of([60, 50])) == at(1, 3)
+}
+
+test "two leaves that grow toward each other share the gap" {
+  expect fence_between(leaf_of([1, 2]), leaf_of([60, 50])) == at(1, 26)
 }
 
 test "entries that are out of order are refused" {

@@ -81,6 +81,44 @@ test "many runs at once leave full pages behind them" (has_history: Conversation
   })
 }
 
+// At uneven speeds, the faster one comes over the fence between them again and again.
+test "two runs that close one gap leave full pages behind them" (size: TextSize, seed: u64) {
+  var rng = random.new(seed), low = 0, high = 20 * (room / (overhead + size)) + 40
+  upward_share = 1 + rng.below(9)
+  pager.change("db", edits: (edit pages) => {
+    var started = List<Key>()
+    for step in 0..=high {
+      goes_up = if step < 20 { step % 2 == 0 } else { rng.below(10) < upward_share }
+      new = at(1, if goes_up { low } else { high })
+      if goes_up { low += 1 } else { high -= 1 }
+      put(edit pages, new, size)
+      if step < 20 { started.push(new) }
+    }
+
+    // Only the pages where they began, and those where they met, may have room.
+    for held in leaves(edit pages) {
+      has_met = held.first_key().time <= low + 1 and held.last_key().time >= high - 1
+      expect has_met or started.any(new => held.get(new) is not none) or is_full(held, size)
+    }
+  })
+}
+
+test "a run fills its pages as it nears the end of an older one" (
+  size: TextSize,
+  is_backward: Bool,
+) {
+  (step, count) = (if is_backward { -1 } else { 1 }, 12 * (room / (overhead + size)))
+  pager.change("db", edits: (edit pages) => {
+    for i in reverse 0..20 { put(edit pages, at(1, (count + i) * step), 300) }
+    for i in 0..count { put(edit pages, at(1, i * step), size) }
+
+    // These have neither its first eight messages nor its last two.
+    behind =
+      leaves(edit pages).filter(held => held.entries.all(entry => 28 <= entry.arrival < 18 + count))
+    expect behind.size >= 8 and behind.all(held => is_full(held, size))
+  })
+}
+
 // The sizes of the entries in a key's leaf and the two beside it, as they'd be with the key added.
 fn sizes_around(edit pages: Pager, new: Key, size: TextSize) -> (List<Int>, Int) {
   own = index.locate(edit pages, new)

@@ -1,4 +1,5 @@
 // Stores messages in the tree's leaves, and reads them back.
+import ./crossing
 import ./entry { Entry }
 import ./index { Spot }
 import ./key { Key }
@@ -28,10 +29,19 @@ pub fn insert(edit pages: Pager, new: Key, text: [u8]) -> Outcome {
   }
 
   pages.trim()
-  spot = index.locate(edit pages, new)
-  if index.read_leaf(edit pages, spot, held => held.get(new)?.body) is some(existing) {
+  var spot = index.locate(edit pages, new)
+  (stored, suspect) = index.read_leaf(edit pages, spot, held => {
+    (held.get(new)?.body, crossing.suspected(spot, held, new))
+  })
+
+  if stored is some(existing) {
     if texts.load(edit pages, existing) != text { fail Conflict { key: new } }
     return :repeat
+  }
+
+  if suspect is some(found) {
+    crossing.follow(edit pages, spot, new, found)
+    spot = index.locate(edit pages, new)
   }
 
   added = Entry {
