@@ -1,0 +1,175 @@
+// Runs as a chat archive really gets them: in a drawn order and at uneven speeds, among stray
+// inserts, and over many commands.
+import io
+import random
+import system { FakeDisk }
+import ./audit
+import ./index { Spot }
+import ./key { Key }
+import ./leaf { Leaf }
+import ./pager { Pager }
+import ./samples { at }
+import ./tree
+
+with Fs, Disk, FileInfo, FileControl = FakeDisk.new()
+
+// A leaf has 4,065 bytes for entries, and each takes 26 beside its text.
+const room = 4065
+const overhead = 26
+
+// Its times are even, which leaves the odd ones for messages that come late.
+type Run {
+  conversation: Int,
+  step: Int,
+  text_size: Size,
+  count: Int = 0,
+  was_interrupted: Bool = false,  // by a stray in its leaf, since its latest insert
+}
+
+fn Run.key_at(self, position: Int) -> Key { at(@conversation, @step * (position + 1)) }
+fn Run.tip(self) -> Key { @key_at(@count - 1) }
+
+fn Run.has(self, stored: Key) -> Bool {
+  stored.conversation == @conversation and stored.time % 2 == 0 and stored.time * @step > 0
+}
+
+type Shape = forward | backward | both_ways
+type Shapes = List<Shape> where 1 <= it.size <= 4
+
+type Traffic {
+  rng: random.Rng,
+  runs: List<Run>,
+  turns: List<Size>,  // a faster run is listed more often
+  inserts: List<(Key, Size)> = [],
+
+  // The messages whose pages needn't be full: those where a run starts, and those in a page that a
+  // stray's overflow may have taken entries from.
+  excused: Set<Key> = Set(),
+}
+
+fn Traffic.new(shapes: Shapes, seed: u64) -> Traffic {
+  var rng = random.new(seed), runs = List<Run>(), turns = List<Size>()
+  for position, shape in shapes {
+    for step in [2, -2] {
+      if shape == (if step > 0 { Shape.backward } else { :forward }) { continue }
+      turns.grow_by(1 + rng.below(4), runs.size)
+      runs.push(Run { conversation: 2 * position + 1, step, text_size: 100 + rng.below(891) })
+    }
+  }
+
+  Traffic { rng, runs, turns }
+}
+
+fn put(edit pages: Pager, new: Key, size: Size) {
+  _ = tree.insert(edit pages, new, List.filled(size, u8('x')))
+}
+
+fn Traffic.extend(edit self, edit pages: Pager, which: Size) {
+  edit run = @runs[which]
+  (run.count, run.was_interrupted) = (run.count + 1, false)
+  (new, size) = (run.tip(), run.text_size)
+  put(edit pages, new, size)
+  @inserts.push((new, size))
+}
+
+// A stray is one of a run's messages that comes late, or is in a conversation beside the runs'.
+fn Traffic.draw_stray(edit self) -> Key {
+  run = @runs[@rng.below(@runs.size)]
+  match @rng.below(4) {
+    0 => at(run.conversation, run.tip().time - run.step / 2)
+    1 => at(run.conversation, run.key_at(@rng.below(run.count)).time - run.step / 2)
+    else => at(run.conversation + 2 * @rng.below(2) - 1, @rng.below(1 << 40))
+  }
+}
+
+fn keys_at(edit pages: Pager, spot: Spot?) -> List<Key> {
+  found = spot else return []
+  pages.read_leaf(found.page, held => held.entries.map(entry => entry.key))
+}
+
+fn Traffic.add_stray(edit self, edit pages: Pager) {
+  (new, size) = (@draw_stray(), @rng.below(300))
+  own = index.locate(edit pages, new)
+  if keys_at(edit pages, own).has(new) { return }
+
+  // A run is steady as long as no two strays come into its leaf in a row.
+  if @runs.any(run => run.was_interrupted and own.covers(run.tip())) { return }
+  if pages.read_leaf(own.page, held => held.used) + overhead + size <= room {
+    put(edit pages, new, size)
+  } else {
+    @excused.extend(keys_at(edit pages, own))
+    (left, right) = (index.left_of(edit pages, own), index.right_of(edit pages, own))
+    beside = keys_at(edit pages, left) + keys_at(edit pages, right)
+    splits = pages.header.tally.three_way_splits
+    put(edit pages, new, size)
+    if pages.header.tally.three_way_splits > splits { @excused.extend(beside) }
+  }
+
+  @inserts.push((new, size))
+  for edit run in @runs {
+    if own.covers(run.tip()) { run.was_interrupted = true }
+  }
+}
+
+// One insert in `stray_odds` is a stray. Commands have from 1 to 64 inserts, and caches of any
+// size.
+fn Traffic.play(edit self, stray_odds: Int) {
+  pager.change("db", edits: (edit pages) => {
+    for turn in 0..12 * @runs.size { @extend(edit pages, turn % @runs.size) }
+  })
+
+  @excused.extend(@inserts.map(insert => insert.0))
+  while @inserts.size < 250 * @runs.size {
+    pager.change("db", @rng.below(20), (edit pages) => {
+      for _ in 0..1 << @rng.below(7) {
+        if @rng.below(stray_odds) == 0 {
+          @add_stray(edit pages)
+        } else {
+          @extend(edit pages, @turns[@rng.below(@turns.size)])
+        }
+      }
+    })
+  }
+}
+
+// The leaves that a run has passed through and left, with the size of that run's texts.
+fn Traffic.pages_behind(self) -> List<(Leaf, Size)> {
+  var pages = pager.open_to_read("db"), behind = List<(Leaf, Size)>()
+  audit.check(edit pages)
+  tree.each_leaf(edit pages, visit: (edit _open, spot, held) => {
+    if @runs.any(run => spot.covers(run.tip())) { return }
+    if held.entries.any(entry => @excused.has(entry.key)) { return }
+    for run in @runs {
+      if held.entries.any(entry => run.has(entry.key)) { behind.push((held, run.text_size)) }
+    }
+  })
+
+  behind
+}
+
+test "runs in a drawn order leave full pages behind them" (
+  shapes: Shapes,
+  seed: u64,
+  is_noisy: Bool,
+) {
+  var traffic = Traffic(shapes, seed)
+  traffic.play(if is_noisy { 10 } else { 1000 })
+  for (held, size) in traffic.pages_behind() { expect held.used + overhead + size > room }
+}
+
+test "most of those pages are judged, in spite of the strays" {
+  var traffic = Traffic([:both_ways, :forward, :backward], each(1, 2, 3))
+  traffic.play(10)
+  judged = traffic.pages_behind().sum(behind => behind.0.entries.size)
+  expect 2 * judged > traffic.inserts.size
+}
+
+test "where the commands end makes no difference to the file" (shapes: Shapes, seed: u64) {
+  var traffic = Traffic(shapes, seed)
+  traffic.play(4)
+  pager.change("at once", edits: (edit pages) => {
+    for (new, size) in traffic.inserts { put(edit pages, new, size) }
+  })
+
+  expect io.read("at once/pages") == io.read("db/pages")
+}
