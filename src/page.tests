@@ -16,3 +16,8 @@ test "a page that's misplaced, cut short or blank is noticed" {
   expect unseal(7, image[..100]) fails Damaged { page: 7, .. }
   expect unseal(0, List.filled(size, u8(0))) fails Damaged { page: 0, .. }
 }
+
+// This was worked out separately, as the CRC-32C of the number's 8 bytes and the padded payload.
+test "the checksum stays as existing archives have it" {
+  expect seal(7, "hello").le32(0) == 0x222a5460
+}

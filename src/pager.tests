@@ -1,5 +1,7 @@
+import codec
 import system { FakeDisk }
-import ./samples { entry_of, leaf_of, times_in }
+import ./entry { Entry, LongText }
+import ./samples { at, entry_of, leaf_of, times_in }
 
 with Fs, Disk, FileInfo, FileControl = FakeDisk.new()
 
@@ -57,4 +59,64 @@ test "a pointer to the wrong kind of page, or to none, is damage" {
   expect pager.read_text(1, _ => {}) fails Damaged { page: 1, .. }
   expect pager.read_leaf(0, times_in) fails Damaged { page: 0, .. }
   expect pager.read_leaf(2, times_in) fails Damaged { page: 2, .. }
+}
+
+fn from_hex(parts: [Str]) -> List<u8> {
+  codec.from_hex(parts.join("").replace(" ", "")) else panic("it's hex")
+}
+
+// The proofs would still pass if a writer and its reader both changed, but no existing archive
+// could be read then. So these layouts are written out by hand.
+test "a leaf keeps its layout" {
+  var held = leaf.empty()
+  _ = held.insert(Entry { key: at(1, 3), arrival: 5, body: :short(copy "hi".bytes) })
+  _ = held.insert(Entry {
+    key: at(1, -2),
+    arrival: 6,
+    body: :long(LongText { page: 7, offset: 8, size: 1000 }),
+  })
+
+  _ = held.insert(Entry { key: at(1, 4), arrival: 9, body: :short([]) })
+  expect Node.leaf(held).encode() == from_hex([
+    "4c 03 03  01 00 01  00 02 01  02 01 02  000000 000000 000000 000000 000000",
+    "0100000000000000 feffffffffffffff 0600000000000000 ffff",
+    "0700000000000000 0800000000000000 e803000000000000",
+    "0100000000000000 0300000000000000 0500000000000000 0200 6869",
+    "0100000000000000 0400000000000000 0900000000000000 0000",
+  ])
+}
+
+test "so do a branch and a text page" {
+  expect Node.branch(branch.above(5, at(1, 2), 6)).encode()
+    == from_hex(["42 01 0500000000000000  0100000000000000 0200000000000000 0600000000000000"])
+  expect Node.text(TextPage { bytes: copy "hi".bytes, next: 9 }).encode()
+    == from_hex(["54 0900000000000000 0200 6869"])
+}
+
+test "a page with a sound checksum is still damage if its counts don't fit" {
+  payload = from_hex([
+    each(
+      "58",                                    // no such kind
+      "4c 00 09",                              // nine trails
+      "4c 00 01 000001",                       // a trail with no tip
+      "4c 01 00 {"00".repeat(24 + 24)} df03",  // a short text of 991 bytes
+      "42 ff",                                 // 255 fences
+      "54 0000000000000000 f20f",              // 4,082 bytes of text
+    ),
+  ])
+
+  change("db", edits: (edit _pager) => {})
+  io.open_to_write("db/pages").write_at(page.size, page.seal(1, payload))
+  var pager = open_to_read("db")
+  expect pager.is_leaf(1) fails Damaged { page: 1, problem: "its contents are invalid" }
+}
+
+test "a header of another version is refused, and its archive is left alone" {
+  change("db", edits: (edit _pager) => {})
+  io.open_to_write("db/pages")
+    .write_at(0, page.seal(0, Header {}.encode().replace("splits 1", "splits 2")))
+  before = io.read("db/pages")
+  expect open_to_read("db") fails Damaged { page: 0, problem: "it isn't this program's header" }
+  expect change("db", 0, add_leaves) fails Damaged { page: 0, .. }
+  expect io.read("db/pages") == before
 }
