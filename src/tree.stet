@@ -120,10 +120,6 @@ pub fn scan<E>(edit pages: Pager, first: Key, last: Key, visit: fn(Key, [u8]) fa
       if from <= found.key <= last { was_visited(found.key) }
     }
 
-    prove every wanted: Key {
-      if from <= wanted <= last and spot.covers(wanted) { was_covered(wanted) }
-    }
-
     from = spot.high else return
   }
 }

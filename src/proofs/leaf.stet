@@ -42,6 +42,4 @@ proof fn has_entry(bytes: [u8], written: Leaf, position: Int) {
   )
 
   size_of_entries(written.entries[..position])
-  flat_map_join(written.entries[..position], written.entries[position..], entry.stored)
-  flat_map_join([written.entries[position]], written.entries[position + 1..], entry.stored)
 }
