@@ -1,4 +1,5 @@
 import system { FakeDisk }
+import ./page { Damaged }
 import ./samples { at }
 
 with Fs, Disk, FileInfo, FileControl = FakeDisk.new()
@@ -35,4 +36,13 @@ test "leaves stay in a row as branches split and fences move" {
 
     expect spot.high is none
   })
+}
+
+test "a branch whose fences aren't inside its parent's is damage" {
+  spot = Spot { page: 7, low: at(1, 10), high: at(1, 20) }
+  expect step_down(spot, branch.above(1, at(1, each(11, 19)), 2), at(1, 15)) succeeds
+  expect step_down(spot, branch.above(1, at(1, each(9, 10, 20, 21)), 2), at(1, 15)) fails Damaged {
+    page: 7,
+    ..,
+  }
 }

@@ -160,3 +160,21 @@ test "a power cut in such a change stores all of its messages or none" {
   var pages = pager.open_to_read("db")
   audit.check(edit pages)
 }
+
+test "a scan stops at a damaged page of any kind, and gives only sound messages until then" {
+  store_all(committed + pending)
+  var contents = io.read("db/pages")
+  expect contents.size == 8 * page.size  // The header, a branch, four leaves and two text pages.
+  number = each(1..8)
+  contents[number * page.size + 40] ^= 1
+  io.save("db/pages", contents)
+
+  var pages = pager.open_to_read("db"), seen = List<Message>()
+  expect scan(
+    edit pages,
+    key.lowest,
+    key.highest,
+    (found, text) => seen.push((found, copy text)),
+  ) fails Damaged { page: number, problem: "its checksum is wrong" }
+  expect seen == in_order(committed + pending)[..seen.size]
+}
