@@ -11,6 +11,10 @@ The spec is a short brief, so these were decided here.
 - **Which pages a run leaves full.** Leaves, and "full" means that one more of its messages wouldn't
   fit. The pages where a run starts may be partly empty, as it shares them with what was there.
   Branch pages are about 1% of the file, and are split in half.
+- **Strays beside a run.** The spec has a scattered insert shift entries or turn two full pages into
+  three, and either may take entries from a page that's behind a run. That's allowed, so rule 3 holds
+  for the pages that no scattered insert has made room in. A run is steady while no two strays come
+  into its leaf in a row, and a leaf follows at most eight runs and strays at once.
 - **Deleting and editing.** The spec speaks only of inserts, so there's neither.
 
 ## Rules that must always hold

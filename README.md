@@ -46,32 +46,69 @@ in the middle. These are its figures for a million messages of 100 bytes, of whi
 | Whole conversations of 8 to 30 messages, in random order | 65.6% | 61.0% | 1 s |
 
 ## What's proved
-- A leaf's messages are always in key order, with no key twice. No insert into a leaf, split or shift
-  loses, repeats or reorders one.
-- A run's split cuts right at the new message, and moves the run on to another page only if the one
-  behind has no room for that message. Telling a run from scattered inserts is only tested.
-- A scattered insert adds a leaf only after a search for a shift has failed, and that search fails
-  only if no shift to the left, the right or both would make room. Finding the neighbors is only
-  tested.
-- Each part of a split is nonempty and fits its page, and a planned shift fits the room it was told of.
+**Order**
+- A leaf's messages are always in key order, with no key twice, and so are a branch's fences. No
+  insert into a leaf, split or shift loses, repeats or reorders a message.
+- Whatever the pages hold, a scan visits keys in order, each at most once, and only those in its
+  range. One that succeeds has read leaves that cover the whole range, and has visited each message
+  that they have in it. That the branches lead to every stored message is only tested, and so are
+  fetching a long text and printing.
+- A message is only added if its key's leaf has none under that key, and it's only skipped if the
+  stored text is the same.
+
+**Making room**
+- A run is never evened out or split in three. It's cut right at the new message, and moves on to
+  another page only if the one behind has no room for that message. Telling a run from scattered
+  inserts is only tested, and so is that its next message goes to the same page.
+- A scattered insert into a tree of several leaves adds one only after a search for a shift has
+  failed. That search was given the overfull leaf, and the room in the leaves that the branches give
+  for the keys just outside its range. It fails only if no shift to the left, the right or both
+  would make room.
+- Each part of a split is nonempty and fits its page, and a planned shift fits the room it was told
+  of.
+
+**Pages**
+- The header, a leaf with its insert history, a branch and a text page each read back as they were
+  written. That the cache writes each changed page to its place is only tested, though the compiler
+  refuses an edit to a page that was only lent for reading.
+- Reading a page fails unless its checksum is right. No bytes can make the decoder of a leaf, a
+  branch or a text page panic.
+
+**Commits**
+- Until its commit, a change only writes to its draft of the journal, and past the pages that the
+  committed header counts. It never cuts those pages off.
 - A commit syncs the new pages and the journal before it names the journal, and copies nothing over
-  the old pages until then. The journal is only removed once the pages are synced. That a change
-  leaves the old pages alone before its commit is only tested, and so is recovery.
-- No bytes can make the decoder of a leaf, a branch or a text page panic.
+  the old pages until then. The journal is only removed once the pages are synced.
+- A writer syncs the folder before it finishes a killed writer's commit, and before it begins a
+  change.
+- Those are proofs about the order and the places of writes. That they add up to all or nothing is
+  only tested, and so are what the journal holds, and which files are renamed and removed.
 
 ## What's tested, or checked as it runs
-- **Tested:** that scans return each message once and in order, against a plain map; that whole trees
-  keep the promises about fullness; that a kill, a power cut or a disk fault at each file operation,
-  including those of a three-page change, leaves the old archive or the new one; commands that run at
-  once; refusing to replace a message; and the page formats, the line format and the report. The
-  scripts in test/ run the built program on archives larger than its cache, and kill it as it commits.
-- **Checked as it runs:** the checksum of every page that's read, that a leaf's keys are in the range
-  that its parents give it, and that a page fits before it's written.
+- **Tested, on whole trees:** that scans agree with a plain map. That the pages behind runs are
+  full, also when the runs come in a drawn order, among strays and over many commands, or grow
+  toward each other. That scattered inserts only split when they have to.
+- **Tested, with faults:** that a kill, a power cut or a disk fault at each file operation,
+  including those of a three-page change, leaves the old archive or the new one. So does a power cut
+  during or after the recovery from a kill, or in a change that has outgrown the cache. Also
+  commands that run at once, and damage to each kind of page.
+- **Also tested:** that the pages' layouts stay as they are, the line format and the report. The
+  scripts in test/ run the built program on archives larger than its cache, and kill it as it
+  commits.
+- **Checked as it runs:** the checksum of every page that's read, and that a leaf's keys and a
+  branch's fences are in the range that their parents give them. A failure is reported as damage,
+  and the proof about scans relies on the check of the leaves. Also that a moved fence stays between
+  those beside it, that a key is new to its leaf, and that a page fits before it's written. A
+  failure there would stop the command before its commit.
+- **Not guaranteed:** that a scan notices a page that's sound but outdated, as when a disk drops a
+  write that it said it had synced. `check` counts the messages to find that.
 
 ## Where things are
 From the top down, in src/:
 - `main`, `lines`, `report`, `halving` and `audit` are the commands.
 - `tree` inserts and scans, `index` finds leaves through the branches, and `texts` keeps long texts.
-- `pattern` notices runs, `overflow` chooses what to do, and `placement` and `shifting` work it out.
+- `pattern` notices runs, and `crossing` follows one over its leaf's fence.
+- `overflow` chooses how to make room, and `placement` and `shifting` work it out.
 - `pager` is the cache, and `page_file` has the files and the journal.
 - `page`, `header`, `branch`, `leaf`, `entry`, `text_page` and `key` are what's stored.
+- proofs/ has the lemmas that show that a leaf and a branch read back.
