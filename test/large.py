@@ -16,9 +16,12 @@ PATTERNS = {
     "ascending": (lambda i: (1, i), 98.4),
     "descending": (lambda i: (1, -i), 98.4),
     "live and imported": (lambda i: (rng.randrange(500), rng.choice([i, -i])), 95),
-    "closing a gap": (lambda i: (1, rng.choice([i, 2 * COUNT - i])), 98.4),
+    "closing a gap": (lambda i: (1, rng.choice([i, 2 * COUNT - i])), 98.3),
     "scattered": (lambda i: (rng.randrange(1000), rng.getrandbits(60)), 86),
 }
+
+# In these, only the leaves where the runs end may have room.
+GROWING_ENDS = {"ascending": 1, "descending": 1, "closing a gap": 2}
 
 
 def run(*arguments, input=b""):
@@ -41,6 +44,10 @@ for name, (key_of, least_fullness) in PATTERNS.items():
     ours, halving = map(float, re.findall(rb"([\d.]+)% full", run("report", "chat")))
     print(f"{name}: {ours}% full, and {halving}% with halving")
     assert ours >= least_fullness and halving < 70, name
+
+    if name in GROWING_ENDS:
+        counts = [int(line.split(b"\t")[3]) for line in run("leaves", "chat").splitlines()[1:]]
+        assert sum(count != 20 for count in counts) <= GROWING_ENDS[name], name
     shutil.rmtree("chat")
 
 # A message may be larger than the cache too.
