@@ -20,7 +20,8 @@ PATTERNS = {
     "scattered": (lambda i: (rng.randrange(1000), rng.getrandbits(60)), 86),
 }
 
-# In these, only the leaves where the runs end may have room.
+# In these, only the leaves where the runs end may have room. Two runs that start in one leaf may
+# also leave room where they start, which is in the first leaf and the last.
 GROWING_ENDS = {"ascending": 1, "descending": 1, "closing a gap": 2}
 
 
@@ -47,6 +48,8 @@ for name, (key_of, least_fullness) in PATTERNS.items():
 
     if name in GROWING_ENDS:
         counts = [int(line.split(b"\t")[3]) for line in run("leaves", "chat").splitlines()[1:]]
+        if name == "closing a gap":
+            counts = counts[1:-1]
         assert sum(count != 20 for count in counts) <= GROWING_ENDS[name], name
     shutil.rmtree("chat")
 
