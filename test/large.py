@@ -16,8 +16,8 @@ PATTERNS = {
     "ascending": (lambda i: (1, i), 98.4),
     "descending": (lambda i: (1, -i), 98.4),
     "live and imported": (lambda i: (rng.randrange(500), rng.choice([i, -i])), 95),
-    "closing a gap": (lambda i: (1, rng.choice([i, 2 * COUNT - i])), 98.3),
     "scattered": (lambda i: (rng.randrange(1000), rng.getrandbits(60)), 86),
+    "closing a gap": (lambda i: (1, rng.choice([i, 2 * COUNT - i])), 98.3),
 }
 
 # In these, only the leaves where the runs end may have room. Two runs that start in one leaf may
