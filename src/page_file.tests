@@ -21,8 +21,8 @@ fn change() {
   file.commit([after[0]])
 }
 
-fn contents() -> List<u8> {
-  file = open_to_read("db")
+fn contents(archive: Path = "db") -> List<u8> {
+  file = open_to_read(archive)
   List.filled_by(file.read(0, payload => payload[0]), n => file.read(n, payload => payload[0]))
 }
 
@@ -97,6 +97,22 @@ test "a power cut while recovering from a kill leaves the old pages or the new o
     _ = begun() catch io.Error(_) {}
     Disk.restart(each(0..6))
     expect [before, after].has(contents())
+  }
+}
+
+test "a change stays with its archive when that's moved, and another takes its name" {
+  var file = begun()
+  io.rename("db", "moved")
+  _ = begun()
+  Disk.snapshot_at = each(0..=max_steps)
+  for number in 1..4 { file.write(number, [after[number]]) }
+  file.commit([after[0]])
+  expect contents("moved") == after
+
+  // This is what a kill would have left, and what a command on the new archive would have seen.
+  with Fs, Disk, FileInfo, FileControl = Disk.at_snapshot() {
+    expect contents() == before and io.list_names("db") == ["pages"]
+    expect [before, after].has(contents("moved"))
   }
 }
 
