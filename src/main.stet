@@ -26,21 +26,27 @@ claim never uses page_file.open_to_write except [pager.change]
 claim never uses io.rename except [PageFile.commit]
 
 // Those claims are about `write_at` and `resize`, and nothing else changes an existing file's
-// bytes.
+// bytes. No file is changed by its path, which may lead to another archive by then.
 claim never uses files except [
   files.read,
-  io.lock,
   io.make_folders,
-  io.save_new,
-  io.open_to_write,
-  io.create_new,
-  io.sync,
-  io.rename,
-  io.remove,
+  io.Folder.open_to_edit,
+  io.Folder.lock,
+  io.Folder.save_new,
+  io.Folder.open_to_write,
+  io.Folder.create_new,
+  io.Folder.sync,
+  io.Folder.rename,
+  io.Folder.remove,
   io.File.write_at,
   io.File.resize,
   io.File.sync,
 ]
+
+// An archive's folder is only looked up as it's opened, and no file in it is read by its path.
+claim never uses io.Folder.open_to_edit except [page_file.open_to_write]
+claim never uses io.Folder.open_to_read except [page_file.open_to_read]
+claim never uses io.open except [io.reader_or_stdin]
 
 // Keeps a chat archive in a folder. A line of input or output is CONVERSATION, TIME and TEXT, with
 // tabs between them.
