@@ -29,6 +29,8 @@ The spec is a short brief, so these were decided here.
 ## Other rules
 - A command that writes waits for all others on that archive, and they wait for it. An import holds
   its turn until its input ends, so a scan can't be piped into an import of the same archive.
+- A command stays with the archive that it opened, even if that folder is moved or another takes its
+  name. The folder may be reached by a link, but the files in it may not be links.
 - A command that only reads changes nothing on disk, even after a crash. The next writer tidies up.
 - After a file error, a command's messages may all have been stored. Running it again settles that.
 - A refused or failed first command may leave an empty archive.

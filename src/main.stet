@@ -23,7 +23,7 @@ claim never uses files except [
 ]
 
 claim never uses page_file.open_to_write except [pager.change]
-claim never uses io.rename except [PageFile.commit]
+claim never uses io.Folder.rename except [PageFile.commit]
 
 // Those claims are about `write_at` and `resize`, and nothing else changes an existing file's
 // bytes. No file is changed by its path, which may lead to another archive by then.

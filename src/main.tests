@@ -59,7 +59,7 @@ test "a refused command stores nothing" with scenarios {
 test "a wrong command line or a missing file exits with 2" with scenarios {
   with_tool(() => {
     expect run_command("import db in") == refused(2, "in: no such file or folder")
-    expect run_command("scan db") == refused(2, "db/: no such file or folder")
+    expect run_command("scan db") == refused(2, "db: no such file or folder")
     expect run_command("scan db --from 3").stderr.contains("--from and --to need --conversation")
     expect run_command("add db ann 1 hi").exit_code == 2
     expect output_of("--help").contains("usage")

@@ -5,8 +5,14 @@
 // `journal` commits the change, and only then are those pages copied over the old ones. So a file
 // named `journal` is always whole: a reader looks there first, and the next writer finishes the
 // copying.
-import io
+//
+// The folder is held open, so a command stays with its archive even if that's moved.
+import io { Folder }
 import ./page { PageNumber, damaged }
+
+const pages_name = "pages"
+const journal_name = "journal"
+const draft_name = "journal.new"
 
 // The journal is a row of slots, each with a page's number and then the page. The last slot is for
 // page 0, which every change rewrites.
@@ -16,7 +22,7 @@ const slot_size = 8 + page.size
 type Journal { file: io.File, offsets: Map<PageNumber, Size> = Map() }
 
 pub type PageFile {
-  folder: Path,
+  folder: Folder,
   lock: io.Lock,
   pages: io.File,
   journal: Journal?,  // a reader's is committed, and a writer's is the one that it's drafting
@@ -36,53 +42,53 @@ pub type PageFile {
     before io.File.resize(_, size) { is_past_committed(old @fresh_from, size) }
   }
 
-spec fn is_draft(folder: Path, file: io.File) -> Bool { file.name == draft_path(folder).display() }
+spec fn is_draft(folder: Folder, file: io.File) -> Bool { file.name == folder.name_of(draft_name) }
 
 spec fn is_past_committed(fresh_from: PageNumber?, at: Int) -> Bool {
   fresh_from is some(first) and at >= first * page.size
 }
 
-fn pages_path(folder: Path) -> Path { "{folder}/pages" }
-fn journal_path(folder: Path) -> Path { "{folder}/journal" }
-fn draft_path(folder: Path) -> Path { "{folder}/journal.new" }
-
 // Waits until nobody is writing. It changes nothing on disk, even after a crash.
-pub fn open_to_read(folder: Path) -> PageFile {
-  claim never uses files except [files.read, io.lock]
+pub fn open_to_read(path: Path) -> PageFile {
+  claim never uses files except [files.read, Folder.lock]
 
-  lock = io.lock("{folder}/", shared: true)
-  PageFile { folder, lock, pages: io.open(pages_path(folder)), journal: committed_journal(folder) }
+  folder = Folder.open_to_read(path)
+  lock = folder.lock(shared: true)
+  (pages, journal) = (folder.open(pages_name), committed_journal(folder))
+  PageFile { folder, lock, pages, journal }
 }
 
 // Waits until nobody else is reading or writing. A new archive starts with `first_payloads`.
-pub fn open_to_write(folder: Path, first_payloads: [List<u8>]) -> PageFile {
+pub fn open_to_write(path: Path, first_payloads: [List<u8>]) -> PageFile {
   // The last writer may have been killed between naming a file and syncing that name. A power cut
   // could then take back its journal, or bring back the one before, so nothing is built on those
   // names until they're synced.
-  claim before apply(_, _, _) { io.sync(folder) returned _ }
-  claim if succeeds { io.sync(folder) returned _ }
+  claim before apply(folder, _, _) { Folder.sync(folder, "") returned _ }
+  claim if succeeds { Folder.sync(result.folder, "") returned _ }
 
   // It only writes over pages to finish a change that was committed.
-  claim before io.File.write_at(_, _, _) { committed_journal(folder) returned some(_) }
+  claim before io.File.write_at(_, _, _) { committed_journal returned some(_) }
+  claim before apply(folder, _, _) { committed_journal(folder) returned some(_) }
   claim io.File.resize never called
 
-  io.make_folders(folder)
-  lock = io.lock("{folder}/")
-  if not io.exists(pages_path(folder)) {
+  io.make_folders(path)
+  folder = Folder.open_to_edit(path)
+  lock = folder.lock()
+  if not folder.exists(pages_name) {
     var images = List<u8>()
     for number, payload in first_payloads { images.append(page.seal(number, payload)) }
-    io.save_new(pages_path(folder), images)
+    folder.save_new(pages_name, images)
   }
 
-  io.sync(folder)
-  pages = io.open_to_write(pages_path(folder), create: false)
+  folder.sync()
+  pages = folder.open_to_write(pages_name, create: false)
   if committed_journal(folder) is some(journal) { apply(folder, journal, pages) }
   PageFile { folder, lock, pages, journal: none }
 }
 
 // Checks all of the journal before any of it is used.
-fn committed_journal(folder: Path) -> Journal? {
-  file = io.open(journal_path(folder)) catch io.Error { reason: :missing, .. } { return none }
+fn committed_journal(folder: Folder) -> Journal? {
+  file = folder.open(journal_name) catch io.Error { reason: :missing, .. } { return none }
   var offsets = Map<PageNumber, Size>(), at: Size = 0
   while not offsets.has(0) {
     slot = file.read_exact(at, slot_size) else fail damaged(0, "the journal is cut short")
@@ -99,8 +105,8 @@ fn committed_journal(folder: Path) -> Journal? {
 }
 
 // Copies a committed journal's pages into place. After a crash, it can be done again.
-fn apply(folder: Path, journal: Journal, pages: io.File) {
-  claim before io.remove(_, _) { io.File.sync(pages) returned _ }
+fn apply(folder: Folder, journal: Journal, pages: io.File) {
+  claim before Folder.remove(_, _, _) { io.File.sync(pages) returned _ }
 
   for number in journal.offsets.keys().sorted() {
     image = read_image(journal.file, journal.offsets[number], number)
@@ -110,7 +116,7 @@ fn apply(folder: Path, journal: Journal, pages: io.File) {
   pages.sync()
 
   // If a power cut brings it back, it's still the latest change, and is applied again.
-  io.remove(journal_path(folder), durable: false)
+  folder.remove(journal_name, durable: false)
 }
 
 fn read_image(file: io.File, at: Size, number: PageNumber) -> List<u8> {
@@ -148,7 +154,7 @@ pub fn PageFile.begin(edit self, page_count: PageNumber) {
 // Drops what a change that wasn't committed has written, in this run or an earlier one.
 pub fn PageFile.discard(edit self) {
   @journal = none
-  io.remove(draft_path(@folder), durable: false)
+  @folder.remove(draft_name, durable: false)
   @pages.resize(@first_fresh_page() * page.size)
 }
 
@@ -169,7 +175,7 @@ fn PageFile.write_to_draft(edit self, number: PageNumber, payload: [u8]) {
   require @fresh_from is not none
 
   if @journal is none {
-    @journal = Journal { file: io.create_new(draft_path(@folder), replacing: pages_path(@folder)) }
+    @journal = Journal { file: @folder.create_new(draft_name, replacing: pages_name) }
   }
 
   edit draft = @journal else panic("it was just made")
@@ -181,29 +187,29 @@ fn PageFile.write_to_draft(edit self, number: PageNumber, payload: [u8]) {
 // Ends the change with a new page 0, and makes it durable.
 pub fn PageFile.commit(take self, first_payload: [u8]) {
   claim before io.File.write_at(file, _, _) {
-    is_draft(@folder, file) or io.rename(durable: true) returned _
+    is_draft(@folder, file) or Folder.rename(durable: true) returned _
   }
 
   claim io.File.resize never called
-  claim if succeeds { io.rename(durable: true) returned _ }
+  claim if succeeds { Folder.rename(durable: true) returned _ }
 
   @write_to_draft(0, first_payload)
   draft = @journal.take() else panic("page 0 is in it")
   publish(@folder, draft, @pages)
 }
 
-fn publish(folder: Path, draft: Journal, pages: io.File) {
+fn publish(folder: Folder, draft: Journal, pages: io.File) {
   // The new pages and the journal are safe before the commit, and no old page is overwritten until
   // after it.
-  claim before io.rename(_, _, _) {
+  claim before Folder.rename(_, _, _, _, _) {
     io.File.sync(pages) returned _ and io.File.sync(draft.file) returned _
   }
 
-  claim before io.File.write_at(_, _, _) { io.rename(durable: true) returned _ }
-  claim if succeeds { io.rename(durable: true) returned _ }
+  claim before io.File.write_at(_, _, _) { Folder.rename(durable: true) returned _ }
+  claim if succeeds { Folder.rename(durable: true) returned _ }
 
   pages.sync()
   draft.file.sync()
-  io.rename(draft_path(folder), journal_path(folder))
+  folder.rename(draft_name, journal_name)
   apply(folder, draft, pages)
 }
