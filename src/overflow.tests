@@ -119,6 +119,23 @@ test "a run fills its pages as it nears the end of an older one" (
   })
 }
 
+test "a run through many conversations fills its pages, beside an older one that faces it" {
+  (step, older_count, per_conversation) = (each(1, -1), each(80, 100), each(1, 45))
+  pager.change("db", edits: (edit pages) => {
+    for i in 0..older_count { put(edit pages, at(1000 * step, -i * step), 74) }
+    for i in 0..500 {
+      put(edit pages, at(i / per_conversation * step, i * step), 74)
+    }
+
+    // These have neither its first eight messages nor its last.
+    behind = leaves(edit pages).filter(held => {
+      held.entries.all(entry => 8 <= entry.arrival - older_count < 499)
+    })
+
+    expect behind.size >= 10 and behind.all(held => is_full(held, 74))
+  })
+}
+
 // The sizes of the entries in a key's leaf and the two beside it, as they'd be with the key added.
 fn sizes_around(edit pages: Pager, new: Key, size: TextSize) -> (List<Int>, Int) {
   own = index.locate(edit pages, new)
