@@ -173,3 +173,73 @@ test "where the commands end makes no difference to the file" (shapes: Shapes, s
 
   expect io.read("at once/pages") == io.read("db/pages")
 }
+
+// Messages that were stored earlier, in a few conversations on either side of a gap.
+type Earlier { is_above: Bool, order: Order, pages: PageCount, has_extra: Bool }
+type Order = rising | falling | scattered
+type PageCount = Int where 0 <= it <= 3
+type Past = List<Earlier> where it.size <= 4
+
+const gap_end = 1_000_000
+
+// Whole pages are the likeliest to leave a run's tip at the edge of a full leaf.
+fn store_earlier(edit pages: Pager, edit rng: random.Rng, earlier: Earlier, size: Size) {
+  conversation = if earlier.is_above { gap_end + rng.below(3) } else { -rng.below(3) }
+  (start, extra) = (rng.below(1 << 30), if earlier.has_extra { 1 + rng.below(9) } else { 0 })
+  for i in 0..earlier.pages * (room / (overhead + size)) + extra {
+    time = match earlier.order {
+      :rising => start + i
+      :falling => start - i
+      :scattered => rng.below(1 << 30)
+    }
+
+    put(edit pages, at(conversation, time), size)
+  }
+}
+
+// A run through the gap, which goes on to another conversation after each `stay` messages.
+type Passage { is_upward: Bool, stay: Int, stride: Int, keys: List<Key> = [] }
+
+fn Passage.extend(edit self, edit pages: Pager, size: Size) {
+  (distance, time) = (1 + @keys.size / @stay * @stride, @keys.size)
+  new = if @is_upward { at(distance, time) } else { at(gap_end - distance, -time) }
+  put(edit pages, new, size)
+  @keys.push(new)
+}
+
+type Passages = upward | downward | toward_each_other
+
+test "runs through any number of conversations fill their pages, whatever was there before" (
+  past: Past,
+  passages: Passages,
+  seed: u64,
+) {
+  var rng = random.new(seed), runs = List<Passage>()
+  size = 200 + rng.below(791)
+  per_page = room / (overhead + size)
+  for is_upward in [true, false] {
+    if passages == (if is_upward { Passages.downward } else { :upward }) { continue }
+    stay = [1, 2, per_page, 1 + rng.below(3 * per_page), 1 << 30][rng.below(5)]
+    runs.push(Passage { is_upward, stay, stride: [1, 50][rng.below(2)] })
+  }
+
+  pager.change("db", edits: (edit pages) => {
+    for earlier in past { store_earlier(edit pages, edit rng, earlier, size) }
+    for turn in 0..10 * runs.size { runs[turn % runs.size].extend(edit pages, size) }
+    while runs.any(run => run.keys.size < 10 + 8 * per_page) {
+      runs[rng.below(runs.size)].extend(edit pages, size)
+    }
+
+    // A page is behind a run if it has only that run's messages, and neither of its ends.
+    for run in runs {
+      var passed = Set.of(run.keys[10..run.keys.size - 1]), judged = 0
+      tree.each_leaf(edit pages, visit: (edit _open, _, held) => {
+        if not held.entries.all(entry => passed.has(entry.key)) { return }
+        expect held.entries.size == per_page
+        judged += 1
+      })
+
+      expect judged >= 6
+    }
+  })
+}
