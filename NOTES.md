@@ -39,6 +39,7 @@ The spec is a short brief, so these were decided here.
 - Pages are 4,096 bytes. A message takes 26 bytes of a leaf beside its text. A text of over 990 bytes
   is kept outside the leaves, takes 24 there, and otherwise doesn't count in their fullness.
 - A shift evens the pages out, but a neighbor that has a run takes only what it must.
-- Two runs that grow toward each other in one conversation each keep their own pages.
+- A run may go on from one conversation into the next, as an import in key order does.
+- Two runs that grow toward each other each keep their own pages.
 - A run's cut that needs no new page counts as a shift in the report.
 - `report` and `check` take memory in proportion to the number of messages, up to about 100 bytes for each.

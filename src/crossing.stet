@@ -35,7 +35,7 @@ pub fn follow(edit pages: Pager, spot: Spot, new: Key, suspect: Crossing) {
 
   neighbor = beside else return
   trail = index.read_leaf(edit pages, neighbor, held => held.trail_leaving(direction)) else return
-  if trail.tip.conversation != new.conversation or trail.length + 1 < pattern.run_length { return }
+  if trail.length + 1 < pattern.run_length { return }
 
   match direction {
     :ascending => if key.distance(trail.tip, new) <= key.distance(new, nearest) {

@@ -61,14 +61,19 @@ pub fn fence_between(left_last: Key, right_first: Key, right_grows_down: Bool) -
 pub fn halfway(left_last: Key, right_first: Key) -> Key {
   require left_last < right_first
   claim left_last < result and result <= right_first
-
-  if left_last.conversation != right_first.conversation {
-    return start_of(right_first.conversation)
+  claim if left_last.conversation != right_first.conversation {
+    left_last.conversation < result.conversation and result <= start_of(right_first.conversation)
   }
 
-  time = Int((i128(left_last.time) + i128(right_first.time) + 1) >> 1)
-  Key { conversation: left_last.conversation, time }
+  if left_last.conversation != right_first.conversation {
+    return start_of(middle(left_last.conversation, right_first.conversation))
+  }
+
+  Key { conversation: left_last.conversation, time: middle(left_last.time, right_first.time) }
 }
+
+// It rounds up.
+fn middle(low: Int, high: Int) -> Int { Int((i128(low) + i128(high) + 1) >> 1) }
 
 pub spec fn stored(written: Key) -> [u8] {
   claim result.size == stored_size

@@ -16,7 +16,8 @@ test halfway {
   at(1, 10), at(1, 20)                           => at(1, 15)
   at(1, -2), at(1, -1)                           => at(1, -1)
   at(1, Int.min_value()), at(1, Int.max_value()) => at(1, 0)
-  at(1, 10), at(5, 20)                           => start_of(5)
+  at(1, 10), at(5, 20)                           => start_of(3)
+  at(1, 10), at(2, 20)                           => start_of(2)
 }
 
 test "stepping crosses from one conversation to the next" {

@@ -130,12 +130,15 @@ pub fn Leaf.trail_leaving(self, direction: Direction) -> Trail? {
 pub fn fence_between(left: Leaf, right: Leaf) -> Key {
   (last, first) = (left.last_key(), right.first_key())
   right_grows_down = right.trail_leaving(:descending) is not none
-  if right_grows_down
-      and last.conversation == first.conversation
-      and left.trail_leaving(:ascending) is not none {
-    return key.halfway(last, first)
+  both_may_grow = if last.conversation == first.conversation {
+    right_grows_down and left.trail_leaving(:ascending) is not none
+  } else {
+    // A step into another conversation leaves the earlier trail as it was. So one of these may have
+    // only been taken for the other's next step, and its direction says nothing.
+    left.history.trail_at(last) is not none and right.history.trail_at(first) is not none
   }
 
+  if both_may_grow { return key.halfway(last, first) }
   key.fence_between(last, first, right_grows_down)
 }
 
