@@ -23,5 +23,12 @@ printf '3\t99\thello there\n7\t10\tfirst\n7\t20\tsecond\n' | diff - out
 expect_exit 1 "$PROGRAM" add chat 7 10 other
 expect_exit 2 "$PROGRAM" scan missing
 
+# A scan can feed an import of its own archive, even with more than a pipe holds.
+awk 'BEGIN { for (i = 1; i <= 100000; i++) printf "1\t%d\tmessage %d\n", i, i }' > in
+expect_exit 0 "$PROGRAM" import copies in
+expect_exit 0 timeout 30 sh -c '"$0" scan copies | sed s/^1/2/ | "$0" import copies' "$PROGRAM"
+expect_exit 0 "$PROGRAM" scan copies -c 2
+sed s/^1/2/ in | cmp - out
+
 printf 'garbage' | dd of=chat/pages bs=1 seek=5000 conv=notrunc 2> /dev/null
 expect_exit 3 "$PROGRAM" scan chat
