@@ -205,3 +205,23 @@ test "two commands at once act as if one ran after the other" with scenarios {
 test "two commands can both be the first to use an archive" with scenarios {
   with_tool(() => check_concurrent("add db 1 1 one", "add db 1 2 two", reads: state))
 }
+
+// The other command might be what it's waiting for.
+test "an import that waits for its input keeps no other command waiting" with scenarios {
+  other = each(state + ["get db 1 10", "report db", "add db 3 1 hi", "import db"])
+
+  // The largest is more than an import keeps in memory.
+  input = wide(2, List.filled_by(each(1, 1200), i => i))
+  given = each(0, input.size - 10, input.size)
+  with_tool(() => {
+    store_two_full_leaves()
+    waiting = start_command("import db")
+    waiting.type_text(input[..given])
+    expect waiting.wait_for_exit(1s) is none
+    expect start_command(other, piped_input: "").wait_for_exit(1m) == 0
+
+    waiting.type_text(input[given..])
+    waiting.close_input()
+    expect waiting.wait_for_exit(1m) == 0 and output_of("scan db -c 2") == input
+  })
+}
