@@ -27,8 +27,9 @@ The spec is a short brief, so these were decided here.
 6. A damaged page is reported, and is never read as if it were messages.
 
 ## Other rules
-- A command that writes waits for all others on that archive, and they wait for it. An import holds
-  its turn until its input ends, so a scan can't be piped into an import of the same archive.
+- A command that writes waits for all others on that archive, and they wait for it. An import reads
+  a pipe to its end before it takes its turn, so a scan can be piped into an import of the same
+  archive. Until the import ends, piped input of over 1 MiB takes its size again on the archive's disk.
 - A command stays with the archive that it opened, even if that folder is moved or another takes its
   name. The folder may be reached by a link, but the files in it may not be links.
 - A command that only reads changes nothing on disk, even after a crash. The next writer tidies up.

@@ -105,7 +105,7 @@ in the middle. These are its figures for a million messages of 100 bytes, of whi
 
 ## Where things are
 From the top down, in src/:
-- `main`, `lines`, `report`, `halving` and `audit` are the commands.
+- `main`, `input`, `lines`, `report`, `halving` and `audit` are the commands.
 - `tree` inserts and scans, `index` finds leaves through the branches, and `texts` keeps long texts.
 - `pattern` notices runs, and `crossing` follows one over its leaf's fence.
 - `overflow` chooses how to make room, and `placement` and `shifting` work it out.

@@ -1,19 +1,27 @@
 // The command that drives the engine.
 import cli
+import file_changes
 import io
+import streams
 import system
 import ./audit
+import ./input
 import ./key { Key }
 import ./lines
 import ./page
 import ./page_file { PageFile }
-import ./pager
+import ./pager { Pager }
 import ./report
 import ./tree
 
-// Only these change an archive's files, and each has claims about when it may.
+// Only these change an archive's files, and each has claims about when it may. A spool is no
+// part of an archive.
 claim never uses files except [
   files.read,
+  io.make_folders,
+  file_changes.spool_with,
+  file_changes.Spool.add,
+  file_changes.Spool.next,
   page_file.open_to_read,
   page_file.open_to_write,
   PageFile.begin,
@@ -30,6 +38,9 @@ claim never uses io.Folder.rename except [PageFile.commit]
 claim never uses files except [
   files.read,
   io.make_folders,
+  file_changes.spool_with,
+  file_changes.Spool.add,
+  file_changes.Spool.next,
   io.Folder.open_to_edit,
   io.Folder.lock,
   io.Folder.save_new,
@@ -91,22 +102,29 @@ fn add(archive: Path, new: Key, text: Str) {
 }
 
 fn import_lines(archive: Path, file: Path?) {
-  var input = io.reader_or_stdin(file), line_number = 0, stored = 0
-  pager.change(archive, edits: (edit pages) => {
-    while input.read_line() is some(line) {
-      line_number += 1
-      message = lines.parse(line) catch problem { fail bad_line(line_number, problem.message) }
-      outcome = tree.insert(edit pages, message.key, message.text) catch tree.Conflict(conflict) {
-        fail bad_line(line_number, conflict_text(conflict))
+  var reader = streams.LineReader.new(system.no_limit), stored = 0
+  input.with_whole(file, spool_folder: archive, use: next_piece => {
+    pager.change(archive, edits: (edit pages) => {
+      while reader.next(next_piece) {
+        if import_line(edit pages, reader.number, reader.line()) == :stored { stored += 1 }
       }
+    })
+  }) catch streams.LineTooLong(_) {
+    panic("lines have no limit")
+  }
 
-      if outcome == :stored { stored += 1 }
-    }
-  })
+  skipped = reader.number - stored
+  Console.print("stored {stored.with_noun("message", "messages")}, skipped {skipped} already there")
+}
 
-  Console.print(
-    "stored {stored.with_noun("message", "messages")}, skipped {line_number - stored} already there"
-  )
+const byte_order_mark = "\u{feff}"
+
+fn import_line(edit pages: Pager, line_number: Int, line: [u8]) -> tree.Outcome {
+  unmarked = if line_number == 1 { line.strip_prefix(byte_order_mark) else line } else { line }
+  message = lines.parse(unmarked) catch problem { fail bad_line(line_number, problem.message) }
+  tree.insert(edit pages, message.key, message.text) catch tree.Conflict(conflict) {
+    fail bad_line(line_number, conflict_text(conflict))
+  }
 }
 
 fn bad_line(line_number: Int, problem: Str) -> Refusal {

@@ -42,6 +42,17 @@ test "an import can be run again, and its file needs no last newline" with scena
   })
 }
 
+test "a file or a pipe may have a byte-order mark, and CR LF" with scenarios {
+  marked = "\u{feff}1\t1\tone\r\n1\t2\t\u{feff}two\r\n"
+  with_tool(() => {
+    write_file("in", marked)
+    _ = output_of("import from_file in") + output_of("import from_pipe", marked)
+    for archive in ["from_file", "from_pipe"] {
+      expect output_of("scan {archive}") == "1\t1\tone\n1\t2\t\u{feff}two\n"
+    }
+  })
+}
+
 test "a refused command stores nothing" with scenarios {
   with_tool(() => {
     _ = output_of("import db", chat)
