@@ -23,6 +23,12 @@ printf '3\t99\thello there\n7\t10\tfirst\n7\t20\tsecond\n' | diff - out
 expect_exit 1 "$PROGRAM" add chat 7 10 other
 expect_exit 2 "$PROGRAM" scan missing
 
+# A text is stored as the bytes that were given, whether or not they're UTF-8.
+text=$(printf 'caf\351 \303\251 \364\217\273\277')
+expect_exit 0 "$PROGRAM" add chat 4 1 "$text"
+expect_exit 0 "$PROGRAM" get chat 4 1
+printf '4\t1\t%s\n' "$text" | cmp - out
+
 # A scan can feed an import of its own archive, even with more than a pipe holds.
 awk 'BEGIN { for (i = 1; i <= 100000; i++) printf "1\t%d\tmessage %d\n", i, i }' > in
 expect_exit 0 "$PROGRAM" import copies in
