@@ -95,7 +95,7 @@ fn conflict_text(conflict: tree.Conflict) -> Text {
 
 fn add(archive: Path, new: Key, text: Str) {
   pager.change(archive, edits: (edit pages) => {
-    _ = tree.insert(edit pages, new, text) catch tree.Conflict(conflict) {
+    _ = tree.insert(edit pages, new, system.raw_name_bytes(text)) catch tree.Conflict(conflict) {
       fail Refusal { reason: conflict_text(conflict) }
     }
   })
