@@ -77,6 +77,16 @@ test "a wrong command line or a missing file exits with 2" with scenarios {
   })
 }
 
+test "a text that asks for help isn't taken for a stored message" with scenarios {
+  text = each("-h", "--help")
+  with_tool(() => {
+    outcome = run_command("add db 1 1 {text}")
+    expect outcome.exit_code == 2 and outcome.stderr.contains("write -- before")
+    expect output_of("add db 1 1 -- {text}") == "" and output_of("scan db") == "1\t1\t{text}\n"
+    expect output_of("add --help").contains("usage")
+  })
+}
+
 test "a reader that goes away ends a scan with 141" with scenarios {
   with_tool(() => {
     _ = output_of("import db", chat)
