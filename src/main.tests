@@ -87,6 +87,26 @@ test "a text that asks for help isn't taken for a stored message" with scenarios
   })
 }
 
+// The command line gives these a meaning of their own.
+const special_texts: List<Text> = ["--", "-h", "-help", "--help"]
+
+const text_parts: List<Text> = ["", "-", "--", "h", "help", "c", "1", "_", "=", " ", "é"]
+
+test "add stores its text as it was given, or else fails" with scenarios {
+  text = each("", "-", "--") + each(text_parts) + each(text_parts)
+  with_tool(() => {
+    outcome = run_command("add db 1 1 '{text}'")
+    if special_texts.has(text) {
+      expect outcome.exit_code == 2
+      _ = output_of("add db 1 1 -- '{text}'")
+    } else {
+      expect outcome == CommandResult {}
+    }
+
+    expect output_of("scan db") == "1\t1\t{text}\n"
+  })
+}
+
 test "a reader that goes away ends a scan with 141" with scenarios {
   with_tool(() => {
     _ = output_of("import db", chat)
