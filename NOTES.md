@@ -36,6 +36,8 @@ The spec is a short brief, so these were decided here.
 - After a file error, a command's messages may all have been stored. Running it again settles that.
 - A refused or failed first command may leave an empty archive.
 - A scan that meets damage stops there, after printing the messages before it.
+- `add` takes any bytes as its text, even with a dash first. Only `--`, `-h`, `-help` and `--help` are
+  refused, unless `--` comes before them.
 - `--from` and `--to` include their ends, and need `--conversation`.
 - Pages are 4,096 bytes. A message takes 26 bytes of a leaf beside its text. A text of over 990 bytes
   is kept outside the leaves, takes 24 there, and otherwise doesn't count in their fullness.

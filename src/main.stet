@@ -62,7 +62,7 @@ claim never uses io.open except [io.reader_or_stdin]
 // Keeps a chat archive in a folder. A line of input or output is CONVERSATION, TIME and TEXT, with
 // tabs between them.
 type Command =
-  | add(archive: cli.File, conversation: Int, time: Int, text: Text)  // store one message
+  | add(archive: cli.File, conversation: Int, time: Int, text: cli.AnyText)  // store one message
   | import_lines(archive: cli.File, file: cli.File?)  // store all the lines of a file or the input
   | get(archive: cli.File, conversation: Int, time: Int)  // print one message
   | scan(archive: cli.File, Range)  // print messages in key order
@@ -186,7 +186,8 @@ fn check(archive: Path) {
 
 fn run(command: Command) {
   match command {
-    :add(archive, conversation, time, text) => add(archive.path(), Key { conversation, time }, text)
+    :add(archive, conversation, time, text) =>
+      add(archive.path(), Key { conversation, time }, text.text())
     :import_lines(archive, file) => import_lines(archive.path(), file?.path())
     :get(archive, conversation, time) => get(archive.path(), Key { conversation, time })
     :scan(archive, range) => scan(archive.path(), range)
@@ -200,8 +201,18 @@ fn report_error(exit_code: u8, message: Str) -> u8 {
   io.report(exit_code, "splits: {system.unquoted_line(message)}")
 }
 
+fn report_usage(error: cli.Error) -> u8 {
+  // Help exits with 0, which would tell a script that its message had been stored.
+  is_in_place_of_text = error.command == "add" and error.operand_count == 3
+  if error.reason == :help and is_in_place_of_text {
+    return report_error(2, "to store -h or --help as a text, write -- before it")
+  }
+
+  cli.report(error)
+}
+
 fn main() -> u8 {
-  command = cli.read<Command>("splits") catch e { return cli.report(e) }
+  command = cli.read<Command>("splits", prints_help: false) catch e { return report_usage(e) }
   run(command) catch failure {
     return match failure {
       Refusal(refusal) => report_error(1, refusal.reason)
