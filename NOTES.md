@@ -2,12 +2,31 @@
 
 ## Open questions
 The spec is a short brief, so these were decided here.
+- **Short runs side by side.** A run's first seven inserts count as scattered, so they may split the
+  full pages that the run before it left. Importing one conversation after another, each backward,
+  fills the leaves to 88% with 500 messages in each, 62% with 100, and 50% with 81, where halving
+  gets 66%. History that comes in batches of 100, each oldest first, gets 62%. This follows the
+  spec's "two full pages into three". The alternative is to give an insert at the edge of a full
+  leaf a new page, or to sort each import before storing it.
+- **A last line with no newline.** It's imported, since some files end that way. So if the input was
+  cut off inside a text, that part is stored with no warning. It can't be corrected, and the whole
+  input is then refused for having another text. The alternative is to refuse such a line.
+- **A disk that drops a write it said it had synced.** That isn't guarded against. `check` finds the
+  outdated page, but a later write can make things worse. After an outdated header, a writer cuts
+  off the newer pages. After an outdated text page, a new long text can take an older one's place,
+  and `check` then passes. Guarding against it needs a new format, with a checksum in each pointer.
+- **Writing from inside a scan.** `scan chat | while read …; do splits add chat …; done` waits for
+  ever, once the scan is more than a pipe holds. Pipe the lines into `import` instead. The
+  alternative is for a scan to read a snapshot, and hold no lock.
 - **Two messages with the same conversation and time.** They have the same key. An exact repeat is
   skipped, so that an import can be run again. One with another text is refused, since keeping either
   would lose the other. A chat that can have such ties needs a finer unit of time.
 - **What counts as a run.** Eight inserts that each land right next to the one before, in one
   direction, or fewer if they're all that the archive holds. Each stray insert in the same leaf sets
-  the count back by one. Rising keys that fall between stored ones count as scattered.
+  the count back by one. Rising keys that fall between stored ones count as scattered. So a message
+  that's dated ahead of a run makes the run start again, which can leave two or three pages partly
+  empty. If every fifth message comes a few places early there's no run, and the leaves are 66%
+  full. The alternative is to let a run step over a few stored messages.
 - **Which pages a run leaves full.** Leaves, and "full" means that one more of its messages wouldn't
   fit. The pages where a run starts may be partly empty, as it shares them with what was there.
   Branch pages are about 1% of the file, and are split in half.
@@ -29,7 +48,7 @@ The spec is a short brief, so these were decided here.
 ## Other rules
 - A command that writes waits for all others on that archive, and they wait for it. An import reads
   a pipe to its end before it takes its turn, so a scan can be piped into an import of the same
-  archive. Until the import ends, piped input of over 1 MiB takes its size again on the archive's disk.
+  archive. Piped input of over 1 MiB is kept on the archive's disk until the import ends.
 - A command stays with the archive that it opened, even if that folder is moved or another takes its
   name. The folder may be reached by a link, but the files in it may not be links.
 - A command that only reads changes nothing on disk, even after a crash. The next writer tidies up.

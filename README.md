@@ -32,6 +32,7 @@ any length. In a line it has `\\`, `\n`, `\r`, `\t` and `\xNN` for backslashes a
 Each command stores all of its messages or none. A message that's already there is skipped, so it's
 safe to run a command again. A different text for a stored key is refused. The exit code is 1 for
 refused input or a missing message, 2 for a wrong command line or a file error, and 3 for damage.
+An import can't tell that its input was cut off, and stores what there is of the last text.
 
 `report` replays the archive's own inserts, in the order that they came, in a tree that always splits
 in the middle. These are its figures for a million messages of 100 bytes, of which 40 fill a leaf to
@@ -45,21 +46,25 @@ in the middle. These are its figures for a million messages of 100 bytes, of whi
 | Random keys | 86.6% | 68.7% | 5 s |
 | Whole conversations of 8 to 30 messages, in random order | 65.6% | 61.0% | 1 s |
 
+Runs of only a few pages gain little, and can do worse than halving. NOTES.md has the figures.
+
 ## What's proved
 **Order**
 - A leaf's messages are always in key order, with no key twice, and so are a branch's fences. No
-  insert into a leaf, split or shift loses, repeats or reorders a message.
+  insert, split or shift loses, repeats or reorders a message in the leaves that it's given. Putting
+  those leaves back in the tree is only tested.
 - Whatever the pages hold, a scan visits keys in order, each at most once, and only those in its
   range. One that succeeds has read leaves that cover the whole range, and has visited each message
   that they have in it. That the branches lead to every stored message is only tested, and so are
   fetching a long text and printing.
 - A message is only added if its key's leaf has none under that key, and it's only skipped if the
-  stored text is the same.
+  text that was fetched for it is the same.
 
 **Making room**
-- A run is never evened out or split in three. It's cut right at the new message, and moves on to
-  another page only if the one behind has no room for that message. Telling a run from scattered
-  inserts is only tested, and so is that its next message goes to the same page.
+- A run's insert never evens pages out or splits them in three. Its leaf is cut right at the new
+  message, which moves on to another page only if the one behind has no room for it. Telling a run
+  from scattered inserts is only tested, and so is that its next message goes to the same page. A
+  later scattered insert may still take entries from the pages behind a run.
 - A scattered insert into a tree of several leaves adds one only after a search for a shift has
   failed. That search was given the overfull leaf, and the room in the leaves that the branches give
   for the keys just outside its range. It fails only if no shift to the left, the right or both
@@ -81,17 +86,21 @@ in the middle. These are its figures for a million messages of 100 bytes, of whi
   the old pages until then. The journal is only removed once the pages are synced.
 - A writer syncs the folder before it finishes a killed writer's commit, and before it begins a
   change.
+- An archive's files are only changed through an open folder, and never by a path that could lead
+  to another archive by then.
 - Those are proofs about the order and the places of writes. That they add up to all or nothing is
   only tested, and so are what the journal holds, and which files are renamed and removed.
 
 ## What's tested, or checked as it runs
 - **Tested, on whole trees:** that scans agree with a plain map. That the pages behind runs are
-  full, also when the runs come in a drawn order, among strays and over many commands, or grow
-  toward each other. That scattered inserts only split when they have to.
+  full, also when the runs come in a drawn order, among strays and over many commands, grow
+  toward each other or pass through many conversations. That scattered inserts only split when they
+  have to.
 - **Tested, with faults:** that a kill, a power cut or a disk fault at each file operation,
   including those of a three-page change, leaves the old archive or the new one. So does a power cut
   during or after the recovery from a kill, or in a change that has outgrown the cache. Also
-  commands that run at once, and damage to each kind of page.
+  commands that run at once, an archive that's moved during a change, and damage to each kind of
+  page.
 - **Also tested:** that the pages' layouts stay as they are, the line format and the report. The
   scripts in test/ run the built program on archives larger than its cache, and kill it as it
   commits.
@@ -101,7 +110,7 @@ in the middle. These are its figures for a million messages of 100 bytes, of whi
   those beside it, that a key is new to its leaf, and that a page fits before it's written. A
   failure there would stop the command before its commit.
 - **Not guaranteed:** that a scan notices a page that's sound but outdated, as when a disk drops a
-  write that it said it had synced. `check` counts the messages to find that.
+  write that it said it had synced. `check` can find that, if it's run before the next write.
 
 ## Where things are
 From the top down, in src/:

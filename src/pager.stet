@@ -8,8 +8,8 @@ import ./page { Damaged, PageNumber, damaged }
 import ./page_file { PageFile }
 import ./text_page { TextPage }
 
-// A writer comes back to its growing points, and this many pages take about 100 MB. A reader only
-// comes back to the branches above it.
+// A writer comes back to its growing points, and this many pages take 100 to 300 MB, as shorter
+// texts take more. A reader only comes back to the branches above it.
 pub const writer_cache_pages = 16_384
 const reader_cache_pages = 64
 
