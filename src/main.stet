@@ -54,7 +54,8 @@ claim never uses files except [
   io.File.sync,
 ]
 
-// An archive's folder is only looked up as it's opened, and no file in it is read by its path.
+// An archive's folder is only looked up as it's opened, and `io.open` is only for an import's
+// input.
 claim never uses io.Folder.open_to_edit except [page_file.open_to_write]
 claim never uses io.Folder.open_to_read except [page_file.open_to_read]
 claim never uses io.open except [io.reader_or_stdin]
