@@ -36,5 +36,13 @@ expect_exit 0 timeout 30 sh -c '"$0" scan copies | sed s/^1/2/ | "$0" import cop
 expect_exit 0 "$PROGRAM" scan copies -c 2
 sed s/^1/2/ in | cmp - out
 
+# It can also feed a loop that adds to its archive, and doesn't give that loop its own messages.
+awk 'BEGIN { for (i = 1; i <= 2000; i++) printf "1\t%d\t%0100d\n", i, i }' > in
+expect_exit 0 "$PROGRAM" import looped in
+expect_exit 0 timeout 120 sh -c \
+  '"$0" scan looped | while read -r c t x; do "$0" add looped 2 "$t" "$x" || exit; done' "$PROGRAM"
+expect_exit 0 "$PROGRAM" scan looped
+sed s/^1/2/ in | cat in - | cmp - out
+
 printf 'garbage' | dd of=chat/pages bs=1 seek=5000 conv=notrunc 2> /dev/null
 expect_exit 3 "$PROGRAM" scan chat
