@@ -1,0 +1,122 @@
+#!/usr/bin/env python3
+"""Leaves each command's output unread, at drawn points, while other commands write.
+
+The writers have to finish, and the output has to be what it would have been without them. A
+simulated machine can't show this, since its output never fills up.
+"""
+import fcntl
+import os
+import random
+import select
+import shutil
+import subprocess
+
+PROGRAM = os.environ["PROGRAM"]
+WAIT_SECONDS = 20
+rng = random.Random(1)
+
+
+def run(*arguments, input=b""):
+    return subprocess.run([PROGRAM, *arguments], input=input, capture_output=True, timeout=WAIT_SECONDS)
+
+
+def store(keys, sizes=(0, 100, 100, 900, 900, 3000)):
+    lines = b"".join(b"%d\t%d\t%s\n" % (*key, b"x" * rng.choice(sizes)) for key in keys)
+    assert run("import", "chat", input=lines).returncode == 0
+
+
+def scattered(count):
+    return [(rng.randrange(5), rng.getrandbits(60)) for _ in range(count)]
+
+
+def write():
+    """Splits and shifts pages all over the archive, and adds a run and a live message."""
+    conversation, start, step = rng.randrange(6), rng.getrandbits(60), rng.choice([1, -1])
+    store(scattered(300) + [(conversation, start + step * i) for i in range(100)])
+    assert run("add", "chat", "5", str(rng.getrandbits(60)), "live").returncode == 0
+
+
+def fresh_archive():
+    shutil.rmtree("chat", ignore_errors=True)
+    shutil.copytree("original", "chat")
+
+
+def start(command, output):
+    return subprocess.Popen([PROGRAM, *command], stdin=subprocess.DEVNULL, stdout=output, stderr=output)
+
+
+def check_slow_reader(command, meanwhile):
+    """Calls `meanwhile` once the command has begun to print, and again as more is read."""
+    fresh_archive()
+    expected = run(*command)
+    assert expected.returncode == 0 and len(expected.stdout) > 2 << 16, command
+    with start(command, subprocess.PIPE) as process:
+        try:
+            assert select.select([process.stdout], [], [], WAIT_SECONDS)[0], command
+            seen = b""
+            for act in meanwhile:
+                act()
+                seen += process.stdout.read(rng.randrange(len(expected.stdout) // len(meanwhile)))
+            assert seen + process.stdout.read() == expected.stdout and process.wait() == 0, command
+        finally:
+            process.kill()
+
+
+def check_full_pipe(command, exit_code=0):
+    """Even one line has to wait, if another command has filled the pipe."""
+    reading, writing = os.pipe()
+
+    # The program would enlarge a smaller pipe, and not have to wait.
+    fcntl.fcntl(writing, fcntl.F_SETPIPE_SZ, 1 << 20)
+    os.set_blocking(writing, False)
+    try:
+        while True:
+            os.write(writing, b"." * 4096)
+    except BlockingIOError:
+        os.set_blocking(writing, True)
+
+    with start(command, writing) as process, open(reading, "rb") as output:
+        try:
+            os.close(writing)
+            try:
+                process.wait(0.5)
+                raise AssertionError(f"{command} ended with its output unread")
+            except subprocess.TimeoutExpired:
+                assert run("add", "chat", "-1", str(rng.getrandbits(60)), "live").returncode == 0
+            assert output.read().endswith(b"\n") and process.wait() == exit_code, command
+        finally:
+            process.kill()
+
+
+def move():
+    os.rename("chat", "moved")
+    write()
+
+
+def remove():
+    shutil.rmtree("moved")
+
+
+store(scattered(30_000) + [(9, 1)])
+store([(7, 1)], sizes=[3_000_000])
+os.rename("chat", "original")
+
+for command in ["scan chat", "scan chat -c 2 --from 1000", "get chat 7 1", "leaves chat"]:
+    check_slow_reader(command.split(), [write] * 6)
+    check_slow_reader(command.split(), [write, move, write, remove, write])
+
+fresh_archive()
+for command in ["scan chat -c 9", "get chat 9 1", "leaves chat", "report chat", "check chat", "import chat"]:
+    check_full_pipe(command.split())
+check_full_pipe("get chat 9 2".split(), exit_code=1)
+
+# A command that meets damage has the lines before it to print, and then its error.
+last_leaf = int(run("leaves", "chat").stdout.splitlines()[-1].split(b"\t")[0])
+with open("chat/pages", "r+b") as pages:
+    pages.seek(last_leaf * 4096 + 100)
+    pages.write(b"garbage")
+for command in ["scan chat -c 4 --from %d" % (990 << 50), "leaves chat", "report chat", "check chat"]:
+    check_full_pipe(command.split(), exit_code=3)
+
+shutil.rmtree("chat")
+shutil.rmtree("original")
