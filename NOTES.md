@@ -15,9 +15,6 @@ The spec is a short brief, so these were decided here.
   outdated page, but a later write can make things worse. After an outdated header, a writer cuts
   off the newer pages. After an outdated text page, a new long text can take an older one's place,
   and `check` then passes. Guarding against it needs a new format, with a checksum in each pointer.
-- **Writing from inside a scan.** `scan chat | while read …; do splits add chat …; done` waits for
-  ever, once the scan is more than a pipe holds. Pipe the lines into `import` instead. The
-  alternative is for a scan to read a snapshot, and hold no lock.
 - **Two messages with the same conversation and time.** They have the same key. An exact repeat is
   skipped, so that an import can be run again. One with another text is refused, since keeping either
   would lose the other. A chat that can have such ties needs a finer unit of time.
@@ -37,18 +34,22 @@ The spec is a short brief, so these were decided here.
 - **Deleting and editing.** The spec speaks only of inserts, so there's neither.
 
 ## Rules that must always hold
-1. Every scan returns each stored message once, in key order, with the text that it was given.
+1. Every scan returns each message that was stored when it began, and no other: once, in key order,
+   and with the text that it was given.
 2. A command that is killed or loses power, even during a three-page change, stores all of its
    messages or none. One that reports success has stored them for good.
 3. A steady run of equal-sized inserts leaves the pages behind it full.
 4. A scattered insert causes a split only when the neighboring pages can't help.
 5. A stored message is never replaced by another.
 6. A damaged page is reported, and is never read as if it were messages.
+7. However slowly a command's output is read, writers go on.
 
 ## Other rules
-- A command that writes waits for all others on that archive, and they wait for it. An import reads
-  a pipe to its end before it takes its turn, so a scan can be piped into an import of the same
-  archive. Piped input of over 1 MiB is kept on the archive's disk until the import ends.
+- A command that writes waits while any other reads or writes that archive, and they wait for it. A
+  scan takes a new turn for each 64 KiB that it prints, so it may wait for a writer partway through.
+- `leaves` reads every leaf before it prints, and keeps its output in memory until then.
+- An import reads a pipe to its end before it takes its turn. Piped input of over 1 MiB is kept on
+  the archive's disk until the import ends.
 - A command stays with the archive that it opened, even if that folder is moved or another takes its
   name. The folder may be reached by a link, but the files in it may not be links.
 - A command that only reads changes nothing on disk, even after a crash. The next writer tidies up.

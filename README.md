@@ -34,6 +34,10 @@ safe to run a command again. A different text for a stored key is refused. The e
 refused input or a missing message, 2 for a wrong command line or a file error, and 3 for damage.
 An import can't tell that its input was cut off, and stores what there is of the last text.
 
+No command holds up a writer while it waits for its output to be read, so a scan can go to `less`, or
+to a loop that adds to the same archive. `scan`, `get` and `leaves` each print the archive as it
+stood at one moment before their first line.
+
 `report` replays the archive's own inserts, in the order that they came, in a tree that always splits
 in the middle. These are its figures for a million messages of 100 bytes, of which 40 fill a leaf to
 98.4%:
@@ -54,8 +58,10 @@ Runs of only a few pages gain little, and can do worse than halving. NOTES.md ha
   insert, split or shift loses, repeats or reorders a message in the leaves that it's given. Putting
   those leaves back in the tree is only tested.
 - Whatever the pages hold, a scan visits keys in order, each at most once, and only those in its
-  range. One that succeeds has read leaves that cover the whole range, and has visited each message
-  that they have in it. That the branches lead to every stored message is only tested, and so are
+  range. Each message is numbered by how many came before it, and a scan gives none whose number
+  says that it came after the scan began. One that succeeds has read leaves that cover the whole
+  range, and has visited each other message that they have in it. That the branches lead to every
+  stored message is only tested, also once a writer has changed them under the scan, and so are
   fetching a long text and printing.
 - A message is only added if its key's leaf has none under that key, and it's only skipped if the
   text that was fetched for it is the same.
@@ -99,11 +105,11 @@ Runs of only a few pages gain little, and can do worse than halving. NOTES.md ha
 - **Tested, with faults:** that a kill, a power cut or a disk fault at each file operation,
   including those of a three-page change, leaves the old archive or the new one. So does a power cut
   during or after the recovery from a kill, or in a change that has outgrown the cache. Also
-  commands that run at once, an archive that's moved during a change, and damage to each kind of
-  page.
+  commands that run at once, writers that commit or fail in the middle of a scan, an archive that's
+  moved during a change or a scan, and damage to each kind of page.
 - **Also tested:** that the pages' layouts stay as they are, the line format and the report. The
-  scripts in test/ run the built program on archives larger than its cache, and kill it as it
-  commits.
+  scripts in test/ run the built program on archives larger than its cache, kill it as it
+  commits, and leave each command's output unread while others write.
 - **Checked as it runs:** the checksum of every page that's read, and that a leaf's keys and a
   branch's fences are in the range that their parents give them. A failure is reported as damage,
   and the proof about scans relies on the check of the leaves. Also that a moved fence stays between

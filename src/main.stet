@@ -24,6 +24,7 @@ claim never uses files except [
   file_changes.Spool.next,
   page_file.open_to_read,
   page_file.open_to_write,
+  PageFile.unlock_during,
   PageFile.begin,
   PageFile.write,
   PageFile.discard,
@@ -132,15 +133,42 @@ fn bad_line(line_number: Int, problem: Str) -> Refusal {
   Refusal { reason: "line {line_number}: {problem}, so nothing was imported" }
 }
 
+// Output may wait for ever to be read, so it's never printed while the archive is locked. This has
+// `gather` read the archive, closes that, and prints what was gathered, even if `gather` failed.
+fn read_then_print<E>(archive: Path, gather: fn(edit Pager, edit List<u8>) fails E) {
+  var out = List<u8>()
+  {
+    var pages = pager.open_to_read(archive)
+    gather(edit pages, edit out)
+  } catch failure {
+    print_now(out)
+    fail failure
+  }
+
+  print_now(out)
+}
+
+// This leaves nothing in a buffer, to be flushed once the archive is locked again.
+fn print_now(bytes: [u8]) { io.with_stdout(print => print(bytes)) }
+
+// A scan prints whenever it has this much, which is what a pipe holds.
+const batch_bytes = 1 << 16
+
 // Returns the number of messages that it printed.
 fn print_messages(archive: Path, first: Key, last: Key) -> Int {
-  var pages = pager.open_to_read(archive), line = List<u8>(), count = 0
-  io.with_stdout(print => tree.scan(edit pages, first, last, (found, text) => {
-    line.clear()
-    lines.format_to(edit line, found, text)
-    print(line)
-    count += 1
-  }))
+  var count = 0
+  read_then_print(archive, (edit pages, edit out) => {
+    tree.scan(edit pages, first, last, (edit open, found, text) => {
+      lines.format_to(edit out, found, text)
+      count += 1
+      if out.size >= batch_bytes {
+        open.unlock_during(() => {
+          print_now(out)
+          out.clear()
+        })
+      }
+    })
+  })
 
   count
 }
@@ -166,23 +194,25 @@ fn scan(archive: Path, range: Range) {
 }
 
 fn print_report(archive: Path) {
-  var pages = pager.open_to_read(archive)
-  Console.print(report.summary(edit pages))
+  read_then_print(archive, (edit pages, edit out) => out.extend(report.summary(edit pages) + "\n"))
 }
 
+// A writer would change the leaves that are still to come, so all are read before any is printed.
 fn print_leaves(archive: Path) {
-  var pages = pager.open_to_read(archive)
-  Console.print(report.leaf_heading)
-  tree.each_leaf(edit pages, visit: (edit _open, spot, held) => {
-    Console.print(report.leaf_line(spot, held))
+  read_then_print(archive, (edit pages, edit out) => {
+    out.extend(report.leaf_heading + "\n")
+    tree.each_leaf(edit pages, visit: (edit _open, spot, held) => {
+      out.extend(report.leaf_line(spot, held) + "\n")
+    })
   })
 }
 
 fn check(archive: Path) {
-  var pages = pager.open_to_read(archive)
-  audit.check(edit pages)
-  messages = pages.header.message_count.with_noun("message", "messages")
-  Console.print("ok: {messages} in {pages.header.page_count.with_noun("page", "pages")}")
+  read_then_print(archive, (edit pages, edit out) => {
+    audit.check(edit pages)
+    messages = pages.header.message_count.with_noun("message", "messages")
+    out.extend("ok: {messages} in {pages.header.page_count.with_noun("page", "pages")}\n")
+  })
 }
 
 fn run(command: Command) {

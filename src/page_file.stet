@@ -23,7 +23,7 @@ type Journal { file: io.File, offsets: Map<PageNumber, Size> = Map() }
 
 pub type PageFile {
   folder: Folder,
-  lock: io.Lock,
+  lock: io.Lock?,  // none while a reader lets writers in
   pages: io.File,
   journal: Journal?,  // a reader's is committed, and a writer's is the one that it's drafting
   fresh_from: PageNumber? = none,  // the first page that no commit refers to, once a change begins
@@ -56,6 +56,25 @@ pub fn open_to_read(path: Path) -> PageFile {
   lock = folder.lock(shared: true)
   (pages, journal) = (folder.open(pages_name), committed_journal(folder))
   PageFile { folder, lock, pages, journal }
+}
+
+// Lets writers in while `wait` runs. Returns true if they have changed what this reader sees, so
+// that the pages it has read may no longer fit together with those that it reads next.
+pub fn PageFile.unlock_during<E>(edit self, wait: fn() fails E) -> Bool {
+  require @fresh_from is none
+  claim never uses files except [files.read, Folder.lock]
+
+  first_image = read_image(@pages, 0, 0)
+  @lock = none
+  wait()
+  @lock = @folder.lock(shared: true)
+
+  // Each commit counts more messages in page 0, and that's the first page to be copied into place.
+  // So if it's as it was, then so are the others. It's no use checking the journal again then, and
+  // one that a crash has left may be large.
+  if read_image(@pages, 0, 0) == first_image { return false }
+  @journal = committed_journal(@folder)
+  true
 }
 
 // Waits until nobody else is reading or writing. A new archive starts with `first_payloads`.
@@ -108,6 +127,7 @@ fn committed_journal(folder: Folder) -> Journal? {
 fn apply(folder: Folder, journal: Journal, pages: io.File) {
   claim before Folder.remove(_, _, _) { io.File.sync(pages) returned _ }
 
+  // Page 0 goes first, as `unlock_during` relies on.
   for number in journal.offsets.keys().sorted() {
     image = read_image(journal.file, journal.offsets[number], number)
     pages.write_at(number * page.size, image)
@@ -125,6 +145,7 @@ fn read_image(file: io.File, at: Size, number: PageNumber) -> List<u8> {
 
 // Passes `use` the payload of the page's latest version.
 pub fn PageFile.read<T: Owned, E>(self, number: PageNumber, use: fn([u8]) -> T fails E) -> T {
+  require @lock is not none
   claim if succeeds { page.unseal(number) returned _ }
 
   image = if @journal is some(journal) and journal.offsets.get(number) is some(at) {

@@ -153,3 +153,16 @@ test "a file that has lost pages isn't written to" {
   expect contents() fails Damaged { page: 2, .. }
   expect begun() fails Damaged { page: 2, .. }
 }
+
+test "a reader that lets writers in is told of a change, but not of a journal that it had" {
+  leave_journal()
+  var file = open_to_read("db")
+  expect not file.unlock_during(() => {})
+  expect file.unlock_during(() => {
+    var writer = begun()
+    for number in [1, 4] { writer.write(number, "x") }
+    writer.commit([5])
+  })
+
+  expect List.filled_by(4, i => file.read(1 + i, payload => payload[0])) == "xBCx".bytes
+}

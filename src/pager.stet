@@ -95,6 +95,15 @@ pub fn open_to_read(folder: Path) -> Pager {
   Pager { header: file.read(0, header.decode), file, cache_pages: reader_cache_pages }
 }
 
+// Lets writers in while `wait` runs. Pages may have split or shifted by the time it returns, so a
+// reader has to find its place again by key.
+pub fn Pager.unlock_during<E>(edit self, wait: fn() fails E) {
+  if @file.unlock_during(wait) {
+    @cache.clear()
+    @header = @file.read(0, header.decode)
+  }
+}
+
 // Commits all that `edits` does, or none of it if that fails. It creates a missing archive.
 pub fn change<E>(
   folder: Path,

@@ -23,6 +23,12 @@ pub fn insert(edit pages: Pager, new: Key, text: [u8]) -> Outcome {
 
   claim if succeeds { (result == :stored) == (Leaf.insert called) }
 
+  // A scan tells by its arrival number whether it came later, and by the header that any did.
+  claim before Leaf.insert(_, added) { added.arrival == old pages.header.message_count }
+  claim if succeeds and result == :stored {
+    pages.header.message_count == old pages.header.message_count + 1
+  }
+
   // Only the very same text is skipped.
   claim if succeeds and result == :repeat {
     any texts.load(_, _) returned had { had == text }
@@ -81,8 +87,10 @@ pub fn each_leaf<E>(edit pages: Pager, visit: fn(edit Pager, Spot, Leaf) fails E
   }
 }
 
-// Calls `visit` with each message whose key is from `first` to `last`, in order.
-pub fn scan<E>(edit pages: Pager, first: Key, last: Key, visit: fn(Key, [u8]) fails E) {
+// Calls `visit` with each message whose key is from `first` to `last`, in order. `visit` may let
+// writers in. They never change or remove a message, so to give the archive as it stood at the
+// start, it's enough to go on by key, and to pass over the messages that arrived since.
+pub fn scan<E>(edit pages: Pager, first: Key, last: Key, visit: fn(edit Pager, Key, [u8]) fails E) {
   // Whatever the pages hold, no key is visited twice, out of order or outside the range.
   claim before deliver(_, found, _) {
     first <= found.key <= last
@@ -92,32 +100,42 @@ pub fn scan<E>(edit pages: Pager, first: Key, last: Key, visit: fn(Key, [u8]) fa
   // It makes no message up.
   claim before deliver(_, found, _) { last leaf_for returned (_, held) and held.entries.has(found) }
 
-  // It passes over none in the leaf that's responsible for it.
+  // It gives none that arrived after it began.
+  claim before deliver(_, found, _) { found.arrival < old pages.header.message_count }
+
+  // It passes over no other in the leaf that's responsible for it.
   claim if succeeds {
     every wanted: Key {
-      if first <= wanted <= last { was_covered(wanted) }
+      if first <= wanted <= last { was_covered(wanted, old pages.header.message_count) }
     }
   }
 
+  count_at_start = pages.header.message_count
   var from = first
   while from <= last {
     invariant first <= from and every deliver(_, earlier, _) returned _ { earlier.key < from }
     invariant every wanted: Key {
-      if first <= wanted < from and wanted <= last { was_covered(wanted) }
+      if first <= wanted < from and wanted <= last { was_covered(wanted, count_at_start) }
     }
 
     (spot, held) = leaf_for(edit pages, from)
     start = held.position_of(from)
     for position in start..held.entries.size {
-      invariant every done in start..position { was_visited(held.entries[done].key) }
+      invariant every deliver(_, earlier, _) returned _ {
+        earlier.key < from or (position > start and earlier.key <= held.entries[position - 1].key)
+      }
+
+      invariant every done in start..position {
+        held.entries[done].arrival >= count_at_start or was_visited(held.entries[done].key)
+      }
 
       found = held.entries[position]
       if found.key > last { break }
-      deliver(edit pages, found, visit)
+      if found.arrival < count_at_start { deliver(edit pages, found, visit) }
     }
 
     prove every found in held.entries {
-      if from <= found.key <= last { was_visited(found.key) }
+      if from <= found.key <= last and found.arrival < count_at_start { was_visited(found.key) }
     }
 
     from = spot.high else return
@@ -128,18 +146,23 @@ spec fn was_visited(wanted: Key) -> Bool {
   any deliver(_, found, _) returned _ { found.key == wanted }
 }
 
-// The key's leaf has been read, and its message has been visited if it has one there.
-spec fn was_covered(wanted: Key) -> Bool {
+// The key's leaf has been read, and its message has been visited if it has one there that was among
+// the first `count` to arrive.
+spec fn was_covered(wanted: Key, count: Int) -> Bool {
   any leaf_for(_, _) returned (spot, held) {
     spot.covers(wanted)
-      and (was_visited(wanted) or every found in held.entries { found.key != wanted })
+      and (was_visited(wanted)
+        or every found in held.entries { found.key != wanted or found.arrival >= count })
   }
 }
 
 // A scan only calls `visit` through this, since a claim can't name a parameter's calls.
-fn deliver<E>(edit pages: Pager, found: Entry, visit: fn(Key, [u8]) fails E) {
+fn deliver<E>(edit pages: Pager, found: Entry, visit: fn(edit Pager, Key, [u8]) fails E) {
   match found.body {
-    :short(text) => visit(found.key, text)
-    :long(_) => visit(found.key, texts.load(edit pages, found.body))
+    :short(text) => visit(edit pages, found.key, text)
+    :long(_) => {
+      text = texts.load(edit pages, found.body)
+      visit(edit pages, found.key, text)
+    }
   }
 }

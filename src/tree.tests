@@ -12,7 +12,7 @@ type Message = (Key, List<u8>)
 
 fn scanned(first: Key = key.lowest, last: Key = key.highest) -> List<Message> {
   var pages = pager.open_to_read("db"), found = List<Message>()
-  scan(edit pages, first, last, (stored, text) => found.push((stored, copy text)))
+  scan(edit pages, first, last, (edit _open, stored, text) => found.push((stored, copy text)))
   found
 }
 
@@ -174,7 +174,73 @@ test "a scan stops at a damaged page of any kind, and gives only sound messages 
     edit pages,
     key.lowest,
     key.highest,
-    (found, text) => seen.push((found, copy text)),
+    (edit _open, found, text) => seen.push((found, copy text)),
   ) fails Damaged { page: number, problem: "its checksum is wrong" }
   expect seen == in_order(committed + pending)[..seen.size]
+}
+
+// Ascending and descending runs, and scattered inserts, with short texts and long ones.
+fn draw_messages(edit rng: random.Rng, count: Size) -> List<Message> {
+  (conversation, start, step) = (rng.below(3), rng.below(1 << 50), rng.below(3) - 1)
+  List.filled_by(count, i => {
+    new = if step == 0 {
+      at(rng.below(3), rng.below(1 << 50))
+    } else {
+      at(conversation, start + i * step)
+    }
+
+    (new, List.filled(rng.below(1200), u8(rng.below(256))))
+  })
+}
+
+// If the disk fails at one of its steps, it may leave a draft, or a journal that's copied in part.
+fn try_to_store(messages: [Message], failing_step: Int) {
+  Disk.failing_changes = [failing_step]
+  store_all(messages) catch io.Error(_) {}
+  Disk.failing_changes = []
+}
+
+// Scans the archive, and has `meanwhile` write to it after each message.
+fn scanned_slowly(first: Key, meanwhile: fn(Int)) -> List<Message> {
+  var pages = pager.open_to_read("db"), found = List<Message>()
+  scan(edit pages, first, key.highest, (edit open, stored, text) => {
+    found.push((stored, copy text))
+    open.unlock_during(() => meanwhile(found.size))
+  })
+
+  found
+}
+
+test "a scan gives the archive as it began, whatever is stored meanwhile" (seed: u64, from: Small) {
+  var rng = random.new(seed)
+  store_all([])
+  for _ in 0..1 + rng.below(4) { try_to_store(draw_messages(edit rng, 20), rng.below(80)) }
+
+  expected = scanned(at(from, 0))
+  seen = scanned_slowly(at(from, 0), _ => {
+    if rng.below(4) == 0 {
+      try_to_store(draw_messages(edit rng, rng.below(30)), rng.below(60))
+    }
+  })
+
+  expect seen == expected
+}
+
+test "so it does if writers stop at any step, before it and during it" {
+  max_steps = 24
+  store_all(committed)
+  try_to_store(pending, each(0..=max_steps))
+  (expected, steps) = (scanned(), each(0..=2 * max_steps))
+  later = wide([45, 46, 65, 75, 80, 25])
+  seen = scanned_slowly(key.lowest, count => if count == 1 { try_to_store(later, steps) })
+  expect seen == expected
+  expect steps < 2 * max_steps or scanned() == in_order(expected + later)
+}
+
+test "a scan goes on when the tree grows taller under it" {
+  before = wide(List.filled_by(each(3, 12), i => 1000 * i))
+  store_all(before)
+  more = wide(List.filled_by(4 * (branch.max_fences + 2), i => 1 + i))
+  expect scanned_slowly(key.lowest, count => if count == 1 { store_all(more) }) == before
+  expect pager.open_to_read("db").header.height == 2
 }
