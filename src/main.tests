@@ -42,6 +42,20 @@ test "an import can be run again, and its file needs no last newline" with scena
   })
 }
 
+test "an import that was cut off stores nothing, so the whole of it can follow" with scenarios {
+  no_newline = refused(1, "line 2: it has no newline and may be cut off, so nothing was imported")
+  with_tool(() => {
+    expect run_command("import db", input: "1\t1\thello\n1\t2\tsee you ") == no_newline
+    whole = "1\t1\thello\n1\t2\tsee you at noon\n"
+    expect output_of("import db", whole) == "stored 2 messages, skipped 0 already there\n"
+
+    // This last line repeats a stored message.
+    write_file("more.tsv", "1\t3\tfine\n1\t1\thello")
+    expect run_command("import db more.tsv") == no_newline
+    expect output_of("scan db") == whole
+  })
+}
+
 test "a file or a pipe may have a byte-order mark, and CR LF" with scenarios {
   marked = "\u{feff}1\t1\tone\r\n1\t2\t\u{feff}two\r\n"
   with_tool(() => {
