@@ -56,6 +56,28 @@ test "an import that was cut off stores nothing, so the whole of it can follow" 
   })
 }
 
+// It may be cut inside a mark, a number, an escape, a character or a line ending.
+const uncut = "\u{feff}1\t10\tcafé\r\n1\t20\t\n1\t30\ta\\x41\\n\n"
+const uncut_scan: List<Text> = ["1\t10\tcafé\n", "1\t20\t\n", "1\t30\taA\\n\n"]
+
+test "wherever its input is cut, an import only stores lines whose ends it saw" with scenarios {
+  given = uncut.bytes[..each(0..=uncut.size)]
+  (command, line_count) = (each("import db", "import db in"), given.count(byte => byte == '\n'))
+  with_tool(() => {
+    write_file("in", given)
+    outcome = run_command(command, input: given)
+    if given.is_empty() or given.ends_with("\n") {
+      expect outcome.exit_code == 0 and output_of("scan db") == uncut_scan[..line_count].join("")
+    } else {
+      expect outcome.exit_code == 1 and outcome.stdout == "" and output_of("scan db") == ""
+      expect outcome.stderr.contains("line {line_count + 1}: it has no newline")
+    }
+
+    _ = output_of("import db", uncut)
+    expect output_of("scan db") == uncut_scan.join("")
+  })
+}
+
 test "a file or a pipe may have a byte-order mark, and CR LF" with scenarios {
   marked = "\u{feff}1\t1\tone\r\n1\t2\t\u{feff}two\r\n"
   with_tool(() => {
