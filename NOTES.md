@@ -8,9 +8,6 @@ The spec is a short brief, so these were decided here.
   gets 66%. History that comes in batches of 100, each oldest first, gets 62%. This follows the
   spec's "two full pages into three". The alternative is to give an insert at the edge of a full
   leaf a new page, or to sort each import before storing it.
-- **A last line with no newline.** It's imported, since some files end that way. So if the input was
-  cut off inside a text, that part is stored with no warning. It can't be corrected, and the whole
-  input is then refused for having another text. The alternative is to refuse such a line.
 - **A disk that drops a write it said it had synced.** That isn't guarded against. `check` finds the
   outdated page, but a later write can make things worse. After an outdated header, a writer cuts
   off the newer pages. After an outdated text page, a new long text can take an older one's place,
@@ -43,6 +40,7 @@ The spec is a short brief, so these were decided here.
 5. A stored message is never replaced by another.
 6. A damaged page is reported, and is never read as if it were messages.
 7. However slowly a command's output is read, writers go on.
+8. An import never stores a line whose end it didn't see.
 
 ## Other rules
 - A command that writes waits while any other reads or writes that archive, and they wait for it. A

@@ -32,7 +32,9 @@ any length. In a line it has `\\`, `\n`, `\r`, `\t` and `\xNN` for backslashes a
 Each command stores all of its messages or none. A message that's already there is skipped, so it's
 safe to run a command again. A different text for a stored key is refused. The exit code is 1 for
 refused input or a missing message, 2 for a wrong command line or a file error, and 3 for damage.
-An import can't tell that its input was cut off, and stores what there is of the last text.
+
+An import whose last line has no newline is refused, since it may have been cut off. A cut just after
+a newline can't be noticed, and importing the whole input then adds the rest.
 
 No command holds up a writer while it waits for its output to be read, so a scan can go to `less`, or
 to a loop that adds to the same archive. `scan`, `get` and `leaves` each print the archive as it
@@ -107,9 +109,9 @@ Runs of only a few pages gain little, and can do worse than halving. NOTES.md ha
   during or after the recovery from a kill, or in a change that has outgrown the cache. Also
   commands that run at once, writers that commit or fail in the middle of a scan, an archive that's
   moved during a change or a scan, and damage to each kind of page.
-- **Also tested:** that the pages' layouts stay as they are, the line format and the report. The
-  scripts in test/ run the built program on archives larger than its cache, kill it as it
-  commits, and leave each command's output unread while others write.
+- **Also tested:** that the pages' layouts stay as they are, the line format, input that's cut off
+  at any byte, and the report. The scripts in test/ run the built program on archives larger than
+  its cache, kill it as it commits, and leave each command's output unread while others write.
 - **Checked as it runs:** the checksum of every page that's read, and that a leaf's keys and a
   branch's fences are in the range that their parents give them. A failure is reported as damage,
   and the proof about scans relies on the check of the leaves. Also that a moved fence stays between

@@ -108,6 +108,10 @@ fn import_lines(archive: Path, file: Path?) {
   input.with_whole(file, spool_folder: archive, use: next_piece => {
     pager.change(archive, edits: (edit pages) => {
       while reader.next(next_piece) {
+        if not reader.line_with_ending().ends_with("\n") {
+          fail bad_line(reader.number, "it has no newline and may be cut off")
+        }
+
         if import_line(edit pages, reader.number, reader.line()) == :stored { stored += 1 }
       }
     })

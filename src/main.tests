@@ -33,9 +33,9 @@ test "messages come back in key order" with scenarios {
   })
 }
 
-test "an import can be run again, and its file needs no last newline" with scenarios {
+test "an import can be run again" with scenarios {
   with_tool(() => {
-    write_file("in", chat + "9\t9\tnew")
+    write_file("in", chat + "9\t9\tnew\n")
     _ = output_of("import db", chat)
     expect output_of("import db in") == "stored 1 message, skipped 4 already there\n"
     expect output_of("import db in") == "stored 0 messages, skipped 5 already there\n"
@@ -242,7 +242,7 @@ test "so is an import with every kind of change" with scenarios {
     store_two_full_leaves()
     _ = output_of("add db 3 1 {"y".repeat(2000)}")
     input =
-      wide(1, [15, 16, 17, 5]) + wide(2, List.filled_by(12, i => -i)) + "3\t2\t{"z".repeat(5000)}"
+      wide(1, [15, 16, 17, 5]) + wide(2, List.filled_by(12, i => -i)) + "3\t2\t{"z".repeat(5000)}\n"
     check_all_or_nothing("import db", input: input, reads: state)
   })
 }
