@@ -185,6 +185,41 @@ test "the report replays the archive's own history with plain halving" with scen
   })
 }
 
+test "the start of a run doesn't split the full pages that the last one left" with scenarios {
+  is_by_conversation = each(true, false)
+  input = List.filled_by(240, i => {
+    (batch, position) = (i / 80, i % 80)
+    (conversation, time) = if is_by_conversation {
+      (1 + batch, 80 - position)
+    } else {
+      (1, 161 - 80 * batch + position)
+    }
+
+    "{conversation}\t{time}\t{"x".repeat(74)}\n"
+  })
+
+  with_tool(() => {
+    expect output_of("import db", input.join(""))
+      == "stored 240 messages, skipped 0 already there\n"
+    expect output_of("report db") == """
+      messages                       240
+      pages of all kinds               8
+
+      leaves
+        in this archive                6  98.4% full
+        with plain halving             9  65.6% full
+
+      how room was made
+        ascending splits               {if is_by_conversation { 0 } else { 3 }}
+        descending splits              {if is_by_conversation { 3 } else { 0 }}
+        shifts sideways                0
+        two pages into three           2
+        a lone page halved             0
+
+      """
+  })
+}
+
 test "a run is noticed across commands, and `leaves` shows it" with scenarios {
   with_tool(() => {
     for time in reverse 0..9 { _ = output_of("add db 1 {time} {"x".repeat(990)}") }

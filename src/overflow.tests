@@ -206,3 +206,24 @@ test "many short runs take fewer leaves than halving would" {
     expect leaves(edit pages).size < halving.leaf_count(inserts)
   })
 }
+
+// The percentage of the leaves' room that's used after 400 batches of `count` messages.
+fn fullness_after_batches(count: Int, key_of: fn(Int, Int) -> Key) -> Int {
+  pager.change("db", edits: (edit pages) => {
+    for batch in 1..=400 {
+      for i in 0..count { put(edit pages, key_of(batch, i), 74) }
+    }
+  })
+
+  var pages = pager.open_to_read("db")
+  100 * 400 * count * (overhead + 74) / (room * leaves(edit pages).size)
+}
+
+test "conversations that are imported in turn, each newest first, fill their pages" {
+  (count, least) = each((100, 81), (81, 66))
+  expect fullness_after_batches(count, (batch, i) => at(batch, count - i)) >= least
+}
+
+test "so does history that comes newest batch first, with each batch oldest first" {
+  expect fullness_after_batches(100, (batch, i) => at(1, i - 100 * batch)) >= 81
+}
