@@ -227,3 +227,32 @@ test "conversations that are imported in turn, each newest first, fill their pag
 test "so does history that comes newest batch first, with each batch oldest first" {
   expect fullness_after_batches(100, (batch, i) => at(1, i - 100 * batch)) >= 81
 }
+
+fn keys_by_leaf(edit pages: Pager) -> List<List<Key>> {
+  leaves(edit pages).map(held => held.entries.map(entry => entry.key))
+}
+
+test "a leaf that's added for an insert at an edge leaves all the others as they were" (
+  seed: u64,
+  varies: Bool,
+) {
+  var rng = random.new(seed)
+  size = 200 + rng.below(791)
+  pager.change("db", edits: (edit pages) => {
+    // Lone inserts, bursts and runs, in either direction, in a new conversation or an old one.
+    for _ in 0..20 {
+      (conversation, start, step) = (rng.below(10), rng.below(1 << 40), 2 * rng.below(2) - 1)
+      for i in 0..1 + rng.below(1 << rng.below(6)) {
+        new = at(conversation, start + i * step)
+        before = keys_by_leaf(edit pages)
+        is_inside = before.any(keys => keys.size > 0 and keys[0] < new < keys[keys.size - 1])
+        put(edit pages, new, if varies { rng.below(991) } else { size })
+
+        after = keys_by_leaf(edit pages)
+        if after.size > before.size > 1 and not is_inside {
+          expect after.filter(keys => keys != [new]) == before
+        }
+      }
+    }
+  })
+}
