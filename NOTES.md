@@ -2,12 +2,6 @@
 
 ## Open questions
 The spec is a short brief, so these were decided here.
-- **Short runs side by side.** A run's first seven inserts count as scattered, so they may split the
-  full pages that the run before it left. Importing one conversation after another, each backward,
-  fills the leaves to 88% with 500 messages in each, 62% with 100, and 50% with 81, where halving
-  gets 66%. History that comes in batches of 100, each oldest first, gets 62%. This follows the
-  spec's "two full pages into three". The alternative is to give an insert at the edge of a full
-  leaf a new page, or to sort each import before storing it.
 - **A disk that drops a write it said it had synced.** That isn't guarded against. `check` finds the
   outdated page, but a later write can make things worse. After an outdated header, a writer cuts
   off the newer pages. After an outdated text page, a new long text can take an older one's place,
@@ -19,8 +13,8 @@ The spec is a short brief, so these were decided here.
   direction, or fewer if they're all that the archive holds. Each stray insert in the same leaf sets
   the count back by one. Rising keys that fall between stored ones count as scattered. So a message
   that's dated ahead of a run makes the run start again, which can leave two or three pages partly
-  empty. If every fifth message comes a few places early there's no run, and the leaves are 66%
-  full. The alternative is to let a run step over a few stored messages.
+  empty. If every fifth message comes a few places early there's no run at all. The
+  alternative is to let a run step over a few stored messages.
 - **Which pages a run leaves full.** Leaves, and "full" means that one more of its messages wouldn't
   fit. The pages where a run starts may be partly empty, as it shares them with what was there.
   Branch pages are about 1% of the file, and are split in half.
@@ -41,6 +35,8 @@ The spec is a short brief, so these were decided here.
 6. A damaged page is reported, and is never read as if it were messages.
 7. However slowly a command's output is read, writers go on.
 8. An import never stores a line whose end it didn't see.
+9. Once there are several leaves, adding one for an insert at a leaf's edge leaves the others as full
+   as they were.
 
 ## Other rules
 - A command that writes waits while any other reads or writes that archive, and they wait for it. A
@@ -62,5 +58,6 @@ The spec is a short brief, so these were decided here.
 - A shift evens the pages out, but a neighbor that has a run takes only what it must.
 - A run may go on from one conversation into the next, as an import in key order does.
 - Two runs that grow toward each other each keep their own pages.
-- A run's cut that needs no new page counts as a shift in the report.
+- A run's cut that needs no new page counts as a shift in the report. A new leaf for a scattered
+  insert at an edge counts as "two pages into three".
 - `report` and `check` take memory in proportion to the number of messages, up to about 100 bytes for each.

@@ -6,7 +6,8 @@ overflows:
 - **During an ascending or descending run,** it's cut at the growing point, so the pages behind the
   run stay full. What was ahead of the run joins the neighbor, or gets a page if that has no room.
 - **After a scattered insert,** entries shift into the leaves on either side. Only if those can't
-  help do two full pages become three.
+  help is a leaf added. A message that's before or after all the others in its leaf may be the start
+  of a run, so it takes the new leaf alone. For any other, two full pages become three.
 
 ## Using it
 Build it with `stet build -o splits`.
@@ -48,11 +49,17 @@ in the middle. These are its figures for a million messages of 100 bytes, of whi
 |-|-:|-:|-:|
 | One ascending run | 98.4% | 49.2% | 0.5 s |
 | One descending run | 98.4% | 51.6% | 0.5 s |
-| 500 conversations, each growing both ways | 96.5% | 50.6% | 1 s |
-| Random keys | 86.6% | 68.7% | 5 s |
+| 500 conversations, each growing both ways | 96.4% | 50.6% | 1 s |
+| Random keys | 86.5% | 68.7% | 5 s |
 | Whole conversations of 8 to 30 messages, in random order | 65.6% | 61.0% | 1 s |
 
-Runs of only a few pages gain little, and can do worse than halving. NOTES.md has the figures.
+A run may leave its last page nearly empty, so batches of little more than one page stay poor. These
+are the figures for 400 conversations that are imported in turn, each newest first. History that
+comes newest batch first, with each batch oldest first, fills its leaves to the same degree.
+
+| Messages in each | 41 | 50 | 80 | 81 | 100 | 500 |
+|-|-:|-:|-:|-:|-:|-:|
+| Leaves full | 50.4% | 61.5% | 98.4% | 66.4% | 82.0% | 94.6% |
 
 ## What's proved
 **Order**
@@ -77,6 +84,9 @@ Runs of only a few pages gain little, and can do worse than halving. NOTES.md ha
   failed. That search was given the overfull leaf, and the room in the leaves that the branches give
   for the keys just outside its range. It fails only if no shift to the left, the right or both
   would make room.
+- An insert that's before or after all the messages in its leaf never deals two leaves' messages
+  into three, and never both shifts and adds a leaf. The split that's meant for it puts it alone on
+  one side. That it gets that split, and that no other leaf changes, is only tested.
 - Each part of a split is nonempty and fits its page, and a planned shift fits the room it was told
   of.
 
@@ -103,7 +113,7 @@ Runs of only a few pages gain little, and can do worse than halving. NOTES.md ha
 - **Tested, on whole trees:** that scans agree with a plain map. That the pages behind runs are
   full, also when the runs come in a drawn order, among strays and over many commands, grow
   toward each other or pass through many conversations. That scattered inserts only split when they
-  have to.
+  have to, and that a leaf that's added for an insert at an edge leaves the others as they were.
 - **Tested, with faults:** that a kill, a power cut or a disk fault at each file operation,
   including those of a three-page change, leaves the old archive or the new one. So does a power cut
   during or after the recovery from a kill, or in a change that has outgrown the cache. Also

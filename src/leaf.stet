@@ -61,18 +61,21 @@ pub fn Leaf.get(self, wanted: Key) -> read Entry? {
 }
 
 // Where an entry went, and the trail that it's now the tip of.
-pub data Insertion { at: Size, trail: Trail }
+pub data Insertion { at: Size, is_at_edge: Bool, trail: Trail }
 
 pub fn Leaf.insert(edit self, take new: Entry) -> Insertion {
   require @get(new.key) is none
   claim result.at <= old @entries.size
   claim @entries == (old @entries)[..result.at] + [old new] + (old @entries)[result.at..]
+  claim result.is_at_edge
+    == ((every had in old @entries { old new.key < had.key })
+      or (every had in old @entries { had.key < old new.key }))
 
   at = @position_of(new.key)
   trail = @history.record(new.key, new.arrival, @entries.get(at - 1)?.key, @entries.get(at)?.key)
   @used += new.size()
   @entries.insert(at, new)
-  Insertion { at, trail }
+  Insertion { at, is_at_edge: at == 0 or at == @entries.size - 1, trail }
 }
 
 // The direction of the last run that it remembers, if there is one.

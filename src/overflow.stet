@@ -23,11 +23,16 @@ pub fn make_room(edit pages: Pager, own: Spot, insertion: Insertion) {
     row.own == own and at == insertion.at and insertion.trail.direction == direction
   }
 
+  // An insert at a leaf's edge either shifts, or adds a leaf and takes nothing from a neighbor.
+  claim if insertion.is_at_edge {
+    split_in_three never called and not (shift_sideways called and index.add_leaf called)
+  }
+
   (left, right) = (index.left_of(edit pages, own), index.right_of(edit pages, own))
   if run_of(edit pages, own, insertion.trail) is some(direction) {
     cut_for_run(edit pages, Row { left, own, right }, insertion.at, direction)
   } else {
-    shift_or_split(edit pages, Row { left, own, right })
+    shift_or_split(edit pages, Row { left, own, right }, insertion)
   }
 }
 
@@ -76,7 +81,7 @@ fn cut_for_run(edit pages: Pager, row: Row, at: Size, direction: Direction) {
   }
 }
 
-fn shift_or_split(edit pages: Pager, row: Row) {
+fn shift_or_split(edit pages: Pager, row: Row, insertion: Insertion) {
   // A leaf is only added once the neighbors have been found unable to help.
   claim before index.add_leaf(_, _, _) { shifting.plan returned none }
 
@@ -85,6 +90,8 @@ fn shift_or_split(edit pages: Pager, row: Row) {
   planned = index.read_leaf(edit pages, own, held => shifting.plan(held, to_left, to_right))
   if planned is some(shift) {
     shift_sideways(edit pages, row, shift)
+  } else if insertion.is_at_edge and (left is not none or right is not none) {
+    split_at_edge(edit pages, own, insertion.at)
   } else if right is some(upper) {
     split_in_three(edit pages, own, upper)
   } else if left is some(lower) {
@@ -124,6 +131,13 @@ fn shift_sideways(edit pages: Pager, row: Row, shift: Shift) {
 
   pages.edit_leaf(own.page) = kept
   pages.header.tally.shifts += 1
+}
+
+// The insert may be the start of a run, beside the full pages that the last one left.
+fn split_at_edge(edit pages: Pager, own: Spot, at: Size) {
+  upper = placement.split_at_edge(edit pages.edit_leaf(own.page), at)
+  add_after(edit pages, own, upper)
+  pages.header.tally.three_way_splits += 1
 }
 
 fn split_in_three(edit pages: Pager, left: Spot, right: Spot) {

@@ -38,6 +38,16 @@ pub fn split_at_growing_point(edit own: Leaf, at: Size, direction: Direction) ->
   own.split_off(if new_goes_left { at + 1 } else { at })
 }
 
+// Parts a new first or last entry from all the others, and returns the upper part.
+pub fn split_at_edge(edit own: Leaf, at: Size) -> Leaf {
+  require is_overfull(own, at), at == 0 or at == own.entries.size - 1
+  claim own.entries + result.entries == old own.entries
+  claim own.fits() and result.fits() and own.entries.size > 0 and result.entries.size > 0
+  claim (if at == 0 { own.entries } else { result.entries }) == [(old own.entries)[at]]
+
+  own.split_off(if at == 0 { 1 } else { at })
+}
+
 // Turns two leaves that can't hold their entries into three, and returns the middle one.
 pub fn split_in_three(edit left: Leaf, edit right: Leaf) -> Leaf {
   require left.comes_before(right)
