@@ -1,28 +1,7 @@
 # Notes
 
 ## Open questions
-The spec is a short brief, so these were decided here.
-- **A disk that drops a write it said it had synced.** That isn't guarded against. `check` finds the
-  outdated page, but a later write can make things worse. After an outdated header, a writer cuts
-  off the newer pages. After an outdated text page, a new long text can take an older one's place,
-  and `check` then passes. Guarding against it needs a new format, with a checksum in each pointer.
-- **Two messages with the same conversation and time.** They have the same key. An exact repeat is
-  skipped, so that an import can be run again. One with another text is refused, since keeping either
-  would lose the other. A chat that can have such ties needs a finer unit of time.
-- **What counts as a run.** Eight inserts that each land right next to the one before, in one
-  direction, or fewer if they're all that the archive holds. Each stray insert in the same leaf sets
-  the count back by one. Rising keys that fall between stored ones count as scattered. So a message
-  that's dated ahead of a run makes the run start again, which can leave two or three pages partly
-  empty. If every fifth message comes a few places early there's no run at all. The
-  alternative is to let a run step over a few stored messages.
-- **Which pages a run leaves full.** Leaves, and "full" means that one more of its messages wouldn't
-  fit. The pages where a run starts may be partly empty, as it shares them with what was there.
-  Branch pages are about 1% of the file, and are split in half.
-- **Strays beside a run.** The spec has a scattered insert shift entries or turn two full pages into
-  three, and either may take entries from a page that's behind a run. That's allowed, so rule 3 holds
-  for the pages that no scattered insert has made room in. A run is steady while no two strays come
-  into its leaf in a row, and a leaf follows at most eight runs and strays at once.
-- **Deleting and editing.** The spec speaks only of inserts, so there's neither.
+There are none.
 
 ## Rules that must always hold
 1. Every scan returns each message that was stored when it began, and no other: once, in key order,
@@ -39,6 +18,23 @@ The spec is a short brief, so these were decided here.
    as they were.
 
 ## Other rules
+- Two messages with the same conversation and time have the same key, so a chat that can have such
+  ties needs a finer unit of time. There's no deleting or editing.
+- A run is eight inserts that each land right next to the one before, in one direction, or fewer if
+  they're all that the archive holds. Each stray insert in the same leaf sets the count back by one.
+- Rising keys that fall between stored ones count as scattered. So a message that's dated ahead of a
+  run makes the run start again, which can leave two or three pages partly empty.
+- Rule 3 is about leaves, and "full" means that one more of the run's messages wouldn't fit. The pages
+  where a run starts may be partly empty, as it shares them with what was there. Branch pages are
+  about 1% of the file, and are split in half.
+- A scattered insert that shifts entries, or turns two full pages into three, may take them from a
+  page that's behind a run. So rule 3 holds for the pages that no scattered insert has made room in.
+  A run is steady while no two strays come into its leaf in a row, and a leaf follows at most eight
+  runs and strays at once.
+- A disk that drops a write it said it had synced isn't guarded against. `check` finds the outdated
+  page, but a later write can make things worse. After an outdated header, a writer cuts off the
+  newer pages. After an outdated text page, a new long text can take an older one's place, and
+  `check` then passes.
 - A command that writes waits while any other reads or writes that archive, and they wait for it. A
   scan takes a new turn for each 64 KiB that it prints, so it may wait for a writer partway through.
 - `leaves` reads every leaf before it prints, and keeps its output in memory until then.
