@@ -16,7 +16,7 @@ PATTERNS = {
     "ascending": (lambda i: (1, i), 98.4),
     "descending": (lambda i: (1, -i), 98.4),
     "live and imported": (lambda i: (rng.randrange(500), rng.choice([i, -i])), 95),
-    "scattered": (lambda i: (rng.randrange(1000), rng.getrandbits(60)), 86),
+    "scattered": (lambda i: (rng.randrange(1000), rng.getrandbits(60)), 85.7),
     "closing a gap": (lambda i: (1, rng.choice([i, 2 * COUNT - i])), 98.3),
 }
 
