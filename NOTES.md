@@ -5,9 +5,9 @@ There are none.
 
 ## Rules that must always hold
 1. Every scan returns each message that was stored when it began, and no other: once, in key order,
-   and with the text that it was given.
-2. A command that is killed or loses power, even during a three-page change, stores all of its
-   messages or none. One that reports success has stored them for good.
+   and with the text that it was given. One that's deleted meanwhile is given whole or left out.
+2. A command that is killed or loses power, even during a three-page change, stores or deletes all
+   of its messages or none. One that reports success has done so for good.
 3. A steady run of equal-sized inserts leaves the pages behind it full.
 4. A scattered insert causes a split only when the neighboring pages can't help.
 5. A stored message is never replaced by another.
@@ -16,10 +16,16 @@ There are none.
 8. An import never stores a line whose end it didn't see.
 9. Once there are several leaves, adding one for an insert at a leaf's edge leaves the others as full
    as they were.
+10. A delete leaves every message that it doesn't name as it was.
+11. Once a delete has succeeded, no file in the archive's folder holds any part of a deleted text,
+    whatever killed commands left there.
+12. The file of pages never grows while it has a free one. Each page is either free or in use.
+13. After a delete, no leaf is empty unless it's the only one, and no leaf that lost messages would
+    fit in one page together with a neighbor.
 
 ## Other rules
 - Two messages with the same conversation and time have the same key, so a chat that can have such
-  ties needs a finer unit of time. There's no deleting or editing.
+  ties needs a finer unit of time. There's no editing, but a deleted key is free for any text.
 - A run is eight inserts that each land right next to the one before, in one direction, or fewer if
   they're all that the archive holds. Each stray insert in the same leaf sets the count back by one.
 - Rising keys that fall between stored ones count as scattered. So a message that's dated ahead of a
@@ -43,12 +49,19 @@ There are none.
 - A command stays with the archive that it opened, even if that folder is moved or another takes its
   name. The folder may be reached by a link, but the files in it may not be links.
 - A command that only reads changes nothing on disk, even after a crash. The next writer tidies up.
-- After a file error, a command's messages may all have been stored. Running it again settles that.
+- After a file error, a command's messages may all have been stored or deleted. Running it again
+  settles that.
 - A refused or failed first command may leave an empty archive.
 - A scan that meets damage stops there, after printing the messages before it.
 - `add` takes any bytes as its text, even with a dash first. Only `--`, `-h`, `-help` and `--help` are
   refused, unless `--` comes before them.
-- `--from` and `--to` include their ends, and need `--conversation`.
+- `--from` and `--to` include their ends. If `--from` is after `--to`, no message matches.
+- A run goes on after a delete if its latest message remains. When two leaves are joined and have
+  more than eight runs and strays between them, the strays are forgotten first.
+- A page of long texts is free once all of its texts are deleted, and a branch once all of its leaves
+  are gone. Until then, the gaps between those texts aren't filled, and branches aren't joined.
+- In an archive from before `delete`, a long text that came right after a page was filled exactly
+  also keeps that page in use, though none of its bytes are there.
 - Pages are 4,096 bytes. A message takes 26 bytes of a leaf beside its text. A text of over 990 bytes
   is kept outside the leaves, takes 24 there, and otherwise doesn't count in their fullness.
 - A shift evens the pages out, but a neighbor that has a run takes only what it must.
