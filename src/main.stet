@@ -12,6 +12,7 @@ import ./page
 import ./page_file { PageFile }
 import ./pager { Pager }
 import ./report
+import ./selection { Selection }
 import ./tree
 
 // Only these change an archive's files, and each has claims about when it may. A spool is no
@@ -79,12 +80,12 @@ data Range {
   from: Int?,          // only at this time or later
   to: Int?,            // only at this time or earlier
 }
-  where conversation is not none or (from is none and to is none),
-    "--from and --to need --conversation"
 
 Range is cli.Cli {
   conversation as "-c --conversation ID", from as "--from TIME", to as "--to TIME"
 }
+
+fn Range.selection(self) -> Selection { selection.matching(@conversation, @from, @to) }
 
 // A request that can't be met, and the reason to give for it.
 data Refusal { reason: Text }
@@ -159,10 +160,10 @@ fn print_now(bytes: [u8]) { io.with_stdout(print => print(bytes)) }
 const batch_bytes = 1 << 16
 
 // Returns the number of messages that it printed.
-fn print_messages(archive: Path, first: Key, last: Key) -> Int {
+fn print_messages(archive: Path, chosen: Selection) -> Int {
   var count = 0
   read_then_print(archive, (edit pages, edit out) => {
-    tree.scan(edit pages, first, last, (edit open, found, text) => {
+    tree.scan(edit pages, chosen, (edit open, found, text) => {
       lines.format_to(edit out, found, text)
       count += 1
       if out.size >= batch_bytes {
@@ -178,24 +179,12 @@ fn print_messages(archive: Path, first: Key, last: Key) -> Int {
 }
 
 fn get(archive: Path, wanted: Key) {
-  if print_messages(archive, wanted, wanted) == 0 {
+  if print_messages(archive, selection.only(wanted)) == 0 {
     fail Refusal { reason: "{describe(wanted)} has no message" }
   }
 }
 
-fn scan(archive: Path, range: Range) {
-  first = Key {
-    conversation: range.conversation else key.lowest.conversation,
-    time: range.from else key.lowest.time,
-  }
-
-  last = Key {
-    conversation: range.conversation else key.highest.conversation,
-    time: range.to else key.highest.time,
-  }
-
-  _ = print_messages(archive, first, last)
-}
+fn scan(archive: Path, range: Range) { _ = print_messages(archive, range.selection()) }
 
 fn print_report(archive: Path) {
   read_then_print(archive, (edit pages, edit out) => out.extend(report.summary(edit pages) + "\n"))

@@ -28,6 +28,8 @@ test "messages come back in key order" with scenarios {
     expect output_of("scan db -c 7 --from 20") == "7\t20\t\n7\t30\tlate\n"
     expect output_of("scan db -c 7 --to 19") == "7\t10\tearly\n"
     expect output_of("scan db -c 7 --from 30 --to 10") == "" and output_of("scan db -c 3") == ""
+    expect output_of("scan db --from 10 --to 15") == "-1\t15\ta\\\\b c\n7\t10\tearly\n"
+    expect output_of("scan db --to 9") == "2\t-5\ttwo\\nlines\n"
     expect output_of("get db 2 -5") == "2\t-5\ttwo\\nlines\n"
     expect run_command("get db 2 5") == refused(1, "conversation 2 at time 5 has no message")
   })
@@ -107,7 +109,6 @@ test "a wrong command line or a missing file exits with 2" with scenarios {
   with_tool(() => {
     expect run_command("import db in") == refused(2, "in: no such file or folder")
     expect run_command("scan db") == refused(2, "db: no such file or folder")
-    expect run_command("scan db --from 3").stderr.contains("--from and --to need --conversation")
     expect run_command("add db ann 1 hi").exit_code == 2
     expect output_of("--help").contains("usage")
   })

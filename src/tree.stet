@@ -6,6 +6,7 @@ import ./key { Key }
 import ./leaf { Leaf }
 import ./overflow
 import ./pager { Pager }
+import ./selection { Selection }
 import ./texts
 
 pub type Outcome = stored | repeat
@@ -87,14 +88,13 @@ pub fn each_leaf<E>(edit pages: Pager, visit: fn(edit Pager, Spot, Leaf) fails E
   }
 }
 
-// Calls `visit` with each message whose key is from `first` to `last`, in order. `visit` may let
-// writers in. They never change or remove a message, so to give the archive as it stood at the
-// start, it's enough to go on by key, and to pass over the messages that arrived since.
-pub fn scan<E>(edit pages: Pager, first: Key, last: Key, visit: fn(edit Pager, Key, [u8]) fails E) {
-  // Whatever the pages hold, no key is visited twice, out of order or outside the range.
+// Calls `visit` with each chosen message, in order. `visit` may let writers in. They never change
+// or remove a message, so to give the archive as it stood at the start, it's enough to go on by
+// key, and to pass over the messages that arrived since.
+pub fn scan<E>(edit pages: Pager, chosen: Selection, visit: fn(edit Pager, Key, [u8]) fails E) {
+  // Whatever the pages hold, no key is visited twice, out of order or without being chosen.
   claim before deliver(_, found, _) {
-    first <= found.key <= last
-      and every deliver(_, earlier, _) returned _ { earlier.key < found.key }
+    chosen.has(found.key) and every deliver(_, earlier, _) returned _ { earlier.key < found.key }
   }
 
   // It makes no message up.
@@ -106,16 +106,16 @@ pub fn scan<E>(edit pages: Pager, first: Key, last: Key, visit: fn(edit Pager, K
   // It passes over no other in the leaf that's responsible for it.
   claim if succeeds {
     every wanted: Key {
-      if first <= wanted <= last { was_covered(wanted, old pages.header.message_count) }
+      if chosen.has(wanted) { was_covered(wanted, old pages.header.message_count) }
     }
   }
 
   count_at_start = pages.header.message_count
-  var from = first
-  while from <= last {
-    invariant first <= from and every deliver(_, earlier, _) returned _ { earlier.key < from }
+  var from = chosen.first_from(key.lowest) else return
+  loop {
+    invariant every deliver(_, earlier, _) returned _ { earlier.key < from }
     invariant every wanted: Key {
-      if first <= wanted < from and wanted <= last { was_covered(wanted, count_at_start) }
+      if chosen.has(wanted) and wanted < from { was_covered(wanted, count_at_start) }
     }
 
     (spot, held) = leaf_for(edit pages, from)
@@ -125,20 +125,18 @@ pub fn scan<E>(edit pages: Pager, first: Key, last: Key, visit: fn(edit Pager, K
         earlier.key < from or (position > start and earlier.key <= held.entries[position - 1].key)
       }
 
-      invariant every done in start..position {
-        held.entries[done].arrival >= count_at_start or was_visited(held.entries[done].key)
+      invariant every done in held.entries[start..position] {
+        if chosen.has(done.key) and done.arrival < count_at_start { was_visited(done.key) }
       }
 
       found = held.entries[position]
-      if found.key > last { break }
-      if found.arrival < count_at_start { deliver(edit pages, found, visit) }
+      if chosen.has(found.key) and found.arrival < count_at_start {
+        deliver(edit pages, found, visit)
+      }
     }
 
-    prove every found in held.entries {
-      if from <= found.key <= last and found.arrival < count_at_start { was_visited(found.key) }
-    }
-
-    from = spot.high else return
+    high = spot.high else return
+    from = chosen.first_from(high) else return
   }
 }
 

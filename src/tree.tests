@@ -10,9 +10,9 @@ with Fs, Disk, FileInfo, FileControl = FakeDisk.new()
 
 type Message = (Key, List<u8>)
 
-fn scanned(first: Key = key.lowest, last: Key = key.highest) -> List<Message> {
+fn scanned(chosen: Selection = selection.everything) -> List<Message> {
   var pages = pager.open_to_read("db"), found = List<Message>()
-  scan(edit pages, first, last, (edit _open, stored, text) => found.push((stored, copy text)))
+  scan(edit pages, chosen, (edit _open, stored, text) => found.push((stored, copy text)))
   found
 }
 
@@ -43,6 +43,17 @@ test "keys at the ends of their range are stored like any others" {
   stride = each(1, 35, 11)
   store_all(List.filled_by(36, i => ordered[i * stride % 36]))
   expect scanned() == ordered
+  for time in ends {
+    expect scanned(Selection { from: time }) == ordered.filter(message => message.0.time >= time)
+    expect scanned(Selection { to: time }) == ordered.filter(message => message.0.time <= time)
+  }
+}
+
+test "a scan of some times jumps over the leaves that have only others" {
+  store_all(List.filled_by(1200, i => (at(i / 400, i % 400), List.filled(990, u8('x')))))
+  reads = Disk.read_at.calls.size
+  expect scanned(Selection { from: 200, to: 201 }).size == 6
+  expect 3 < Disk.read_at.calls.size - reads < 20
 }
 
 table Order | step: Int {
@@ -80,8 +91,10 @@ test "scans agree with a plain map" (bursts: Bursts, seed: u64, from: Small, tim
   expected = model.map((stored, text) => (stored, copy text)).sorted_by(message => message.0)
   expect scanned() == expected
 
-  (first, last) = (at(from, time), at(1, 600))
-  expect scanned(first, last) == expected.filter(message => first <= message.0 <= last)
+  chosen = Selection { first_conversation: from, last_conversation: 1, from: time, to: 600 }
+  expect scanned(chosen) == expected.filter(((stored, _)) => {
+    from <= stored.conversation <= 1 and time <= stored.time <= 600
+  })
 }
 
 test "a leaf that has another's keys is damage" {
@@ -172,8 +185,7 @@ test "a scan stops at a damaged page of any kind, and gives only sound messages 
   var pages = pager.open_to_read("db"), seen = List<Message>()
   expect scan(
     edit pages,
-    key.lowest,
-    key.highest,
+    selection.everything,
     (edit _open, found, text) => seen.push((found, copy text)),
   ) fails Damaged { page: number, problem: "its checksum is wrong" }
   expect seen == in_order(committed + pending)[..seen.size]
@@ -201,9 +213,9 @@ fn try_to_store(messages: [Message], failing_step: Int) {
 }
 
 // Scans the archive, and has `meanwhile` write to it after each message.
-fn scanned_slowly(first: Key, meanwhile: fn(Int)) -> List<Message> {
+fn scanned_slowly(chosen: Selection, meanwhile: fn(Int)) -> List<Message> {
   var pages = pager.open_to_read("db"), found = List<Message>()
-  scan(edit pages, first, key.highest, (edit open, stored, text) => {
+  scan(edit pages, chosen, (edit open, stored, text) => {
     found.push((stored, copy text))
     open.unlock_during(() => meanwhile(found.size))
   })
@@ -216,8 +228,9 @@ test "a scan gives the archive as it began, whatever is stored meanwhile" (seed:
   store_all([])
   for _ in 0..1 + rng.below(4) { try_to_store(draw_messages(edit rng, 20), rng.below(80)) }
 
-  expected = scanned(at(from, 0))
-  seen = scanned_slowly(at(from, 0), _ => {
+  chosen = Selection { first_conversation: from }
+  expected = scanned(chosen)
+  seen = scanned_slowly(chosen, _ => {
     if rng.below(4) == 0 {
       try_to_store(draw_messages(edit rng, rng.below(30)), rng.below(60))
     }
@@ -232,7 +245,7 @@ test "so it does if writers stop at any step, before it and during it" {
   try_to_store(pending, each(0..=max_steps))
   (expected, steps) = (scanned(), each(0..=2 * max_steps))
   later = wide([45, 46, 65, 75, 80, 25])
-  seen = scanned_slowly(key.lowest, count => if count == 1 { try_to_store(later, steps) })
+  seen = scanned_slowly(selection.everything, count => if count == 1 { try_to_store(later, steps) })
   expect seen == expected
   expect steps < 2 * max_steps or scanned() == in_order(expected + later)
 }
@@ -241,6 +254,6 @@ test "a scan goes on when the tree grows taller under it" {
   before = wide(List.filled_by(each(3, 12), i => 1000 * i))
   store_all(before)
   more = wide(List.filled_by(4 * (branch.max_fences + 2), i => 1 + i))
-  expect scanned_slowly(key.lowest, count => if count == 1 { store_all(more) }) == before
+  expect scanned_slowly(selection.everything, count => if count == 1 { store_all(more) }) == before
   expect pager.open_to_read("db").header.height == 2
 }
