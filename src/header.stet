@@ -25,6 +25,8 @@ pub data Header {
   message_count: Size = 0,
   last_text_page: PageNumber? = none,
   tally: Tally = Tally {},
+  first_free_page: PageNumber? = none,  // each free page names the next
+  free_count: Size = 0,
 }
 
 Header is Bytes { is_saved = true }

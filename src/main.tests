@@ -166,6 +166,7 @@ test "the report replays the archive's own history with plain halving" with scen
     expect output_of("report db") == """
       messages                        40
       pages of all kinds              12
+      free pages                       0
 
       leaves
         in this archive               10  99.9% full
@@ -205,6 +206,7 @@ test "the start of a run doesn't split the full pages that the last one left" wi
     expect output_of("report db") == """
       messages                       240
       pages of all kinds               8
+      free pages                       0
 
       leaves
         in this archive                6  98.4% full

@@ -2,6 +2,7 @@
 import io
 import lru { Lru }
 import ./branch { Branch }
+import ./free_page { FreePage }
 import ./header { Header }
 import ./leaf { Leaf }
 import ./page { Damaged, PageNumber, damaged }
@@ -13,18 +14,20 @@ import ./text_page { TextPage }
 pub const writer_cache_pages = 16_384
 const reader_cache_pages = 64
 
-pub type Node = leaf(Leaf) | branch(Branch) | text(TextPage)
+pub type Node = leaf(Leaf) | branch(Branch) | text(TextPage) | free(FreePage)
 
 // The first byte of a page's payload.
 const leaf_kind = 'L'
 const branch_kind = 'B'
 const text_kind = 'T'
+const free_kind = 'F'
 
 spec fn stored(node: Node) -> [u8] {
   match node {
     :leaf(held) => [leaf_kind] + leaf.stored(held)
     :branch(held) => [branch_kind] + branch.stored(held)
     :text(held) => [text_kind] + text_page.stored(held)
+    :free(held) => [free_kind] + free_page.stored(held)
   }
 }
 
@@ -32,7 +35,7 @@ spec fn fits(node: Node) -> Bool {
   match node {
     :leaf(held) => held.fits()
     :branch(held) => held.fits()
-    :text(_) => true
+    :text(_) | :free(_) => true
   }
 }
 
@@ -54,6 +57,10 @@ fn Node.encode(self) -> List<u8> {
       out.push(text_kind)
       held.encode_to(edit out)
     }
+    :free(held) => {
+      out.push(free_kind)
+      held.encode_to(edit out)
+    }
   }
 
   out
@@ -68,11 +75,12 @@ fn decode_node(payload: [u8]) -> Node? {
     pager.leaf_kind => :leaf(try leaf.decode(payload[1..]))
     pager.branch_kind => :branch(try branch.decode(payload[1..]))
     pager.text_kind => :text(try text_page.decode(payload[1..]))
+    pager.free_kind => :free(try free_page.decode(payload[1..]))
     else => none
   }
 }
 
-// A leaf, a branch or a text page reads back as it was written.
+// A page of any kind reads back as it was written.
 pub proof fn pages_read_back(number: PageNumber, node: Node) {
   claim if node.encode() returns payload {
     decode_node(page.unseal(number, page.seal(number, payload))) == node
@@ -144,12 +152,46 @@ pub fn Pager.trim(edit self) {
   }
 }
 
-// Stores a new page at the end of the file.
+// Stores a new page in place of a free one, or else at the end of the file.
 pub fn Pager.add(edit self, take node: Node) -> PageNumber {
-  number = @header.page_count
-  @header.page_count += 1
-  _ = @cache.put(number, Cached { node, is_dirty: true }, weight: 0)
+  claim if old @header.first_free_page is not none { @header.page_count == old @header.page_count }
+
+  // It never takes the place of a page that's in use.
+  claim if succeeds {
+    result == old @header.page_count or Pager.next_free(_, result) returned _
+  }
+
+  number = @header.first_free_page else @header.page_count
+  if @header.first_free_page is none {
+    @header.page_count += 1
+  } else {
+    @header.first_free_page = @next_free(number)
+    @header.free_count =
+      Size.of(@header.free_count - 1) else fail damaged(0, "it counts too few free pages")
+  }
+
+  @overwrite(number, node)
   number
+}
+
+// Erases a page that nothing leads to any more, and keeps it for `add`.
+pub fn Pager.free(edit self, number: PageNumber) {
+  claim @header.first_free_page == number and @header.page_count == old @header.page_count
+
+  @overwrite(number, :free(FreePage { next: @header.first_free_page }))
+  @header.first_free_page = number
+  @header.free_count += 1
+}
+
+// The free page that comes after this one.
+pub fn Pager.next_free(edit self, number: PageNumber) -> PageNumber? {
+  :free(held) = @node(number, will_edit: false) else fail damaged(number, "it isn't free")
+  held.next
+}
+
+fn Pager.overwrite(edit self, number: PageNumber, take node: Node) {
+  _ = @cache.put(number, Cached { node, is_dirty: true }, weight: 0)
+  @has_edits = true
 }
 
 fn Pager.node(edit self, number: PageNumber, will_edit: Bool) -> edit Node

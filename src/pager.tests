@@ -52,6 +52,36 @@ test "a change that fails leaves the file as it was" {
   expect io.read("db/pages") == before and io.list_names("db") == ["pages"]
 }
 
+test "freed pages are used again before the file grows" {
+  cache_pages = each(0, 100)
+  change("db", cache_pages, add_leaves)
+  change("db", cache_pages, (edit pager) => for number in [3, 9, 4] { pager.free(number) })
+  for expected in [4, 9, 3, 12] {
+    change("db", cache_pages, (edit pager) => {
+      expect pager.add(:leaf(leaf_of([-1]))) == expected
+    })
+
+    expect io.read("db/pages").size == max(expected + 1, 12) * page.size
+  }
+
+  var pager = open_to_read("db")
+  expect pager.header.free_count == 0 and pager.read_leaf(9, times_in) == [-1]
+}
+
+test "a freed page keeps nothing of what it held" {
+  change("db", edits: add_leaves)
+  change("db", edits: (edit pager) => for number in [3, 9] { pager.free(number) })
+  expect io.read("db/pages")[9 * page.size..10 * page.size]
+    == page.seal(9, from_hex(["46 0300000000000000"]))
+}
+
+test "a page that's in use isn't written over, even if the header says that it's free" {
+  change("db", edits: (edit pager) => {
+    (pager.header.first_free_page, pager.header.free_count) = (1, 1)
+    expect pager.add(:leaf(leaf.empty())) fails Damaged { page: 1, problem: "it isn't free" }
+  })
+}
+
 test "a pointer to the wrong kind of page, or to none, is damage" {
   change("db", edits: (edit _pager) => {})
   var pager = open_to_read("db")

@@ -31,6 +31,7 @@ pub fn summary(edit pages: Pager) -> Text {
   [
     row("messages", header.message_count),
     row("pages of all kinds", header.page_count),
+    row("free pages", header.free_count),
     "",
     "leaves",
     row("  in this archive", leaves) + "  {fullness(used_bytes, leaves)} full",
