@@ -121,6 +121,8 @@ test "so do a branch and a text page" {
     == from_hex(["42 01 0500000000000000  0100000000000000 0200000000000000 0600000000000000"])
   expect Node.text(TextPage { bytes: copy "hi".bytes, next: 9 }).encode()
     == from_hex(["54 0900000000000000 0200 6869"])
+  expect Node.text(TextPage { bytes: [0, 'i'], next: 9, erased: 1 }).encode()
+    == from_hex(["54 090000000000 0100 0200 0069"])
 }
 
 test "a page with a sound checksum is still damage if its counts don't fit" {
@@ -132,6 +134,7 @@ test "a page with a sound checksum is still damage if its counts don't fit" {
       "4c 01 00 {"00".repeat(24 + 24)} df03",  // a short text of 991 bytes
       "42 ff",                                 // 255 fences
       "54 0000000000000000 f20f",              // 4,082 bytes of text
+      "54 000000000000 0300 0200",             // more erased than it has
     ),
   ])
 
