@@ -55,6 +55,16 @@ pub fn Branch.insert(edit self, fence: Key, child: PageNumber) {
   @children.insert(slot + 1, child)
 }
 
+// Removes a fence, and the child on one side of it. The other child takes over its keys.
+pub fn Branch.remove(edit self, position: Size, slot: Size) {
+  require position < @fences.size, slot == position or slot == position + 1
+  claim @fences == (old @fences)[..position] + (old @fences)[position + 1..]
+  claim @children == (old @children)[..slot] + (old @children)[slot + 1..]
+
+  _ = @fences.remove(position)
+  _ = @children.remove(slot)
+}
+
 pub fn Branch.move_fence(edit self, position: Size, to: Key) {
   require position < @fences.size
   require position == 0 or @fences[position - 1] < to

@@ -106,8 +106,48 @@ pub fn add_leaf(edit pages: Pager, fence: Key, new_leaf: PageNumber) {
   pages.header.height += 1
 }
 
+// Hands a leaf's keys to the leaf on its left. It frees its page, and those of the branches that
+// this leaves with nothing to do.
+pub fn remove_leaf(edit pages: Pager, spot: Spot) {
+  require spot.low != key.lowest
+
+  pages.free(spot.page)
+  for number in reverse branches_above(edit pages, spot.low) {
+    edit parent = pages.edit_branch(number)
+    if parent.fences.is_empty() {
+      pages.free(number)
+      continue
+    }
+
+    slot = parent.slot_for(spot.low)
+    if slot > 0 {
+      parent.remove(slot - 1, slot)
+    } else {
+      // The leaf on its left is under another branch, so the fence between them is further up.
+      high = parent.fences[0]
+      parent.remove(0, slot)
+      move_fence(edit pages, spot.low, high)
+    }
+
+    drop_idle_roots(edit pages)
+    return
+  }
+
+  panic("a leaf that isn't the first has a fence on its path")
+}
+
+fn drop_idle_roots(edit pages: Pager) {
+  while pages.header.height > 0 {
+    root = pages.header.root
+    [only_child] = pages.read_branch(root, parent => parent.children) else return
+    pages.free(root)
+    pages.header.root = only_child
+    pages.header.height -= 1
+  }
+}
+
 // The pages from the root down to the parent of the key's leaf.
-fn branches_above(edit pages: Pager, wanted: Key) -> List<PageNumber> {
+pub fn branches_above(edit pages: Pager, wanted: Key) -> List<PageNumber> {
   var path = List<PageNumber>(), number = pages.header.root
   for _ in 0..pages.header.height {
     path.push(number)

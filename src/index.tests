@@ -38,6 +38,33 @@ test "leaves stay in a row as branches split and fences move" {
   })
 }
 
+test "they stay in a row as leaves are removed, and the branches go with them" {
+  stride = each(1, leaf_count - 1, 7_919)
+  pager.change("db", edits: (edit pages) => {
+    var page_of: List<PageNumber> = [1], is_kept = List.filled(leaf_count, true)
+    for n in 1..leaf_count {
+      page_of.push(pages.add(:leaf(leaf.empty())))
+      add_leaf(edit pages, at(1, n), page_of[n])
+    }
+
+    for step in 1..leaf_count {
+      n = step * stride % leaf_count
+      remove_leaf(edit pages, locate(edit pages, at(1, n)))
+      is_kept[n] = false
+      if step % 5000 > 0 and step < leaf_count - 4 { continue }
+
+      // Each key is now in the nearest leaf on the left that's kept.
+      var owner = 0
+      for time in 0..leaf_count {
+        if is_kept[time] { owner = time }
+        expect locate(edit pages, at(1, time)).page == page_of[owner]
+      }
+    }
+
+    expect pages.header.height == 0 and pages.header.free_count == pages.header.page_count - 2
+  })
+}
+
 test "a branch whose fences aren't inside its parent's is damage" {
   spot = Spot { page: 7, low: at(1, 10), high: at(1, 20) }
   expect step_down(spot, branch.above(1, at(1, each(11, 19)), 2), at(1, 15)) succeeds
