@@ -1,8 +1,11 @@
 import io
 import system { FakeDisk }
+import ./branch
+import ./free_page { FreePage }
 import ./leaf
 import ./page { Damaged }
 import ./samples { at, entry_of }
+import ./text_page { TextPage }
 
 with Fs, Disk, FileInfo, FileControl = FakeDisk.new()
 
@@ -46,10 +49,66 @@ test "a leaf whose latest write was lost is found" {
   }
 }
 
-test "a leaf that's outside the tree is found" {
+test "a page of any kind that's neither free nor in use is found" {
   build()
-  pager.change("db", edits: (edit pages) => { _ = pages.add(:leaf(leaf.empty())) })
-  expect check_file() fails Damaged { page: 7, problem: "no branch leads to it" }
+  node = each(
+    pager.Node.leaf(leaf.empty()),
+    :branch(branch.above(1, at(1, 1), 2)),
+    :text(TextPage {}),
+    :free(FreePage { next: none }),
+  )
+
+  pager.change("db", edits: (edit pages) => { _ = pages.add(node) })
+  expect check_file() fails Damaged { page: 7, problem: "it's neither free nor in use" }
+}
+
+test "so is one that's both" {
+  build()
+  (number, is_erased) = (each(1..7), each(true, false))
+  pager.change("db", edits: (edit pages) => {
+    if is_erased {
+      pages.free(number)
+    } else {
+      (pages.header.first_free_page, pages.header.free_count) = (number, 1)
+    }
+  })
+
+  expect check_file() fails Damaged { page: number, .. }
+}
+
+// Adds pages 7 and 8, and frees them.
+fn build_with_free_pages() {
+  build()
+  pager.change("db", edits: (edit pages) => {
+    for number in [pages.add(:text(TextPage {})), pages.add(:text(TextPage {}))] {
+      pages.free(number)
+    }
+  })
+
+  check_file()
+}
+
+test "a list of free pages that goes in a circle, or isn't as long as it's said to be, is found" {
+  build_with_free_pages()
+  pager.change("db", edits: (edit pages) => pages.header.free_count = 3)
+  expect check_file() fails Damaged { page: 0, problem: "it counts 3 free pages, but lists 2" }
+  pager.change("db", edits: (edit pages) => pages.free(7))
+  expect check_file() fails Damaged { page: 7, problem: "it's free twice over" }
+}
+
+test "a changed byte is found in a free page" {
+  build_with_free_pages()
+  io.open_to_write("db/pages").write_at(7 * page.size + 100, "?")
+  expect check_file() fails Damaged { page: 7, problem: "its checksum is wrong" }
+}
+
+test "a text that no message has is found" {
+  build()
+  pager.change("db", edits: (edit pages) => {
+    _ = texts.store(edit pages, List.filled(1000, u8('z')))
+  })
+
+  expect check_file() fails Damaged { page: 6, .. }
 }
 
 test "a message that's there in place of another is found" {

@@ -210,10 +210,6 @@ fn Pager.load(edit self, number: PageNumber) -> Int {
   @cache.peek_index(number) else panic("it was just cached")
 }
 
-pub fn Pager.is_leaf(edit self, number: PageNumber) -> Bool {
-  @node(number, will_edit: false) is :leaf(_)
-}
-
 // A `read_` call lends its page to `use`, which can't change it. So every change is made through an
 // `edit_` call, which marks the page to be saved.
 pub fn Pager.read_leaf<T: Owned, E>(

@@ -141,7 +141,7 @@ test "a page with a sound checksum is still damage if its counts don't fit" {
   change("db", edits: (edit _pager) => {})
   io.open_to_write("db/pages").write_at(page.size, page.seal(1, payload))
   var pager = open_to_read("db")
-  expect pager.is_leaf(1) fails Damaged { page: 1, problem: "its contents are invalid" }
+  expect pager.read_leaf(1, times_in) fails Damaged { page: 1, problem: "its contents are invalid" }
 }
 
 test "a header of another version is refused, and its archive is left alone" {
