@@ -5,6 +5,7 @@ import ./entry { Entry }
 import ./key { Key }
 import ./page
 import ./pattern { Direction, History, Trail, TrailLength }
+import ./selection { Selection }
 
 // The payload starts with the number of entries, the number of trails, and room for each trail's
 // position, direction and length. The entries follow.
@@ -78,6 +79,18 @@ pub fn Leaf.insert(edit self, take new: Entry) -> Insertion {
   Insertion { at, is_at_edge: at == 0 or at == @entries.size - 1, trail }
 }
 
+// Removes and returns the chosen entries. A trail ends if its tip is one of them.
+pub fn Leaf.remove(edit self, chosen: Selection) -> List<Entry> {
+  claim @entries == (old @entries).filter(each => not chosen.has(each.key))
+  claim result == (old @entries).filter(each => chosen.has(each.key))
+
+  removed = @entries.filter(each => chosen.has(each.key))
+  @entries.retain(each => not chosen.has(each.key))
+  @used = @entries.sum(each => each.size())
+  @history.trails.retain(trail => not chosen.has(trail.tip))
+  removed
+}
+
 // The direction of the last run that it remembers, if there is one.
 pub fn Leaf.latest_run(self) -> Direction? {
   (try @history.trails.last_where(trail => trail.as_run() is not none)).direction
@@ -109,6 +122,17 @@ pub fn Leaf.append(edit self, take upper: Leaf) {
   @entries.append(entries)
   @used += used
   @history.merge(history)
+}
+
+// Appends the whole of a neighbor, whose runs and its own are all to go on.
+pub fn Leaf.join(edit self, take upper: Leaf) {
+  require @comes_before(upper)
+  claim @entries == old @entries + old upper.entries
+  claim @used == old @used + old upper.used
+
+  history = @history.joined(upper.history)
+  @append(upper)
+  @history = history
 }
 
 pub fn Leaf.first_key(self) -> Key {

@@ -45,6 +45,25 @@ test "splitting and appending lose nothing" {
   expect lower == whole
 }
 
+test "a run goes on after a removal, unless that takes its latest entry" {
+  var held = leaf_of(List.filled_by(10, i => i))
+  expect held.remove(Selection { from: 1, to: 8 }).size == 8
+  expect times_in(held) == [0, 9] and held.used == 200 and held.latest_run() == :ascending
+  expect held.remove(Selection { from: 9 }).map(each => each.arrival) == [9]
+  expect held.latest_run() is none and reread(held) == held
+}
+
+test "a run outlasts the later strays of a leaf that's joined to its own" {
+  var held = leaf_of(List.filled_by(10, i => i)), strays = empty()
+  for i, time in [50, 10, 30, 70, 20, 60, 40, 80, 15, 75] {
+    _ = strays.insert(entry_of(100 + time, 100, arrival: 10 + i))
+  }
+
+  expect strays.history.trails.size == pattern.max_trails
+  held.join(strays)
+  expect held.insert(entry_of(10, 100, arrival: 20)).trail.as_run() == :ascending
+}
+
 test "the gap between two leaves goes to the right one if it grows down" {
   expect fence_between(leaf_of([1, 2]), leaf_of([50, 60])) == at(1, 50)
   expect fence_between(leaf_of([2, 1]), leaf_of([60, 50])) == at(1, 3)

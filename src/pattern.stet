@@ -94,6 +94,18 @@ pub fn History.merge(edit self, take other: History) {
   @forget_oldest()
 }
 
+// Like `merge`, but it forgets the shortest trails, so that a run outlasts another leaf's strays.
+pub fn History.joined(self, other: History) -> History {
+  claim result.trails.size <= max_trails
+  claim every trail in result.trails { @trails.has(trail) or other.trails.has(trail) }
+
+  var trails = @trails + other.trails
+  trails.sort_by(trail => (-trail.length, -trail.arrival))
+  trails.truncate(max_trails)
+  trails.sort_by(trail => trail.arrival)
+  History { trails }
+}
+
 fn History.forget_oldest(edit self) {
   if @trails.size > max_trails { @trails.remove_range(0, @trails.size - max_trails) }
 }
