@@ -86,8 +86,8 @@ fn check_arrivals(pages: Pager, take arrivals: List<Size>) {
 
   arrivals.sort()
   for position, arrival in arrivals {
-    if arrival != position {
-      fail damaged(0, "the leaves lack its message number {position}")
+    if arrival >= pages.header.arrival_count() or arrivals.get(position - 1) == arrival {
+      fail damaged(0, "the leaves have one message too many with the number {arrival}")
     }
   }
 }

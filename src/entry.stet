@@ -21,7 +21,7 @@ pub data LongText { page: PageNumber, offset: Size, size: Size }
 
 pub type Body = short(ShortText) | long(LongText)
 
-// `arrival` is the number of messages that were stored before this one.
+// `arrival` is the number of messages that were stored before this one, even if deleted since.
 pub data Entry { key: Key, arrival: Size, body: Body }
 
 pub type EntrySize = Int where head_size <= it <= max_size

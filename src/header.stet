@@ -22,14 +22,28 @@ pub data Header {
   root: PageNumber = 1,
   height: Height = 0,
   page_count: PageNumber = 2,
-  message_count: Size = 0,
+  message_count: Size = 0,  // those that remain
   last_text_page: PageNumber? = none,
   tally: Tally = Tally {},
   first_free_page: PageNumber? = none,  // each free page names the next
   free_count: Size = 0,
+  deleted_count: Size = 0,
 }
 
 Header is Bytes { is_saved = true }
+
+// The number of messages that have ever been stored, which is the next one's arrival number.
+pub fn Header.arrival_count(self) -> Int { @message_count + @deleted_count }
+
+pub fn Header.count_deleted(edit self, count: Size) {
+  // So no arrival number is given twice, and the header is never again as it was.
+  claim @arrival_count() == old @arrival_count()
+  claim if succeeds { @deleted_count == old @deleted_count + count }
+
+  @message_count =
+    Size.of(@message_count - count) else fail damaged(0, "it counts too few messages")
+  @deleted_count += count
+}
 
 pub fn Header.encode(self) -> List<u8> { concat([magic, bytes.encode(self)]) }
 

@@ -69,9 +69,9 @@ pub fn PageFile.unlock_during<E>(edit self, wait: fn() fails E) -> Bool {
   wait()
   @lock = @folder.lock(shared: true)
 
-  // Each commit counts more messages in page 0, and that's the first page to be copied into place.
-  // So if it's as it was, then so are the others. It's no use checking the journal again then, and
-  // one that a crash has left may be large.
+  // Each commit counts more arrivals or more deleted messages in page 0, and that's the first page
+  // to be copied into place. So if it's as it was, then so are the others. It's no use checking the
+  // journal again then, and one that a crash has left may be large.
   if read_image(@pages, 0, 0) == first_image { return false }
   @journal = committed_journal(@folder)
   true

@@ -8,7 +8,7 @@ import ./tree
 
 data Survey { header: Header, used_bytes: Int, leaves: Int, halving_leaves: Int }
 
-// Nothing is ever removed, so the arrival numbers give the archive's whole history to replay.
+// The arrival numbers give the order in which to replay the messages that remain.
 fn survey(edit pages: Pager) -> Survey {
   var arrivals = List<(Size, Insert)>(), used_bytes = 0, leaves = 0
   tree.each_leaf(edit pages, visit: (edit _open, _, held) => {

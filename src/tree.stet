@@ -25,9 +25,10 @@ pub fn insert(edit pages: Pager, new: Key, text: [u8]) -> Outcome {
   claim if succeeds { (result == :stored) == (Leaf.insert called) }
 
   // A scan tells by its arrival number whether it came later, and by the header that any did.
-  claim before Leaf.insert(_, added) { added.arrival == old pages.header.message_count }
+  claim before Leaf.insert(_, added) { added.arrival == old pages.header.arrival_count() }
   claim if succeeds and result == :stored {
     pages.header.message_count == old pages.header.message_count + 1
+      and pages.header.arrival_count() == old pages.header.arrival_count() + 1
   }
 
   // Only the very same text is skipped.
@@ -53,7 +54,7 @@ pub fn insert(edit pages: Pager, new: Key, text: [u8]) -> Outcome {
 
   added = Entry {
     key: new,
-    arrival: pages.header.message_count,
+    arrival: pages.header.arrival_count(),
     body: texts.store(edit pages, text),
   }
 
@@ -101,16 +102,16 @@ pub fn scan<E>(edit pages: Pager, chosen: Selection, visit: fn(edit Pager, Key, 
   claim before deliver(_, found, _) { last leaf_for returned (_, held) and held.entries.has(found) }
 
   // It gives none that arrived after it began.
-  claim before deliver(_, found, _) { found.arrival < old pages.header.message_count }
+  claim before deliver(_, found, _) { found.arrival < old pages.header.arrival_count() }
 
   // It passes over no other in the leaf that's responsible for it.
   claim if succeeds {
     every wanted: Key {
-      if chosen.has(wanted) { was_covered(wanted, old pages.header.message_count) }
+      if chosen.has(wanted) { was_covered(wanted, old pages.header.arrival_count()) }
     }
   }
 
-  count_at_start = pages.header.message_count
+  count_at_start = pages.header.arrival_count()
   var from = chosen.first_from(key.lowest) else return
   loop {
     invariant every deliver(_, earlier, _) returned _ { earlier.key < from }

@@ -1,0 +1,58 @@
+// Takes messages out of the tree, erases their texts, and joins the leaves that this leaves small.
+import ./index { Spot }
+import ./key { Key }
+import ./leaf
+import ./pager { Pager }
+import ./selection { Selection }
+import ./texts
+
+// Returns the number of messages that it deleted.
+pub fn delete(edit pages: Pager, chosen: Selection) -> Int {
+  var count = 0, next = chosen.first_from(key.lowest)
+  while next is some(from) {
+    pages.trim()
+    spot = index.locate(edit pages, from)
+    if index.read_leaf(edit pages, spot, held => held.entries.any(each => chosen.has(each.key))) {
+      count += delete_in(edit pages, spot, chosen)
+      close_up(edit pages, from)
+    }
+
+    // A join may have brought that key into this leaf, which then has another turn.
+    next = chosen.first_from(spot.high else break)
+  }
+
+  count
+}
+
+fn delete_in(edit pages: Pager, spot: Spot, chosen: Selection) -> Size {
+  removed = pages.edit_leaf(spot.page).remove(chosen)
+  pages.header.count_deleted(removed.size)
+  for gone in removed { texts.erase(edit pages, gone.body) }
+  removed.size
+}
+
+// Joins a key's leaf with its neighbors, until it would fit in one page with neither.
+fn close_up(edit pages: Pager, inside: Key) {
+  loop {
+    own = index.locate(edit pages, inside)
+    if index.left_of(edit pages, own) is some(left) and fit_together(edit pages, left, own) {
+      join(edit pages, left, own)
+    } else if index.right_of(edit pages, own) is some(right)
+        and fit_together(edit pages, own, right) {
+      join(edit pages, own, right)
+    } else {
+      return
+    }
+  }
+}
+
+fn fit_together(edit pages: Pager, left: Spot, right: Spot) -> Bool {
+  left_used = index.read_leaf(edit pages, left, held => held.used)
+  left_used + index.read_leaf(edit pages, right, held => held.used) <= leaf.capacity
+}
+
+fn join(edit pages: Pager, left: Spot, right: Spot) {
+  upper = replace(edit pages.edit_leaf(right.page), leaf.empty())
+  pages.edit_leaf(left.page).join(upper)
+  index.remove_leaf(edit pages, right)
+}

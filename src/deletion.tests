@@ -1,0 +1,169 @@
+import io
+import random
+import system { FakeDisk }
+import ./audit
+import ./header { Header }
+import ./leaf { Leaf }
+import ./page
+import ./samples { at }
+import ./tree
+
+with Fs, Disk, FileInfo, FileControl = FakeDisk.new()
+
+// A leaf has 4,065 bytes for entries, and each takes 26 beside its text.
+const room = 4065
+const overhead = 26
+
+type Message = (Key, List<u8>)
+
+fn store_all(messages: [Message], cache_pages: Size = 4) {
+  pager.change("db", cache_pages, (edit pages) => {
+    for (new, text) in messages { _ = tree.insert(edit pages, new, text) }
+  })
+}
+
+fn delete_all(chosen: Selection, cache_pages: Size = 4) -> Int {
+  var count = 0
+  pager.change("db", cache_pages, (edit pages) => count = delete(edit pages, chosen))
+  count
+}
+
+// Each leaf of an archive that has passed `check`.
+fn leaves() -> List<Leaf> {
+  var pages = pager.open_to_read("db"), found = List<Leaf>()
+  audit.check(edit pages)
+  tree.each_leaf(edit pages, visit: (edit _open, _, held) => found.push(held))
+  found
+}
+
+fn scanned() -> List<Message> {
+  var pages = pager.open_to_read("db"), found = List<Message>()
+  tree.scan(edit pages, selection.everything, (edit _open, stored, text) => {
+    found.push((stored, copy text))
+  })
+
+  found
+}
+
+fn committed() -> Header { pager.open_to_read("db").header }
+
+// A text that's one mark over and over, so that any 9 bytes of it tell which it is.
+fn text_of(serial: Int, size: Size) -> List<u8> {
+  copy "<{serial.zero_pad(3)}>".repeat(size / 5 + 1).bytes[..size]
+}
+
+// The serial numbers of the texts that the archive's files have a part of.
+fn serials_on_disk() -> Set<Int> {
+  var found = Set<Int>()
+  for name in io.list_names("db") {
+    for part in io.read("db/{name}").split('<') {
+      if part.get(3) == '>' and part[..3].parse_digits(10) is some(serial) {
+        found.add(Int(serial))
+      }
+    }
+  }
+
+  found
+}
+
+// Runs in either direction and scattered inserts, of texts that may be short or long.
+fn draw_messages(edit rng: random.Rng, first_serial: Int) -> List<Message> {
+  (conversation, start, step) = (rng.below(4), rng.below(200), rng.below(3) - 1)
+  most = [100, 990, 1500, 9000][rng.below(4)]
+  List.filled_by(rng.below(80), i => {
+    new = if step == 0 {
+      at(rng.below(4), rng.below(200))
+    } else {
+      at(conversation, start + i * step)
+    }
+
+    (new, text_of(first_serial + i, 10 + rng.below(most)))
+  })
+}
+
+data Options { conversation: Int?, from: Int?, to: Int? }
+
+fn draw_options(edit rng: random.Rng) -> Options {
+  start = rng.below(240) - 20
+  Options {
+    conversation: if rng.below(2) == 0 { rng.below(4) } else { none },
+    from: if rng.below(4) > 0 { start } else { none },
+    to: if rng.below(4) > 0 { start + rng.below(1 << rng.below(9)) } else { none },
+  }
+}
+
+fn Options.names(self, stored: Key) -> Bool {
+  if @conversation is some(only) and stored.conversation != only { return false }
+  if @from is some(from) and stored.time < from { return false }
+  @to is not some(to) or stored.time <= to
+}
+
+fn Options.selection(self) -> Selection { selection.matching(@conversation, @from, @to) }
+
+fn expect_closed_up(before: [Leaf], options: Options) {
+  var survivors = Set<Key>()
+  for held in before.filter(held => held.entries.any(entry => options.names(entry.key))) {
+    survivors.extend(held.entries.map(entry => entry.key))
+  }
+
+  after = leaves()
+  for i in 1..after.size {
+    pair = after[i - 1].entries + after[i].entries
+    expect after[i - 1].entries.size > 0 and after[i].entries.size > 0
+    if pair.any(entry => survivors.has(entry.key)) {
+      expect after[i - 1].used + after[i].used > room
+    }
+  }
+}
+
+test "deletes agree with a plain map, erase their texts and close up the leaves" (seed: u64) {
+  var rng = random.new(seed), model = Map<Key, List<u8>>()
+  for round in 0..12 {
+    size_before = if round == 0 { 2 * page.size } else { io.read("db/pages").size }
+    drawn = draw_messages(edit rng, 80 * round)
+    store_all(drawn.map(((new, text)) => (new, model.get_or_insert(new, text))), rng.below(20))
+    expect io.read("db/pages").size == size_before or committed().free_count == 0
+    if rng.below(3) == 0 { continue }
+
+    (options, before, had) = (draw_options(edit rng), leaves(), committed())
+    expect delete_all(options.selection(), rng.below(20))
+      == model.count((stored, _) => options.names(stored))
+    model.retain((stored, _) => not options.names(stored))
+    expect scanned() == model.map((stored, text) => (stored, copy text)).sorted_by(kept => kept.0)
+    expect serials_on_disk()
+      .keys()
+      .all(serial => { model.any((_, text) => text.starts_with(text_of(serial, 5))) })
+
+    expect committed().tally == had.tally and committed().page_count == had.page_count
+    expect_closed_up(before, options)
+  }
+
+  _ = delete_all(selection.everything)
+  expect leaves().size == 1 and committed().free_count == committed().page_count - 2
+  expect serials_on_disk().is_empty()
+}
+
+fn wide(conversation: Int, times: [Int]) -> List<Message> {
+  times.map(time => (at(conversation, time), List.filled(990, u8('x'))))
+}
+
+test "a tall tree shrinks to what remains, and grows again in the pages that it had" {
+  messages = wide(1, List.filled_by(1600, i => i))
+  store_all(messages)
+  (had, (from, to)) = (committed(), each((0, 1597), (2, 1599), (1, 1598)))
+  expect had.height == 2 and delete_all(Selection { from, to }) == 1598
+  expect leaves().size == 1 and committed().free_count == had.page_count - 2
+
+  _ = delete_all(selection.everything)
+  store_all(messages)
+  expect scanned() == messages and leaves().size == 400 and committed().page_count == had.page_count
+}
+
+test "keys at the ends of their range are deleted like any others" {
+  ends = [Int.min_value(), 0, Int.max_value()]
+  messages = ends.flat_map(conversation => wide(conversation, ends))
+  store_all(messages)
+  options = Options { conversation: each(none, some(each(ends))), from: each(ends), to: each(ends) }
+  _ = delete_all(options.selection())
+  expect scanned() == messages.filter(message => not options.names(message.0))
+}
