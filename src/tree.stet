@@ -89,8 +89,8 @@ pub fn each_leaf<E>(edit pages: Pager, visit: fn(edit Pager, Spot, Leaf) fails E
   }
 }
 
-// Calls `visit` with each chosen message, in order. `visit` may let writers in. They never change
-// or remove a message, so to give the archive as it stood at the start, it's enough to go on by
+// Calls `visit` with each chosen message, in order. `visit` may let writers in. They never change a
+// message, so to give what's left of the archive as it stood at the start, it's enough to go on by
 // key, and to pass over the messages that arrived since.
 pub fn scan<E>(edit pages: Pager, chosen: Selection, visit: fn(edit Pager, Key, [u8]) fails E) {
   // Whatever the pages hold, no key is visited twice, out of order or without being chosen.
@@ -120,7 +120,8 @@ pub fn scan<E>(edit pages: Pager, chosen: Selection, visit: fn(edit Pager, Key, 
     }
 
     (spot, held) = leaf_for(edit pages, from)
-    start = held.position_of(from)
+    (start, deleted_count) = (held.position_of(from), pages.header.deleted_count)
+    var end = spot.high
     for position in start..held.entries.size {
       invariant every deliver(_, earlier, _) returned _ {
         earlier.key < from or (position > start and earlier.key <= held.entries[position - 1].key)
@@ -130,14 +131,19 @@ pub fn scan<E>(edit pages: Pager, chosen: Selection, visit: fn(edit Pager, Key, 
         if chosen.has(done.key) and done.arrival < count_at_start { was_visited(done.key) }
       }
 
+      // After a delete, this copy of the leaf may lead to text pages that have been used again.
       found = held.entries[position]
+      if pages.header.deleted_count != deleted_count {
+        end = found.key
+        break
+      }
+
       if chosen.has(found.key) and found.arrival < count_at_start {
         deliver(edit pages, found, visit)
       }
     }
 
-    high = spot.high else return
-    from = chosen.first_from(high) else return
+    from = chosen.first_from(end else return) else return
   }
 }
 

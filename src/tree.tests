@@ -3,6 +3,7 @@ import random
 import system { FakeDisk }
 import ./audit
 import ./branch
+import ./deletion
 import ./page { Damaged }
 import ./samples { at }
 
@@ -256,4 +257,52 @@ test "a scan goes on when the tree grows taller under it" {
   more = wide(List.filled_by(4 * (branch.max_fences + 2), i => 1 + i))
   expect scanned_slowly(selection.everything, count => if count == 1 { store_all(more) }) == before
   expect pager.open_to_read("db").header.height == 2
+}
+
+fn delete_all(chosen: Selection) {
+  pager.change("db", 4, (edit pages) => { _ = deletion.delete(edit pages, chosen) })
+}
+
+fn try_to_delete(chosen: Selection, failing_step: Int) {
+  Disk.failing_changes = [failing_step]
+  delete_all(chosen) catch io.Error(_) {}
+  Disk.failing_changes = []
+}
+
+// Long texts that differ each time, under the same few keys.
+fn draw_long_texts(edit rng: random.Rng) -> List<Message> {
+  List.filled_by(60, i => {
+    (at(i / 20, i % 20), List.filled(rng.below(1024 << rng.below(4)), u8(rng.below(256))))
+  })
+}
+
+test "a scan leaves out only deleted messages, and gives none that took their place" (seed: u64) {
+  var rng = random.new(seed), deleted = Set<Key>()
+  expected = draw_long_texts(edit rng)
+  store_all(expected)
+  seen = scanned_slowly(selection.everything, _ => {
+    if rng.below(4) > 0 { return }
+    from = rng.below(20)
+    chosen = selection.matching([none, some(rng.below(3))][rng.below(2)], from, from + rng.below(9))
+    try_to_delete(chosen, rng.below(150))
+
+    stored = Set.of(scanned().map(message => message.0))
+    deleted.extend(expected.map(message => message.0).filter(had => not stored.has(had)))
+    others = draw_long_texts(edit rng).filter(message => not stored.has(message.0))
+    try_to_store(others, rng.below(150))
+  })
+
+  expect seen == expected.filter(message => seen.has(message) or not deleted.has(message.0))
+}
+
+test "a scan goes on when the tree shrinks to one leaf under it, and its pages are used again" {
+  before = wide(List.filled_by(4 * (branch.max_fences + 2), i => i))
+  store_all(before)
+  seen = scanned_slowly(selection.everything, count => {
+    if count > 1 { return }
+    delete_all(Selection { to: before.size - 2 })
+    store_all([(at(1, 1), List.filled(1_000_000, u8('z')))])
+  })
+
+  expect seen == [before[0], before[before.size - 1]]
 }
