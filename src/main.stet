@@ -5,6 +5,7 @@ import io
 import streams
 import system
 import ./audit
+import ./deletion
 import ./input
 import ./key { Key }
 import ./lines
@@ -69,6 +70,7 @@ type Command =
   | import_lines(archive: cli.File, file: cli.File?)  // store all the lines of a file or the input
   | get(archive: cli.File, conversation: Int, time: Int)  // print one message
   | scan(archive: cli.File, Range)  // print messages in key order
+  | delete(archive: cli.File, Range)  // erase the messages that match all of the options
   | report(archive: cli.File)  // compare the leaves' fullness with plain halving
   | leaves(archive: cli.File)  // list each leaf, and how full it is
   | check(archive: cli.File)  // read every page, and look for damage
@@ -84,6 +86,8 @@ data Range {
 Range is cli.Cli {
   conversation as "-c --conversation ID", from as "--from TIME", to as "--to TIME"
 }
+
+fn Range.is_blank(self) -> Bool { @conversation is none and @from is none and @to is none }
 
 fn Range.selection(self) -> Selection { selection.matching(@conversation, @from, @to) }
 
@@ -186,6 +190,15 @@ fn get(archive: Path, wanted: Key) {
 
 fn scan(archive: Path, range: Range) { _ = print_messages(archive, range.selection()) }
 
+fn delete(archive: Path, range: Range) {
+  var count = 0
+  pager.change(archive, pager.delete_cache_pages, must_exist: true, edits: (edit pages) => {
+    count = deletion.delete(edit pages, range.selection())
+  })
+
+  print_now("deleted {count.with_noun("message", "messages")}\n")
+}
+
 fn print_report(archive: Path) {
   read_then_print(archive, (edit pages, edit out) => out.extend(report.summary(edit pages) + "\n"))
 }
@@ -215,6 +228,7 @@ fn run(command: Command) {
     :import_lines(archive, file) => import_lines(archive.path(), file?.path())
     :get(archive, conversation, time) => get(archive.path(), Key { conversation, time })
     :scan(archive, range) => scan(archive.path(), range)
+    :delete(archive, range) => delete(archive.path(), range)
     :report(archive) => print_report(archive.path())
     :leaves(archive) => print_leaves(archive.path())
     :check(archive) => check(archive.path())
@@ -237,6 +251,10 @@ fn report_usage(error: cli.Error) -> u8 {
 
 fn main() -> u8 {
   command = cli.read<Command>("splits", prints_help: false) catch e { return report_usage(e) }
+  if command is :delete(_, range) and range.is_blank() {
+    return report_error(2, "delete needs --conversation, --from or --to")
+  }
+
   run(command) catch failure {
     return match failure {
       Refusal(refusal) => report_error(1, refusal.reason)

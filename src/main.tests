@@ -144,6 +144,39 @@ test "add stores its text as it was given, or else fails" with scenarios {
   })
 }
 
+test "a delete takes what a scan with its options shows, and frees those keys" with scenarios {
+  input = "-1\t20\tminus\n1\t-5\tearly\n1\t19\tbefore\n1\t20\tmy pin is 4711\n"
+    + "1\t30\t{"long ".repeat(250)}\n1\t31\tafter\n2\t10\thello\n2\t40\tbye\n3\t25\talone\n"
+  with_tool(() => {
+    expect output_of("import db", input) == "stored 9 messages, skipped 0 already there\n"
+    expect output_of("scan db --from 20 --to 25")
+      == "-1\t20\tminus\n1\t20\tmy pin is 4711\n3\t25\talone\n"
+    expect output_of("delete db --from 20 --to 30") == "deleted 4 messages\n"
+    expect run_command("delete db") == refused(2, "delete needs --conversation, --from or --to")
+    expect output_of("delete db -c 2 --to 10") == "deleted 1 message\n"
+    expect output_of("delete db --conversation 3") == "deleted 0 messages\n"
+    expect output_of("delete db --from 40 --to 19") == "deleted 0 messages\n"
+    expect output_of("check db") == "ok: 4 messages in 3 pages\n"
+    expect output_of("import db", "1\t19\tbefore\n1\t20\tmy pin is secret\n2\t10\thello\n")
+      == "stored 2 messages, skipped 1 already there\n"
+    expect output_of("scan db")
+      == "1\t-5\tearly\n1\t19\tbefore\n1\t20\tmy pin is secret\n"
+        + "1\t31\tafter\n2\t10\thello\n2\t40\tbye\n"
+  })
+}
+
+test "a delete with no option or no archive creates nothing" with scenarios {
+  with_tool(() => {
+    expect run_command("delete db").exit_code == 2
+    expect run_command("delete db -c 1") == refused(2, "db: no such file or folder")
+    expect run_command("scan db") == refused(2, "db: no such file or folder")
+
+    write_file("db/notes", "this folder isn't an archive")
+    expect run_command("delete db -c 1") == refused(2, "db/pages: no such file or folder")
+    expect read_file_bytes("db/pages") is none
+  })
+}
+
 test "a reader that goes away ends a scan with 141" with scenarios {
   with_tool(() => {
     _ = output_of("import db", chat)
@@ -184,6 +217,35 @@ test "the report replays the archive's own history with plain halving" with scen
     // Backward, it leaves three behind, so the order of arrival has to count.
     _ = output_of("import back", wide(1, List.filled_by(40, i => -i)))
     expect output_of("report back").contains("with plain halving            13  76.9% full")
+  })
+}
+
+test "after a delete it replays what remains, and counts the free pages" with scenarios {
+  with_tool(() => {
+    _ = output_of("import db", wide(1, List.filled_by(1240, i => i)))
+    expect output_of("delete db --to 1199") == "deleted 1,200 messages\n"
+    expect output_of("report db") == """
+      messages                        40
+      pages of all kinds             315
+      free pages                     301
+
+      leaves
+        in this archive               10  99.9% full
+        with plain halving            19  52.6% full
+
+      how room was made
+        ascending splits             309
+        descending splits              0
+        shifts sideways                0
+        two pages into three           0
+        a lone page halved             0
+
+      """
+
+    // These come back last, and backward.
+    _ = output_of("delete db --to 1238")
+    _ = output_of("import db", wide(1, List.filled_by(39, i => 1238 - i)))
+    expect output_of("report db").contains("with plain halving            13  76.9% full")
   })
 }
 
@@ -253,7 +315,9 @@ test "each command that meets damage exits with 3" with scenarios {
     var contents = read_file_bytes("db/pages") else panic("it was just made")
     contents[5000] ^= 1
     write_file("db/pages", contents)
-    for command in ["check db", "scan db", "get db 7 10", "report db", "add db 1 1 hi"] {
+    for command in [
+      "check db", "scan db", "get db 7 10", "report db", "add db 1 1 hi", "delete db -c 7",
+    ] {
       expect run_command(command) == refused(3, "page 1 is damaged: its checksum is wrong")
     }
   })
@@ -285,6 +349,29 @@ test "so is an import with every kind of change" with scenarios {
   })
 }
 
+// Long texts that share a page, beside three leaves of wide messages.
+fn store_every_kind() {
+  long = List.filled_by(3, i => "2\t{15 * i}\t{"y".repeat(3000)}\n").join("")
+  _ = output_of("import db", wide(1, List.filled_by(12, i => 10 * i)) + long)
+}
+
+test "so is a delete that frees every kind of page" with scenarios {
+  with_tool(() => {
+    store_every_kind()
+    check_all_or_nothing("delete db --from 10 --to 100", reads: state)
+    expect output_of("scan db") == wide(1, [0, 110]) + "2\t0\t{"y".repeat(3000)}\n"
+  })
+}
+
+test "and an import into free pages" with scenarios {
+  with_tool(() => {
+    store_every_kind()
+    _ = output_of("delete db --from 10 --to 100")
+    input = wide(1, [1, 2, 3, 4]) + "3\t2\t{"z".repeat(20_000)}\n"
+    check_all_or_nothing("import db", input: input, reads: state)
+  })
+}
+
 test "a failure while an archive is created doesn't stop the next try" with scenarios {
   with_tool(() => {
     first_try = simulate(() => run_command("import db", input: wide(1, [1, 2, 3, 4, 5])))
@@ -295,11 +382,12 @@ test "a failure while an archive is created doesn't stop the next try" with scen
   })
 }
 
-table Concurrent | arguments: Str     | times: List<Int> {
-  split          | "import db"        | [15]
-  extend         | "import db"        | [80, 90]
-  conflict       | "add db 1 15 mine" | []
-  scan           | "scan db"          | []
+table Concurrent | arguments: Str                | times: List<Int> {
+  split          | "import db"                   | [15]
+  extend         | "import db"                   | [80, 90]
+  conflict       | "add db 1 15 mine"            | []
+  scan           | "scan db"                     | []
+  delete         | "delete db --from 15 --to 60" | []
 }
 
 test "two commands at once act as if one ran after the other" with scenarios {
@@ -323,7 +411,7 @@ test "two commands can both be the first to use an archive" with scenarios {
 
 // The other command might be what it's waiting for.
 test "an import that waits for its input keeps no other command waiting" with scenarios {
-  other = each(state + ["get db 1 10", "report db", "add db 3 1 hi", "import db"])
+  other = each(state + ["get db 1 10", "report db", "add db 3 1 hi", "import db", "delete db -c 1"])
 
   // The largest is more than an import keeps in memory.
   input = wide(2, List.filled_by(each(1, 1200), i => i))

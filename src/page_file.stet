@@ -77,8 +77,13 @@ pub fn PageFile.unlock_during<E>(edit self, wait: fn() fails E) -> Bool {
   true
 }
 
-// Waits until nobody else is reading or writing. A new archive starts with `first_payloads`.
+// Waits until nobody else is reading or writing. A missing archive is created with
+// `first_payloads`, or is a failure if there are none.
 pub fn open_to_write(path: Path, first_payloads: [List<u8>]) -> PageFile {
+  claim if first_payloads.is_empty() {
+    io.make_folders never called and Folder.save_new never called
+  }
+
   // The last writer may have been killed between naming a file and syncing that name. A power cut
   // could then take back its journal, or bring back the one before, so nothing is built on those
   // names until they're synced.
@@ -90,10 +95,11 @@ pub fn open_to_write(path: Path, first_payloads: [List<u8>]) -> PageFile {
   claim before apply(folder, _, _) { committed_journal(folder) returned some(_) }
   claim io.File.resize never called
 
-  io.make_folders(path)
+  creates = not first_payloads.is_empty()
+  if creates { io.make_folders(path) }
   folder = Folder.open_to_edit(path)
   lock = folder.lock()
-  if not folder.exists(pages_name) {
+  if creates and not folder.exists(pages_name) {
     var images = List<u8>()
     for number, payload in first_payloads { images.append(page.seal(number, payload)) }
     folder.save_new(pages_name, images)

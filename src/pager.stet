@@ -14,6 +14,9 @@ import ./text_page { TextPage }
 pub const writer_cache_pages = 16_384
 const reader_cache_pages = 64
 
+// A delete passes each leaf once, and only comes back to branches and text pages.
+pub const delete_cache_pages = 1024
+
 pub type Node = leaf(Leaf) | branch(Branch) | text(TextPage) | free(FreePage)
 
 // The first byte of a page's payload.
@@ -112,18 +115,20 @@ pub fn Pager.unlock_during<E>(edit self, wait: fn() fails E) {
   }
 }
 
-// Commits all that `edits` does, or none of it if that fails. It creates a missing archive.
+// Commits all that `edits` does, or none of it if that fails. It creates a missing archive,
+// unless it `must_exist`.
 pub fn change<E>(
   folder: Path,
   cache_pages: Size = writer_cache_pages,
   edits: fn(edit Pager) fails E,
+  must_exist: Bool = false,
 ) {
   // The pages that the file keeps safe are those that the committed header counts.
   claim before PageFile.begin(_, page_count) {
     last header.decode returned found and page_count == found.page_count
   }
 
-  var file = page_file.open_to_write(folder, [Header {}.encode(), Node.leaf(leaf.empty()).encode()])
+  var file = page_file.open_to_write(folder, if must_exist { [] } else { new_archive() })
   committed = file.read(0, header.decode)
   file.begin(committed.page_count)
 
@@ -135,6 +140,8 @@ pub fn change<E>(
 
   if pager.has_edits or pager.header != committed { pager.commit() }
 }
+
+fn new_archive() -> List<List<u8>> { [Header {}.encode(), Node.leaf(leaf.empty()).encode()] }
 
 fn Pager.commit(take self) {
   for number in @cache.entries.map(cached => cached.key).sorted() {
