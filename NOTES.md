@@ -58,8 +58,8 @@ There are none.
 - `--from` and `--to` include their ends. If `--from` is after `--to`, no message matches.
 - A run goes on after a delete if its latest message remains. When two leaves are joined and have
   more than eight runs and strays between them, the strays are forgotten first.
-- A page of long texts is free once all of its texts are deleted, and a branch once all of its leaves
-  are gone. Until then, the gaps between those texts aren't filled, and branches aren't joined.
+- A page of long texts is free once all of its texts are deleted. Until then, the gaps between them
+  aren't filled. A branch that loses leaves is joined to one beside it, if they fit in one page.
 - In an archive from before `delete`, a long text that came right after a page was filled exactly
   also keeps that page in use, though none of its bytes are there.
 - Pages are 4,096 bytes. A message takes 26 bytes of a leaf beside its text. A text of over 990 bytes

@@ -85,6 +85,19 @@ pub fn Branch.split(edit self) -> (Key, Branch) {
   (@fences.remove(kept), upper)
 }
 
+// The reverse of `split`.
+pub fn Branch.append(edit self, fence: Key, take upper: Branch) {
+  require @fences.last() is not some(last) or last < fence
+  require upper.fences.first() is not some(first) or fence < first
+  claim @fences == old @fences + [fence] + old upper.fences
+  claim @children == old @children + old upper.children
+
+  Branch { fences, children } = take upper
+  @fences.push(fence)
+  @fences.append(fences)
+  @children.append(children)
+}
+
 pub spec fn stored(written: Branch) -> [u8] {
   claim result.size == head_size + written.fences.size * pair_size
 

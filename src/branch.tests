@@ -25,6 +25,8 @@ test "a split passes the middle fence up" {
   var lower = with_fences(5)
   (fence, upper) = lower.split()
   expect fence == at(1, 30) and lower.children == [0, 1, 2] and upper.children == [3, 4, 5]
+  lower.append(fence, upper)
+  expect lower == with_fences(5)
 }
 
 test "a fence can move up to the ones beside it" {

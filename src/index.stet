@@ -122,11 +122,13 @@ pub fn remove_leaf(edit pages: Pager, spot: Spot) {
     slot = parent.slot_for(spot.low)
     if slot > 0 {
       parent.remove(slot - 1, slot)
+      join_branches(edit pages, spot.low)
     } else {
       // The leaf on its left is under another branch, so the fence between them is further up.
       high = parent.fences[0]
       parent.remove(0, slot)
       move_fence(edit pages, spot.low, high)
+      join_branches(edit pages, high)
     }
 
     drop_idle_roots(edit pages)
@@ -134,6 +136,35 @@ pub fn remove_leaf(edit pages: Pager, spot: Spot) {
   }
 
   panic("a leaf that isn't the first has a fence on its path")
+}
+
+// Joins each branch above a key with one that has the same parent, if they fit in one page.
+fn join_branches(edit pages: Pager, below: Key) {
+  path = branches_above(edit pages, below)
+  for number in reverse path[..path.size - 1] {
+    slot = pages.read_branch(number, parent => parent.slot_for(below))
+    _ = join_children(edit pages, number, slot - 1) or join_children(edit pages, number, slot)
+  }
+}
+
+// Returns true if the branch has a fence at `position`, and the branches beside it have become one.
+fn join_children(edit pages: Pager, number: PageNumber, position: Int) -> Bool {
+  beside = pages.read_branch(number, parent => {
+    parent.fences.get(position)
+      .map(fence => (parent.children[position], fence, parent.children[position + 1]))
+  })
+
+  (left, fence, right) = beside else return false
+  left_size = pages.read_branch(left, lower => lower.fences.size)
+  if left_size + 1 + pages.read_branch(right, upper => upper.fences.size) > branch.max_fences {
+    return false
+  }
+
+  upper = pages.read_branch(right, held => held)
+  pages.edit_branch(left).append(fence, upper)
+  pages.edit_branch(number).remove(position, position + 1)
+  pages.free(right)
+  true
 }
 
 fn drop_idle_roots(edit pages: Pager) {

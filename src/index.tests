@@ -53,6 +53,9 @@ test "they stay in a row as leaves are removed, and the branches go with them" {
       is_kept[n] = false
       if step % 5000 > 0 and step < leaf_count - 4 { continue }
 
+      // A few leaves need only one branch.
+      expect step < leaf_count - 4 or pages.header.height <= 1
+
       // Each key is now in the nearest leaf on the left that's kept.
       var owner = 0
       for time in 0..leaf_count {

@@ -227,7 +227,7 @@ test "after a delete it replays what remains, and counts the free pages" with sc
     expect output_of("report db") == """
       messages                        40
       pages of all kinds             315
-      free pages                     301
+      free pages                     303
 
       leaves
         in this archive               10  99.9% full
