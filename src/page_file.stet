@@ -16,10 +16,37 @@ const draft_name = "journal.new"
 
 // The journal is a row of slots, each with a page's number and then the page. The last slot is for
 // page 0, which every change rewrites.
-const slot_size = 8 + page.size
+//
+// A delete may free most of the pages, and those are nearly all zeros. So a page with a payload of
+// up to this size gets a short slot, without the rest, which is marked by a bit of its number.
+const short_payload_size = 12
+const short_image_size = page.size - page.payload_size + short_payload_size
+const short_mark = 1 << 48
 
-// Where each page's image is in a journal.
-type Journal { file: io.File, offsets: Map<PageNumber, Size> = Map() }
+// Where a page's image is in a journal.
+data Slot { at: Size, is_short: Bool }
+
+fn Slot.image_size(self) -> Size {
+  if @is_short { short_image_size } else { page.size }
+}
+
+type Journal { file: io.File, slots: Map<PageNumber, Slot> = Map(), size: Size = 0 }
+
+fn Journal.image(self, number: PageNumber) -> List<u8>? {
+  slot = try @slots.get(number)
+  var image =
+    @file.read_exact(slot.at, slot.image_size()) else fail damaged(0, "the journal is cut short")
+  image.grow_to(page.size, 0)
+  image
+}
+
+// A page's later slot takes the place of an earlier one.
+fn Journal.add_slot(edit self, number: PageNumber, is_short: Bool) -> Slot {
+  slot = Slot { at: @size + 8, is_short }
+  @slots[number] = slot
+  @size = slot.at + slot.image_size()
+  slot
+}
 
 pub type PageFile {
   folder: Folder,
@@ -64,7 +91,7 @@ pub fn PageFile.unlock_during<E>(edit self, wait: fn() fails E) -> Bool {
   require @fresh_from is none
   claim never uses files except [files.read, Folder.lock]
 
-  first_image = read_image(@pages, 0, 0)
+  first_image = read_image(@pages, 0)
   @lock = none
   wait()
   @lock = @folder.lock(shared: true)
@@ -72,7 +99,7 @@ pub fn PageFile.unlock_during<E>(edit self, wait: fn() fails E) -> Bool {
   // Each commit counts more arrivals or more deleted messages in page 0, and that's the first page
   // to be copied into place. So if it's as it was, then so are the others. It's no use checking the
   // journal again then, and one that a crash has left may be large.
-  if read_image(@pages, 0, 0) == first_image { return false }
+  if read_image(@pages, 0) == first_image { return false }
   @journal = committed_journal(@folder)
   true
 }
@@ -114,19 +141,17 @@ pub fn open_to_write(path: Path, first_payloads: [List<u8>]) -> PageFile {
 // Checks all of the journal before any of it is used.
 fn committed_journal(folder: Folder) -> Journal? {
   file = folder.open(journal_name) catch io.Error { reason: :missing, .. } { return none }
-  var offsets = Map<PageNumber, Size>(), at: Size = 0
-  while not offsets.has(0) {
-    slot = file.read_exact(at, slot_size) else fail damaged(0, "the journal is cut short")
-    number = page.number_at(slot, 0) else fail damaged(0, "the journal is garbled")
-    _ = page.unseal(number, slot[8..]) catch _ {
-      fail damaged(number, "its journal copy is garbled")
-    }
-
-    offsets[number] = at + 8
-    at += slot_size
+  var journal = Journal { file }
+  while not journal.slots.has(0) {
+    head = journal.file.read_exact(journal.size, 8) else fail damaged(0, "the journal is cut short")
+    marked = head.le_i64(0) else panic("it has 8 bytes")
+    number = PageNumber.of(marked & ~short_mark) else fail damaged(0, "the journal is garbled")
+    _ = journal.add_slot(number, is_short: marked != number)
+    image = journal.image(number) else panic("it has a slot")
+    _ = page.unseal(number, image) catch _ { fail damaged(number, "its journal copy is garbled") }
   }
 
-  Journal { file, offsets }
+  journal
 }
 
 // Copies a committed journal's pages into place. After a crash, it can be done again.
@@ -134,9 +159,8 @@ fn apply(folder: Folder, journal: Journal, pages: io.File) {
   claim before Folder.remove(_, _, _) { io.File.sync(pages) returned _ }
 
   // Page 0 goes first, as `unlock_during` relies on.
-  for number in journal.offsets.keys().sorted() {
-    image = read_image(journal.file, journal.offsets[number], number)
-    pages.write_at(number * page.size, image)
+  for number in journal.slots.keys().sorted() {
+    pages.write_at(number * page.size, journal.image(number) else panic("it has a slot"))
   }
 
   pages.sync()
@@ -145,8 +169,9 @@ fn apply(folder: Folder, journal: Journal, pages: io.File) {
   folder.remove(journal_name, durable: false)
 }
 
-fn read_image(file: io.File, at: Size, number: PageNumber) -> List<u8> {
-  file.read_exact(at, page.size) else fail damaged(number, "it's past the end of the file")
+fn read_image(pages: io.File, number: PageNumber) -> List<u8> {
+  pages.read_exact(number * page.size, page.size)
+    else fail damaged(number, "it's past the end of the file")
 }
 
 // Passes `use` the payload of the page's latest version.
@@ -154,12 +179,7 @@ pub fn PageFile.read<T: Owned, E>(self, number: PageNumber, use: fn([u8]) -> T f
   require @lock is not none
   claim if succeeds { page.unseal(number) returned _ }
 
-  image = if @journal is some(journal) and journal.offsets.get(number) is some(at) {
-    read_image(journal.file, at, number)
-  } else {
-    read_image(@pages, number * page.size, number)
-  }
-
+  image = @journal?.image(number) else read_image(@pages, number)
   use(page.unseal(number, image))
 }
 
@@ -206,9 +226,18 @@ fn PageFile.write_to_draft(edit self, number: PageNumber, payload: [u8]) {
   }
 
   edit draft = @journal else panic("it was just made")
-  next_slot = draft.offsets.size * slot_size
-  at = draft.offsets.get_or_insert(number, next_slot + 8)
-  draft.file.write_at(at - 8, concat([u64(number).le_bytes(), page.seal(number, payload)]))
+  is_short = payload.size <= short_payload_size
+
+  // A full slot is always written over, so that none is left with a text that's since been erased.
+  slot = if draft.slots.get(number) is some(had) and (is_short or not had.is_short) {
+    had
+  } else {
+    draft.add_slot(number, is_short)
+  }
+
+  marked = if slot.is_short { number + short_mark } else { number }
+  image = page.seal(number, payload)
+  draft.file.write_at(slot.at - 8, concat([u64(marked).le_bytes(), image[..slot.image_size()]]))
 }
 
 // Ends the change with a new page 0, and makes it durable.

@@ -8,6 +8,11 @@ with Fs, Disk, FileInfo, FileControl = FakeDisk.new()
 const before: List<u8> = [3, 'a', 'b']
 const after: List<u8> = [4, 'A', 'B', 'C']
 
+// Page 2 is filled with its byte, so that a journal has slots of both sizes.
+fn payload_of(number: Int, byte: u8) -> List<u8> {
+  List.filled(if number == 2 { page.payload_size } else { 1 }, byte)
+}
+
 fn begun() -> PageFile {
   var file = open_to_write("db", before.map(byte => [byte]))
   file.begin(file.read(0, payload => payload[0]))
@@ -17,7 +22,7 @@ fn begun() -> PageFile {
 fn change() {
   var file = begun()
   file.write(2, "?")
-  for number in 1..4 { file.write(number, [after[number]]) }
+  for number in 1..4 { file.write(number, payload_of(number, after[number])) }
   file.commit([after[0]])
 }
 
@@ -64,7 +69,7 @@ test "a power cut at any point leaves the old pages or the new ones" {
 // Commits `before` as a change of its own. The removal of its journal isn't synced.
 fn commit_before() {
   var file = begun()
-  for number in 1..3 { file.write(number, [before[number]]) }
+  for number in 1..3 { file.write(number, payload_of(number, before[number])) }
   file.commit([before[0]])
 }
 
@@ -105,7 +110,7 @@ test "a change stays with its archive when that's moved, and another takes its n
   io.rename("db", "moved")
   _ = begun()
   Disk.snapshot_at = each(0..=max_steps)
-  for number in 1..4 { file.write(number, [after[number]]) }
+  for number in 1..4 { file.write(number, payload_of(number, after[number])) }
   file.commit([after[0]])
   expect contents("moved") == after
 
@@ -119,7 +124,7 @@ test "a change stays with its archive when that's moved, and another takes its n
 // Leaves a change that's committed, but not yet copied into place.
 fn leave_journal() {
   var file = begun()
-  for number in 1..4 { file.write(number, [after[number]]) }
+  for number in 1..4 { file.write(number, payload_of(number, after[number])) }
   file.write_to_draft(0, [after[0]])
   io.rename("db/journal.new", "db/journal")
 }
@@ -131,14 +136,43 @@ test "a reader sees a committed journal, and leaves it for the next writer" {
   expect contents() == after and not io.exists("db/journal")
 }
 
+test "a journal of an earlier version, whose slots are all full, is read and applied" {
+  _ = begun()
+  io.save("db/journal", [1, 2, 3, 0].flat_map(number => {
+    concat([u64(number).le_bytes(), page.seal(number, [after[number]])])
+  }))
+
+  expect contents() == after
+  _ = begun()
+  expect contents() == after and not io.exists("db/journal")
+}
+
+test "a page that's written again leaves nothing of a full version in the journal" {
+  sizes = [each(1, 12, 13, 4000), each(1, 12, 13, 4000), each(1, 12, 13, 4000)]
+  var file = begun()
+  for version, size in sizes { file.write(1, List.filled(size, u8('x' + version))) }
+  file.write_to_draft(0, [before[0]])
+  draft = io.read("db/journal.new")
+  expect not draft.contains("x".repeat(13)) and not draft.contains("y".repeat(13))
+
+  io.rename("db/journal.new", "db/journal")
+  _ = take file
+  _ = begun()
+  expect io.read("db/pages")[page.size..2 * page.size] == page.seal(1, "z".repeat(sizes[2]))
+}
+
 test "a damaged journal is reported, and none of it is applied" {
   leave_journal()
   pages = io.read("db/pages")
   var journal = io.read("db/journal")
-  match each(0..3) {
-    0 => journal.truncate(2 * slot_size)
-    1 => journal[slot_size + 100] ^= 1
-    else => journal[slot_size + 7] = 0xff
+  second_slot = 8 + short_image_size
+  match each(0..6) {
+    0 => journal.truncate(second_slot + 8 + page.size)
+    1 => journal.truncate(journal.size - 1)
+    2 => journal[second_slot + 100] ^= 1
+    3 => journal[second_slot + 7] = 0xff
+    4 => journal[each(0, second_slot) + 6] ^= 1  // This says whether the slot is short.
+    else => journal[20] ^= 1
   }
 
   io.save("db/journal", journal)
