@@ -21,6 +21,8 @@ pub fn delete(edit pages: Pager, chosen: Selection) -> Int {
     next = chosen.first_from(spot.high else break)
   }
 
+  // A killed import may have left texts with these keys, though it stored none.
+  if count == 0 { pages.sync_tidying() }
   count
 }
 

@@ -1,3 +1,4 @@
+import file_changes
 import io
 import random
 import system { FakeDisk }
@@ -166,4 +167,66 @@ test "keys at the ends of their range are deleted like any others" {
   options = Options { conversation: each(none, some(each(ends))), from: each(ends), to: each(ends) }
   _ = delete_all(options.selection())
   expect scanned() == messages.filter(message => not options.names(message.0))
+}
+
+// Two leaves, and long texts that share a page. The even times are to be deleted.
+fn numbered(times: [Int]) -> List<Message> {
+  times.map(time => (at(time % 2, time), text_of(time, if time % 3 == 0 { 3000 } else { 900 })))
+}
+
+const evens = Selection { last_conversation: 0 }
+const max_steps = 50
+
+// After this, a power cut can't bring back a deleted text either.
+fn expect_evens_erased() {
+  _ = delete_all(evens)
+  for _ in 0..2 {
+    expect serials_on_disk().keys().all(serial => serial % 2 == 1)
+    expect scanned() == numbered([1, 3, 5, 7]) and leaves().size == 1
+    Disk.restart(each(0..3))
+  }
+}
+
+test "a delete erases what a command that was killed at any step left behind" {
+  store_all(numbered([0, 1, 2, 3, 4, 5, 6, 7]))
+  command = each("import", "import after a delete", "delete")
+  if command == "import after a delete" { _ = delete_all(evens) }
+
+  steps = each(0..=max_steps)
+  Disk.snapshot_at = steps
+  if command == "delete" {
+    _ = delete_all(evens, cache_pages: 0)
+  } else {
+    store_all(numbered([0, 2, 4, 6, 8, 10, 12]), cache_pages: 0)
+  }
+
+  expect steps < max_steps or not Disk.has_snapshot()
+  with Fs, Disk, FileInfo, FileControl = Disk.at_snapshot() {
+    // The system may have saved these by itself.
+    for name in io.list_names("db") { io.sync("db/{name}") }
+    expect_evens_erased()
+  }
+}
+
+test "a power cut in a delete that outgrows the cache deletes all of its messages or none" {
+  messages = numbered([0, 2, 4, 6, 1, 3, 5, 7])
+  store_all(messages)
+  steps = each(0..=max_steps)
+  Disk.power_loss_after = steps
+  is_acknowledged = (delete_all(evens, cache_pages: 0) == 4) catch io.Error(_) { false }
+  expect is_acknowledged or steps < max_steps
+  Disk.restart(each(0..3))
+  expect scanned() == messages[4..] or (scanned() == messages and not is_acknowledged)
+  expect_evens_erased()
+}
+
+// The name of its file may come back, but that was removed before anything was written.
+test "an import's piped input isn't left in the folder by a power cut" {
+  store_all([])
+  file_changes.spool_with("db", 0, (edit spool) => {
+    spool.add(text_of(2, 900))
+    Disk.restart(each(0..20))
+  })
+
+  expect serials_on_disk().is_empty()
 }

@@ -30,6 +30,7 @@ claim never uses files except [
   PageFile.begin,
   PageFile.write,
   PageFile.discard,
+  PageFile.sync_tidying,
   PageFile.commit,
 ]
 

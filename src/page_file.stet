@@ -205,6 +205,17 @@ pub fn PageFile.discard(edit self) {
   @pages.resize(@first_fresh_page() * page.size)
 }
 
+// Makes sure that no power cut brings back what `discard` has dropped, or a journal that's been
+// applied. A commit does as much, but a change that turns out to be empty has none.
+pub fn PageFile.sync_tidying(self) {
+  claim if succeeds {
+    io.File.sync(@pages) returned _ and Folder.sync(@folder, "") returned _
+  }
+
+  @pages.sync()
+  @folder.sync()
+}
+
 fn PageFile.first_fresh_page(self) -> PageNumber { @fresh_from else panic("a change has begun") }
 
 // Writes a page other than page 0. Nobody else sees it before the commit.

@@ -152,6 +152,8 @@ fn Pager.commit(take self) {
   @file.commit(@header.encode())
 }
 
+pub fn Pager.sync_tidying(self) { @file.sync_tidying() }
+
 // Brings the cache back down to its size. Call it between operations.
 pub fn Pager.trim(edit self) {
   while @cache.size() > @cache_pages and @cache.pop_oldest() is some((number, cached)) {
