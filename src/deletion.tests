@@ -1,3 +1,4 @@
+import codec
 import file_changes
 import io
 import random
@@ -229,4 +230,114 @@ test "an import's piped input isn't left in the folder by a power cut" {
   })
 
   expect serials_on_disk().is_empty()
+}
+
+// Runs that grow up or down from the time 0, each in a conversation of its own.
+type Run { conversation: Int, step: Int, count: Int = 0 }
+
+fn Run.key_at(self, position: Int) -> Key { at(@conversation, @step * position) }
+
+fn extend_all(edit runs: List<Run>, edit rng: random.Rng, count: Int, size: Size) {
+  var messages = List<Message>()
+  for _ in 0..count {
+    for edit run in runs {
+      messages.push((run.key_at(run.count), List.filled(size, u8('x'))))
+      run.count += 1
+    }
+  }
+
+  store_all(messages, rng.below(20))
+}
+
+// Some of a run's messages but not its latest, or some of those that are in its way.
+fn draw_beside(edit rng: random.Rng, run: Run) -> Selection {
+  if rng.below(3) == 0 {
+    return selection.matching(run.conversation + 2 * rng.below(2) - 1, rng.below(30), none)
+  }
+
+  last = max(run.count - 1 - (1 << rng.below(6)), 0)
+  ends = [run.key_at(last).time, run.key_at(rng.below(2) * rng.below(last + 1)).time]
+  selection.matching(run.conversation, ends.min(), ends.max())
+}
+
+test "a run whose latest message remains goes on, and fills the pages behind it" (seed: u64) {
+  var rng = random.new(seed)
+  size = 200 + rng.below(791)
+  per_page = room / (overhead + size)
+  var runs = List.filled_by(1 + rng.below(4), i => {
+    Run { conversation: 2 * i + 1, step: 2 * rng.below(2) - 1 }
+  })
+
+  store_all(List.filled_by(rng.below(60), _ => {
+    (at(2 * rng.below(5), rng.below(60)), List.filled(100, u8('s')))
+  }))
+
+  extend_all(edit runs, edit rng, 12, size)
+  for _ in 0..6 {
+    for _ in 0..1 + rng.below(4) {
+      _ = delete_all(draw_beside(edit rng, runs[rng.below(runs.size)]))
+    }
+
+    (had, tips) = (committed(), runs.map(run => run.key_at(run.count - 1)))
+    extend_all(edit runs, edit rng, 2 * per_page + rng.below(2 * per_page), size)
+
+    // No insert was taken for a scattered one.
+    expect committed().tally.three_way_splits == had.tally.three_way_splits
+    for held in leaves() {
+      is_passed =
+        held.entries.any(entry => entry.arrival >= had.arrival_count() or tips.has(entry.key))
+      has_tip = runs.any(run => held.get(run.key_at(run.count - 1)) is not none)
+      expect not is_passed or has_tip or held.used + overhead + size > room
+    }
+  }
+}
+
+// The version before `delete` wrote these pages. Its second text starts at the end of page 2.
+fn write_old_archive() {
+  heads = [
+    "73706c69747320310a863927b82e1b56ff6e997d5e990301040085df483c4a6565a6c830d4000000000004",
+    "4c0403000001020103030104000000000000000000000000000000"
+      + "010000000000000001000000000000000000000000000000ffff"
+      + "02000000000000000000000000000000f10f000000000000"
+      + "010000000000000002000000000000000100000000000000ffff"
+      + "0200000000000000f10f000000000000e803000000000000"
+      + "010000000000000003000000000000000200000000000000ffff"
+      + "0300000000000000e803000000000000e803000000000000"
+      + "0200000000000000010000000000000003000000000000000500"
+      + "73686f7274",
+    "540300000000000000f10f" + "61".repeat(4081),
+    "540000000000000000d007" + "62".repeat(1000) + "63".repeat(1000),
+  ]
+
+  io.make_folders("db")
+  io.save(
+    "db/pages",
+    List
+      .filled_by(4, number => {
+        page.seal(number, codec.from_hex(heads[number]) else panic("it's hex"))
+      })
+      .join([]),
+  )
+}
+
+test "messages of an earlier version are deleted in any order, and their pages used again" {
+  write_old_archive()
+  var kept: List<Message> = [
+    (at(1, 1), List.filled(4081, u8('a'))),
+    (at(1, 2), List.filled(1000, u8('b'))),
+    (at(1, 3), List.filled(1000, u8('c'))),
+    (at(2, 1), copy "short".bytes),
+  ]
+
+  while kept.size > 0 {
+    expect scanned() == kept and leaves().size == 1
+    (gone, text) = kept.remove(each(0..kept.size))
+    expect delete_all(selection.only(gone)) == 1 and not io.read("db/pages").contains(text[..5])
+
+    store_all([(at(3, 0), List.filled(9000, u8('z')))])
+    expect scanned()[..kept.size] == kept
+    _ = delete_all(selection.only(at(3, 0)))
+  }
+
+  expect leaves().size == 1 and committed().free_count == committed().page_count - 2
 }
