@@ -1,7 +1,8 @@
 #!/usr/bin/env python3
-"""Kills real imports of scattered messages, which are full of three-page changes."""
+"""Kills real imports of scattered messages, which are full of three-page changes, and deletes."""
 import os
 import random
+import re
 import subprocess
 import time
 
@@ -24,20 +25,23 @@ def write_batch(count):
     return keys
 
 
+def kill(attempt, *arguments):
+    """The kills take turns at landing just before the commit and just after it."""
+    awaited = "chat/journal" if attempt % 2 else "chat/journal.new"
+    process = subprocess.Popen([PROGRAM, *arguments], stdout=subprocess.DEVNULL)
+    while process.poll() is None and not os.path.exists(awaited):
+        pass
+    time.sleep(rng.random() / 500)
+    process.kill()
+    return process.wait()
+
+
 stored = write_batch(20_000)
 output_of("import", "chat", "batch")
 
 for attempt in range(30):
     batch = write_batch(1000)
-
-    # The kills take turns at landing just before the commit and just after it.
-    awaited = "chat/journal" if attempt % 2 else "chat/journal.new"
-    process = subprocess.Popen([PROGRAM, "import", "chat", "batch"], stdout=subprocess.DEVNULL)
-    while process.poll() is None and not os.path.exists(awaited):
-        pass
-    time.sleep(rng.random() / 500)
-    process.kill()
-    exit_code = process.wait()
+    exit_code = kill(attempt, "import", "chat", "batch")
 
     seen = output_of("scan", "chat")
     everything = lines(sorted(stored + batch))
@@ -48,3 +52,21 @@ for attempt in range(30):
     output_of("import", "chat", "batch")
     assert output_of("scan", "chat") == everything and os.listdir("chat") == ["pages"], attempt
     stored += batch
+
+for attempt in range(20):
+    last = (attempt + 1) << 55
+    delete = ["delete", "chat", "--to", str(last)]
+    kept = [key for key in stored if key[1] > last]
+    exit_code = kill(attempt, *delete)
+
+    seen = output_of("scan", "chat")
+    assert seen == lines(sorted(kept)) or (exit_code != 0 and seen == lines(sorted(stored))), attempt
+    output_of("check", "chat")
+
+    # Each text is its time, and comes after its length.
+    output_of(*delete)
+    assert os.listdir("chat") == ["pages"], attempt
+    with open("chat/pages", "rb") as pages:
+        texts = re.findall(rb"\x2c\x01(\d{300})", pages.read())
+    assert sorted(map(int, texts)) == sorted(at for _, at in kept), attempt
+    stored = kept

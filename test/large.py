@@ -51,10 +51,22 @@ for name, (key_of, least_fullness) in PATTERNS.items():
         if name == "closing a gap":
             counts = counts[1:-1]
         assert sum(count != 20 for count in counts) <= GROWING_ENDS[name], name
+
+    # Half of them go, and some come back into the pages that this has freed.
+    middle = sorted(time for _, time in keys)[COUNT // 2]
+    assert run("delete", "chat", "--from", str(middle)) == b"deleted 250,000 messages\n", name
+    assert run("scan", "chat") == lines(sorted(key for key in keys if key[1] < middle)), name
+    size = os.path.getsize("chat/pages")
+    run("import", "chat", input=lines([key for key in keys if key[1] >= middle][: COUNT // 4]))
+    assert os.path.getsize("chat/pages") == size, name
+    run("check", "chat")
     shutil.rmtree("chat")
 
 # A message may be larger than the cache too.
 huge = b"1\t1\t" + b"0123456789" * 10_000_000 + b"\n"
 run("import", "chat", input=huge)
 assert run("get", "chat", "1", "1") == huge
+assert run("delete", "chat", "-c", "1") == b"deleted 1 message\n"
+with open("chat/pages", "rb") as pages:
+    assert b"012345" not in pages.read()
 shutil.rmtree("chat")

@@ -44,5 +44,18 @@ expect_exit 0 timeout 120 sh -c \
 expect_exit 0 "$PROGRAM" scan looped
 sed s/^1/2/ in | cat in - | cmp - out
 
+# Or a loop of deletes, whose pages go to long texts under the same keys.
+awk 'BEGIN { for (i = 1; i <= 800; i++) printf "1\t%d\t%03000d\n", i, i }' > in
+expect_exit 0 "$PROGRAM" import emptied in
+expect_exit 0 timeout 120 sh -c '"$0" scan emptied | while read -r c t x; do
+  "$0" delete emptied -c "$c" --from "$t" --to "$t" && "$0" add emptied "$c" "$t" "new$x" || exit
+done' "$PROGRAM"
+sed 's/.*/deleted 1 message/' in | cmp - out
+expect_exit 0 "$PROGRAM" scan emptied
+awk '{ printf "%s\t%s\tnew%s\n", $1, $2, $3 }' in | cmp - out
+
+expect_exit 2 "$PROGRAM" delete missing -c 1
+test ! -e missing
+
 printf 'garbage' | dd of=chat/pages bs=1 seek=5000 conv=notrunc 2> /dev/null
 expect_exit 3 "$PROGRAM" scan chat

@@ -62,6 +62,27 @@ def check_slow_reader(command, meanwhile):
             process.kill()
 
 
+def check_scan_under_deletes():
+    """It may leave out what's deleted while it waits, but gives all the rest, and nothing else."""
+    fresh_archive()
+    before = run("scan", "chat").stdout.splitlines()
+    with start(["scan", "chat"], subprocess.PIPE) as process:
+        try:
+            seen = b""
+            for _ in range(10):
+                seen += process.stdout.read(1 + rng.randrange(3_000_000))
+                first = rng.getrandbits(60)
+                assert run("delete", "chat", "--from", str(first), "--to", str(first + (1 << 56))).returncode == 0
+                write()
+            seen = (seen + process.stdout.read()).splitlines()
+            assert process.wait() == 0
+        finally:
+            process.kill()
+
+    expected = set(seen) | set(run("scan", "chat").stdout.splitlines())
+    assert seen == [line for line in before if line in expected] and len(seen) < len(before)
+
+
 def check_full_pipe(command, exit_code=0):
     """Even one line has to wait, if another command has filled the pipe."""
     reading, writing = os.pipe()
@@ -105,9 +126,12 @@ for command in ["scan chat", "scan chat -c 2 --from 1000", "get chat 7 1", "leav
     check_slow_reader(command.split(), [write] * 6)
     check_slow_reader(command.split(), [write, move, write, remove, write])
 
+check_scan_under_deletes()
+
 fresh_archive()
 for command in ["scan chat -c 9", "get chat 9 1", "leaves chat", "report chat", "check chat", "import chat"]:
     check_full_pipe(command.split())
+check_full_pipe("delete chat -c 3".split())
 check_full_pipe("get chat 9 2".split(), exit_code=1)
 
 # A command that meets damage has the lines before it to print, and then its error.
