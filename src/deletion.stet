@@ -1,15 +1,33 @@
 // Takes messages out of the tree, erases their texts, and joins the leaves that this leaves small.
 import ./index { Spot }
 import ./key { Key }
-import ./leaf
+import ./leaf { Leaf }
 import ./pager { Pager }
 import ./selection { Selection }
 import ./texts
 
 // Returns the number of messages that it deleted.
 pub fn delete(edit pages: Pager, chosen: Selection) -> Int {
+  // It removes no message that wasn't chosen.
+  claim before Leaf.remove(_, removing) { removing == chosen }
+
+  // It passes over none that was, in the leaf that's responsible for it.
+  claim if succeeds {
+    every wanted: Key {
+      if chosen.has(wanted) { was_cleared(wanted) }
+    }
+  }
+
+  // It makes no room, and takes no page.
+  claim pages.header.tally == old pages.header.tally
+  claim pages.header.page_count == old pages.header.page_count
+
   var count = 0, next = chosen.first_from(key.lowest)
   while next is some(from) {
+    invariant every wanted: Key {
+      if chosen.has(wanted) and (next is not some(first) or wanted < first) { was_cleared(wanted) }
+    }
+
     pages.trim()
     spot = index.locate(edit pages, from)
     if index.read_leaf(edit pages, spot, held => held.entries.any(each => chosen.has(each.key))) {
@@ -26,15 +44,42 @@ pub fn delete(edit pages: Pager, chosen: Selection) -> Int {
   count
 }
 
+// The key's leaf has been read, and either had no message under it, or has had its turn.
+spec fn was_cleared(wanted: Key) -> Bool {
+  any index.check_leaf(spot, held) returned _ {
+    spot.covers(wanted) and (held.get(wanted) is none or delete_in(_, spot, _) returned _)
+  }
+}
+
 fn delete_in(edit pages: Pager, spot: Spot, chosen: Selection) -> Size {
+  // It erases the text of each message that it removes, and of no other.
+  claim if succeeds {
+    any Leaf.remove(_, _) returned removed {
+      result == removed.size and every gone in removed { texts.erase(_, gone.body) returned _ }
+    }
+  }
+
+  claim before texts.erase(_, body) {
+    any Leaf.remove(_, _) returned removed {
+      any gone in removed { gone.body == body }
+    }
+  }
+
   removed = pages.edit_leaf(spot.page).remove(chosen)
   pages.header.count_deleted(removed.size)
-  for gone in removed { texts.erase(edit pages, gone.body) }
+  for at, gone in removed {
+    invariant every done in removed[..at] { texts.erase(_, done.body) returned _ }
+
+    texts.erase(edit pages, gone.body)
+  }
+
   removed.size
 }
 
 // Joins a key's leaf with its neighbors, until it would fit in one page with neither.
 fn close_up(edit pages: Pager, inside: Key) {
+  claim before join(_, left, right) { last fit_together(_, left, right) returned true }
+
   loop {
     own = index.locate(edit pages, inside)
     if index.left_of(edit pages, own) is some(left) and fit_together(edit pages, left, own) {

@@ -8,12 +8,14 @@ import ./audit
 import ./deletion
 import ./input
 import ./key { Key }
+import ./leaf { Leaf }
 import ./lines
 import ./page
 import ./page_file { PageFile }
 import ./pager { Pager }
 import ./report
 import ./selection { Selection }
+import ./texts
 import ./tree
 
 // Only these change an archive's files, and each has claims about when it may. A spool is no
@@ -63,6 +65,11 @@ claim never uses files except [
 claim never uses io.Folder.open_to_edit except [page_file.open_to_write]
 claim never uses io.Folder.open_to_read except [page_file.open_to_read]
 claim never uses io.open except [io.reader_or_stdin]
+
+// Nothing but a delete takes a message out of its leaf, erases a text or frees a page.
+claim never uses Leaf.remove except [delete]
+claim never uses texts.erase except [delete]
+claim never uses Pager.free except [delete]
 
 // Keeps a chat archive in a folder. A line of input or output is CONVERSATION, TIME and TEXT, with
 // tabs between them.
@@ -192,6 +199,9 @@ fn get(archive: Path, wanted: Key) {
 fn scan(archive: Path, range: Range) { _ = print_messages(archive, range.selection()) }
 
 fn delete(archive: Path, range: Range) {
+  // It only reports success once that's committed, and the archive is closed.
+  claim before print_now(_) { pager.change returned _ }
+
   var count = 0
   pager.change(archive, pager.delete_cache_pages, must_exist: true, edits: (edit pages) => {
     count = deletion.delete(edit pages, range.selection())
