@@ -57,7 +57,9 @@ There are none.
   refused, unless `--` comes before them.
 - `--from` and `--to` include their ends. If `--from` is after `--to`, no message matches.
 - A run goes on after a delete if its latest message remains. When two leaves are joined and have
-  more than eight runs and strays between them, the strays are forgotten first.
+  more than eight runs and strays between them, the strays are forgotten first. The run may then
+  share its page with others, as it does where it starts. Rule 3 isn't about pages that have lost
+  messages since.
 - A page of long texts is free once all of its texts are deleted. Until then, the gaps between them
   aren't filled. A branch that loses leaves is joined to one beside it, if they fit in one page.
 - In an archive from before `delete`, a long text that came right after a page was filled exactly

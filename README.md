@@ -21,6 +21,8 @@ Build it with `stet build -o splits`.
       ./splits import chat
 
     ./splits scan chat --conversation 7 --from 1699999900 --to 1700000100
+    ./splits scan chat --to 1699950000      # what's this old, in every conversation
+    ./splits delete chat --to 1699950000    # erases just those
     ./splits report chat    # how full the leaves are, beside plain halving
     ./splits leaves chat    # each leaf's keys, fullness and run
     ./splits check chat     # reads every page, to look for damage
@@ -38,10 +40,11 @@ An import whose last line has no newline is refused, since it may have been cut 
 a newline can't be noticed, and importing the whole input then adds the rest.
 
 No command holds up a writer while it waits for its output to be read, so a scan can go to `less`, or
-to a loop that adds to the same archive. `scan`, `get` and `leaves` each print the archive as it
-stood at one moment before their first line.
+to a loop that adds to the same archive or deletes from it. `scan`, `get` and `leaves` each print the
+archive as it stood at one moment before their first line, except that a scan may leave out a message
+that's been deleted since.
 
-`report` replays the archive's own inserts, in the order that they came, in a tree that always splits
+`report` replays the messages that remain, in the order that they came, in a tree that always splits
 in the middle. These are its figures for a million messages of 100 bytes, of which 40 fill a leaf to
 98.4%:
 
@@ -61,17 +64,54 @@ comes newest batch first, with each batch oldest first, fills its leaves to the 
 |-|-:|-:|-:|-:|-:|-:|
 | Leaves full | 50.4% | 61.5% | 98.4% | 66.4% | 82.0% | 94.6% |
 
+## Deleting
+`splits delete ARCHIVE [-c ID] [--from TIME] [--to TIME]` deletes all of the messages that match all
+of its options, ends included, or none of them if it's stopped. It needs at least one option, and an
+archive that exists. A deleted key is free for any text, so importing an old export brings its
+messages back.
+
+Once a delete has reported success, no file in the archive's folder holds any part of a deleted text.
+That has limits:
+- **Keys may linger.** A deleted message's conversation and time may stay as a fence in a branch, and
+  a long text leaves a gap of its size.
+- **The disk may keep old blocks.** Pages are written over and journals are removed, but a file
+  system, a snapshot or a flash drive can keep what was there. Backups and exports aren't touched.
+- **A delete that was killed or failed may not have erased anything,** even if a scan no longer shows
+  its messages. Run it again, which finishes the job even if it then prints `deleted 0 messages`.
+
+The file never shrinks. A leaf that has lost messages is joined to its neighbors while they fit in
+one page, and the pages that hold nothing any more are used again before the file grows. `report`
+counts those as `free pages`, and `check` makes sure that each page is either free or in use.
+
+These are the figures for 10,000 messages a day in 500 conversations, with texts of 74 bytes and one
+in fifty of 3,000, when each day ends by deleting what's over 30 days old (test/retention.py):
+
+| After 120 days | |
+|-|-:|
+| Leaves full | 95.6% |
+| With halving | 50.8% |
+| The file, beside its 51.3 MB after 31 days | 1.9% larger |
+
+Among five million messages of 100 bytes, deleting one takes under 2 ms, as adding one does. Importing
+them all takes about 3 s and 125 MB. Deleting the older half takes 0.7 s and 5 MB, or 1.5 s and 11 MB
+if that's half of every leaf. A delete needs about 50 bytes of memory for each page that it changes,
+and disk space for a copy of those that it doesn't free. Its worst case is half of every leaf when the
+texts are near 990 bytes, which takes about a quarter longer than importing them in key order.
+
+Archives of earlier versions open as they are. Once this version has changed one, they refuse it.
+
 ## What's proved
 **Order**
 - A leaf's messages are always in key order, with no key twice, and so are a branch's fences. No
   insert, split or shift loses, repeats or reorders a message in the leaves that it's given. Putting
   those leaves back in the tree is only tested.
-- Whatever the pages hold, a scan visits keys in order, each at most once, and only those in its
-  range. Each message is numbered by how many came before it, and a scan gives none whose number
-  says that it came after the scan began. One that succeeds has read leaves that cover the whole
-  range, and has visited each other message that they have in it. That the branches lead to every
-  stored message is only tested, also once a writer has changed them under the scan, and so are
-  fetching a long text and printing.
+- Whatever the pages hold, a scan visits keys in order, each at most once, and only those that match
+  its options. Each message is numbered by how many came before it, deleted ones included, and a
+  scan gives none whose number says that it came after the scan began. One that succeeds has read a
+  leaf for every key that matches, and has visited each other message that it had under one. That the
+  branches lead to every stored message is only tested, also once a writer has changed them under
+  the scan, and so are fetching a long text, never doing so from a page that's been used again, and
+  printing.
 - A message is only added if its key's leaf has none under that key, and it's only skipped if the
   text that was fetched for it is the same.
 
@@ -90,12 +130,25 @@ comes newest batch first, with each batch oldest first, fills its leaves to the 
 - Each part of a split is nonempty and fits its page, and a planned shift fits the room it was told
   of.
 
+**Deleting**
+- A delete takes from a leaf just the messages that match its options, and joining two leaves loses,
+  repeats and reorders none. One that succeeds has read a leaf for every key that matches, and has
+  gone on to delete in it if it had that key. Putting joined leaves back in the tree is only tested,
+  and so is that it joins all that it should.
+- It calls for the erasing of each removed message's text, and of no other. Erasing part of a text
+  page zeroes those bytes and keeps the rest. That it's given the right parts is only tested, and so
+  is that no file has a deleted text afterward.
+- A delete adds no page, and nothing to the counts of how room was made.
+- While the header lists a free page, storing a new page doesn't add to the count of pages. A listed
+  page is only taken once it's been read and found to be free. That every page that holds nothing
+  gets on that list is only tested.
+
 **Pages**
-- The header, a leaf with its insert history, a branch and a text page each read back as they were
-  written. That the cache writes each changed page to its place is only tested, though the compiler
-  refuses an edit to a page that was only lent for reading.
+- The header, a leaf with its insert history, a branch, a text page and a free page each read back as
+  they were written. That the cache writes each changed page to its place is only tested, though the
+  compiler refuses an edit to a page that was only lent for reading.
 - Reading a page fails unless its checksum is right. No bytes can make the decoder of a leaf, a
-  branch or a text page panic.
+  branch, a text page or a free page panic.
 
 **Commits**
 - Until its commit, a change only writes to its draft of the journal, and past the pages that the
@@ -114,6 +167,10 @@ comes newest batch first, with each batch oldest first, fills its leaves to the 
   full, also when the runs come in a drawn order, among strays and over many commands, grow
   toward each other or pass through many conversations. That scattered inserts only split when they
   have to, and that a leaf that's added for an insert at an edge leaves the others as they were.
+- **Tested, with deletes:** that they agree with a plain map, leave no deleted text in any file, and
+  leave no leaf that should have been joined. That runs go on after them, that a scan stays whole
+  under them, and that they work on an earlier version's pages. That one is all or nothing whatever
+  fails, and erases what a command that was killed at any step has left.
 - **Tested, with faults:** that a kill, a power cut or a disk fault at each file operation,
   including those of a three-page change, leaves the old archive or the new one. So does a power cut
   during or after the recovery from a kill, or in a change that has outgrown the cache. Also
@@ -133,9 +190,10 @@ comes newest batch first, with each batch oldest first, fills its leaves to the 
 ## Where things are
 From the top down, in src/:
 - `main`, `input`, `lines`, `report`, `halving` and `audit` are the commands.
-- `tree` inserts and scans, `index` finds leaves through the branches, and `texts` keeps long texts.
+- `tree` inserts and scans, `deletion` deletes, and `selection` says which messages.
+- `index` finds leaves through the branches, and `texts` keeps long texts.
 - `pattern` notices runs, and `crossing` follows one over its leaf's fence.
 - `overflow` chooses how to make room, and `placement` and `shifting` work it out.
 - `pager` is the cache, and `page_file` has the files and the journal.
-- `page`, `header`, `branch`, `leaf`, `entry`, `text_page` and `key` are what's stored.
+- `page`, `header`, `branch`, `leaf`, `entry`, `text_page`, `free_page` and `key` are what's stored.
 - proofs/ has the lemmas that show that a leaf and a branch read back.
