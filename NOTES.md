@@ -71,4 +71,5 @@ There are none.
 - Two runs that grow toward each other each keep their own pages.
 - A run's cut that needs no new page counts as a shift in the report. A new leaf for a scattered
   insert at an edge counts as "two pages into three".
-- `report` and `check` take memory in proportion to the number of messages, up to about 100 bytes for each.
+- `report` and `check` take memory in proportion to the number of messages, up to about 100 bytes
+  for each.
