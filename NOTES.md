@@ -22,6 +22,8 @@ There are none.
 12. The file of pages never grows while it has a free one. Each page is either free or in use.
 13. After a delete, no leaf is empty unless it's the only one, and no leaf that lost messages would
     fit in one page together with a neighbor.
+14. A delete with `--print` never removes a message that it hasn't written out in full.
+15. If it can't write its messages, they all stay in the archive.
 
 ## Other rules
 - Two messages with the same conversation and time have the same key, so a chat that can have such
@@ -43,16 +45,22 @@ There are none.
   `check` then passes.
 - A command that writes waits while any other reads or writes that archive, and they wait for it. A
   scan takes a new turn for each 64 KiB that it prints, so it may wait for a writer partway through.
+- By rule 7, `delete --print` lets writers in as a scan does, and takes one more turn to delete. So it
+  leaves the messages that were stored after it began, even under a key that it printed. It may print
+  one that another delete then takes first, and its count is of those that it removed itself.
 - `leaves` reads every leaf before it prints, and keeps its output in memory until then.
 - An import reads a pipe to its end before it takes its turn. Piped input of over 1 MiB is kept on
   the archive's disk until the import ends.
 - A command stays with the archive that it opened, even if that folder is moved or another takes its
-  name. The folder may be reached by a link, but the files in it may not be links.
+  name. The folder may be reached by a link, but the files in it may not be links. If the file
+  `pages` is removed or replaced while `delete --print` prints, that fails and deletes nothing.
+  Copying a backup over that file in place isn't guarded against, during any command.
 - A command that only reads changes nothing on disk, even after a crash. The next writer tidies up.
 - After a file error, a command's messages may all have been stored or deleted. Running it again
   settles that.
 - A refused or failed first command may leave an empty archive.
-- A scan that meets damage stops there, after printing the messages before it.
+- A scan that meets damage stops there, after printing the messages before it. `delete --print` may
+  have printed only some of those, and deletes none.
 - `add` takes any bytes as its text, even with a dash first. Only `--`, `-h`, `-help` and `--help` are
   refused, unless `--` comes before them.
 - `--from` and `--to` include their ends. If `--from` is after `--to`, no message matches.
