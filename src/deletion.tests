@@ -145,6 +145,33 @@ test "deletes agree with a plain map, erase their texts and close up the leaves"
   expect serials_on_disk().is_empty()
 }
 
+test "a delete can leave what has arrived since, even under a key that came back" (seed: u64) {
+  var rng = random.new(seed), model = Map<Key, List<u8>>()
+  for round in 0..4 {
+    drawn = draw_messages(edit rng, 80 * round)
+    store_all(drawn.map(((new, text)) => (new, model.get_or_insert(new, text))))
+  }
+
+  (arrived_before, freed) = (committed().arrival_count(), draw_options(edit rng))
+  _ = delete_all(freed.selection())
+  model.retain((stored, _) => not freed.names(stored))
+  early = Set.of(model.keys())
+  for round in 4..8 {
+    drawn = draw_messages(edit rng, 80 * round)
+    store_all(drawn.map(((new, text)) => (new, model.get_or_insert(new, text))))
+  }
+
+  options = draw_options(edit rng)
+  pager.change("db", rng.below(20), (edit pages) => {
+    expect delete(edit pages, options.selection(), arrived_before)
+      == early.count(stored => options.names(stored))
+  })
+
+  model.retain((stored, _) => not (options.names(stored) and early.has(stored)))
+  expect scanned() == model.map((stored, text) => (stored, copy text)).sorted_by(kept => kept.0)
+  expect leaves().sum(held => held.entries.size) == model.size
+}
+
 fn wide(conversation: Int, times: [Int]) -> List<Message> {
   times.map(time => (at(conversation, time), List.filled(990, u8('x'))))
 }
