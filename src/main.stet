@@ -28,6 +28,7 @@ claim never uses files except [
   file_changes.Spool.next,
   page_file.open_to_read,
   page_file.open_to_write,
+  page_file.reopen_to_write,
   PageFile.unlock_during,
   PageFile.begin,
   PageFile.write,
@@ -36,7 +37,8 @@ claim never uses files except [
   PageFile.commit,
 ]
 
-claim never uses page_file.open_to_write except [pager.change]
+claim never uses page_file.open_to_write except [pager.change, pager.read_then_change]
+claim never uses page_file.reopen_to_write except [pager.read_then_change]
 claim never uses io.Folder.rename except [PageFile.commit]
 
 // Those claims are about `write_at` and `resize`, and nothing else changes an existing file's

@@ -111,16 +111,9 @@ pub fn open_to_write(path: Path, first_payloads: [List<u8>]) -> PageFile {
     io.make_folders never called and Folder.save_new never called
   }
 
-  // The last writer may have been killed between naming a file and syncing that name. A power cut
-  // could then take back its journal, or bring back the one before, so nothing is built on those
-  // names until they're synced.
-  claim before apply(folder, _, _) { Folder.sync(folder, "") returned _ }
-  claim if succeeds { Folder.sync(result.folder, "") returned _ }
-
-  // It only writes over pages to finish a change that was committed.
-  claim before io.File.write_at(_, _, _) { committed_journal returned some(_) }
-  claim before apply(folder, _, _) { committed_journal(folder) returned some(_) }
+  claim never uses io.File.write_at except [take_over]
   claim io.File.resize never called
+  claim if succeeds { Folder.sync(result.folder, "") returned _ }
 
   creates = not first_payloads.is_empty()
   if creates { io.make_folders(path) }
@@ -131,6 +124,39 @@ pub fn open_to_write(path: Path, first_payloads: [List<u8>]) -> PageFile {
     for number, payload in first_payloads { images.append(page.seal(number, payload)) }
     folder.save_new(pages_name, images)
   }
+
+  take_over(folder, lock)
+}
+
+// Takes another turn at an archive that was opened to write, and has only been read since.
+pub fn reopen_to_write(take earlier: PageFile) -> PageFile {
+  claim never uses files except [files.read, Folder.lock, take_over]
+  claim if succeeds { Folder.sync(result.folder, "") returned _ }
+
+  earlier.lock = none
+  PageFile { folder, pages, .. } = take earlier
+  lock = folder.lock()
+
+  // What was read says nothing about another archive's pages, if they've been put in this folder.
+  if not folder.open(pages_name).stat().is_same_file(pages.stat()) {
+    fail folder.error(pages_name, :changed)
+  }
+
+  take_over(folder, lock)
+}
+
+// Starts a writer's turn, and finishes the last one's commit if that was cut short.
+fn take_over(take folder: Folder, take lock: io.Lock) -> PageFile {
+  // The last writer may have been killed between naming a file and syncing that name. A power cut
+  // could then take back its journal, or bring back the one before, so nothing is built on those
+  // names until they're synced.
+  claim before apply(applied, _, _) { Folder.sync(applied, "") returned _ }
+  claim if succeeds { Folder.sync(result.folder, "") returned _ }
+
+  // It only writes over pages to finish a change that was committed.
+  claim before io.File.write_at(_, _, _) { committed_journal returned some(_) }
+  claim before apply(applied, _, _) { committed_journal(applied) returned some(_) }
+  claim io.File.resize never called
 
   folder.sync()
   pages = folder.open_to_write(pages_name, create: false)

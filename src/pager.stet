@@ -101,8 +101,9 @@ pub type Pager {
   has_edits: Bool = false,  // to any page, even one that has left the cache since
 }
 
-pub fn open_to_read(folder: Path) -> Pager {
-  file = page_file.open_to_read(folder)
+pub fn open_to_read(folder: Path) -> Pager { reader_of(page_file.open_to_read(folder)) }
+
+fn reader_of(take file: PageFile) -> Pager {
   Pager { header: file.read(0, header.decode), file, cache_pages: reader_cache_pages }
 }
 
@@ -123,12 +124,30 @@ pub fn change<E>(
   edits: fn(edit Pager) fails E,
   must_exist: Bool = false,
 ) {
+  file = page_file.open_to_write(folder, if must_exist { [] } else { new_archive() })
+  change_file(file, cache_pages, edits)
+}
+
+// A change to an archive that exists, which only begins once `reads` has succeeded. That may let
+// writers in, but both get the same archive, whatever has its name by then.
+pub fn read_then_change<T: Owned, E>(
+  folder: Path,
+  cache_pages: Size,
+  reads: fn(edit Pager) -> T fails E,
+  edits: fn(edit Pager, T) fails E,
+) {
+  var reader = reader_of(page_file.open_to_write(folder, []))
+  found = reads(edit reader)
+  file = page_file.reopen_to_write(take reader.file)
+  change_file(file, cache_pages, (edit pager) => edits(edit pager, found))
+}
+
+fn change_file<E>(take file: PageFile, cache_pages: Size, edits: fn(edit Pager) fails E) {
   // The pages that the file keeps safe are those that the committed header counts.
   claim before PageFile.begin(_, page_count) {
     last header.decode returned found and page_count == found.page_count
   }
 
-  var file = page_file.open_to_write(folder, if must_exist { [] } else { new_archive() })
   committed = file.read(0, header.decode)
   file.begin(committed.page_count)
 
