@@ -69,9 +69,9 @@ claim never uses io.Folder.open_to_read except [page_file.open_to_read]
 claim never uses io.open except [io.reader_or_stdin]
 
 // Nothing but a delete takes a message out of its leaf, erases a text or frees a page.
-claim never uses Leaf.remove except [delete]
-claim never uses texts.erase except [delete]
-claim never uses Pager.free except [delete]
+claim never uses Leaf.remove except [delete, print_and_delete]
+claim never uses texts.erase except [delete, print_and_delete]
+claim never uses Pager.free except [delete, print_and_delete]
 
 // Keeps a chat archive in a folder. A line of input or output is CONVERSATION, TIME and TEXT, with
 // tabs between them.
@@ -80,7 +80,7 @@ type Command =
   | import_lines(archive: cli.File, file: cli.File?)  // store all the lines of a file or the input
   | get(archive: cli.File, conversation: Int, time: Int)  // print one message
   | scan(archive: cli.File, Range)  // print messages in key order
-  | delete(archive: cli.File, Range)  // erase the messages that match all of the options
+  | delete(archive: cli.File, Range, Output)  // erase the messages that match all of the options
   | report(archive: cli.File)  // compare the leaves' fullness with plain halving
   | leaves(archive: cli.File)  // list each leaf, and how full it is
   | check(archive: cli.File)  // read every page, and look for damage
@@ -95,6 +95,10 @@ data Range {
 
 Range is cli.Cli {
   conversation as "-c --conversation ID", from as "--from TIME", to as "--to TIME"
+}
+
+data Output {
+  print: Bool,  // print the messages first, and delete none unless all were written
 }
 
 fn Range.is_blank(self) -> Bool { @conversation is none and @from is none and @to is none }
@@ -173,20 +177,28 @@ fn print_now(bytes: [u8]) { io.with_stdout(print => print(bytes)) }
 // A scan prints whenever it has this much, which is what a pipe holds.
 const batch_bytes = 1 << 16
 
+// Prints the chosen messages, but for a last batch that it leaves in `out`. Returns their number.
+fn print_batches(edit pages: Pager, chosen: Selection, edit out: List<u8>) -> Int {
+  var count = 0
+  tree.scan(edit pages, chosen, (edit open, found, text) => {
+    lines.format_to(edit out, found, text)
+    count += 1
+    if out.size >= batch_bytes {
+      open.unlock_during(() => {
+        print_now(out)
+        out.clear()
+      })
+    }
+  })
+
+  count
+}
+
 // Returns the number of messages that it printed.
 fn print_messages(archive: Path, chosen: Selection) -> Int {
   var count = 0
   read_then_print(archive, (edit pages, edit out) => {
-    tree.scan(edit pages, chosen, (edit open, found, text) => {
-      lines.format_to(edit out, found, text)
-      count += 1
-      if out.size >= batch_bytes {
-        open.unlock_during(() => {
-          print_now(out)
-          out.clear()
-        })
-      }
-    })
+    count = print_batches(edit pages, chosen, edit out)
   })
 
   count
@@ -209,8 +221,35 @@ fn delete(archive: Path, range: Range) {
     count = deletion.delete(edit pages, range.selection())
   })
 
-  print_now("deleted {count.with_noun("message", "messages")}\n")
+  print_now(deleted_line(count) + "\n")
 }
+
+// Writers go on while it prints, so it leaves the messages that they store meanwhile.
+fn print_and_delete(archive: Path, chosen: Selection) {
+  var count = 0
+  pager.read_then_change(
+    archive,
+    pager.delete_cache_pages,
+    reads: (edit pages) => print_in_full(edit pages, chosen),
+    edits: (edit pages, arrived_before) => {
+      count = deletion.delete(edit pages, chosen, arrived_before)
+    },
+  )
+
+  io.print_error(deleted_line(count))
+}
+
+// Returns an arrival count. Each chosen message that came before it, and is still stored, has been
+// written out.
+fn print_in_full(edit pages: Pager, chosen: Selection) -> Int {
+  count_at_start = pages.header.arrival_count()
+  var out = List<u8>()
+  _ = print_batches(edit pages, chosen, edit out)
+  pages.unlock_during(() => print_now(out))
+  count_at_start
+}
+
+fn deleted_line(count: Int) -> Text { "deleted {count.with_noun("message", "messages")}" }
 
 fn print_report(archive: Path) {
   read_then_print(archive, (edit pages, edit out) => out.extend(report.summary(edit pages) + "\n"))
@@ -241,7 +280,9 @@ fn run(command: Command) {
     :import_lines(archive, file) => import_lines(archive.path(), file?.path())
     :get(archive, conversation, time) => get(archive.path(), Key { conversation, time })
     :scan(archive, range) => scan(archive.path(), range)
-    :delete(archive, range) => delete(archive.path(), range)
+    :delete(archive, range, output) if output.print =>
+      print_and_delete(archive.path(), range.selection())
+    :delete(archive, range, _) => delete(archive.path(), range)
     :report(archive) => print_report(archive.path())
     :leaves(archive) => print_leaves(archive.path())
     :check(archive) => check(archive.path())
@@ -264,7 +305,7 @@ fn report_usage(error: cli.Error) -> u8 {
 
 fn main() -> u8 {
   command = cli.read<Command>("splits", prints_help: false) catch e { return report_usage(e) }
-  if command is :delete(_, range) and range.is_blank() {
+  if command is :delete(_, range, _) and range.is_blank() {
     return report_error(2, "delete needs --conversation, --from or --to")
   }
 

@@ -165,14 +165,38 @@ test "a delete takes what a scan with its options shows, and frees those keys" w
   })
 }
 
-test "a delete with no option or no archive creates nothing" with scenarios {
+fn printed(stdout: Str, count: Str) -> CommandResult {
+  CommandResult { stdout, stderr: "deleted {count}\n" }
+}
+
+test "with --print it writes what it takes, and importing that brings it back" with scenarios {
+  (escaped, long) = ("1\t20\ttwo\\nlines, a \\t and a \\\\\n", "3\t12\t{"long ".repeat(220)}end\n")
+  input = "2\t10\tbye\n1\t30\tlater\n{escaped}-1\t15\t\n1\t9\tearly\n2\t21\tkept\n{long}"
+  taken = "-1\t15\t\n{escaped}2\t10\tbye\n{long}"
   with_tool(() => {
-    expect run_command("delete db").exit_code == 2
-    expect run_command("delete db -c 1") == refused(2, "db: no such file or folder")
+    expect output_of("import db", input) == "stored 7 messages, skipped 0 already there\n"
+    expect run_command("delete db --print")
+      == refused(2, "delete needs --conversation, --from or --to")
+    expect run_command("scan db --print").exit_code == 2
+    expect run_command("delete db --from 10 --to 20 --print") == printed(taken, "4 messages")
+    expect run_command("delete db --from 10 --to 20 --print") == printed("", "0 messages")
+    expect run_command("delete db --print -c 1")
+      == printed("1\t9\tearly\n1\t30\tlater\n", "2 messages")
+    expect output_of("import db", taken) == "stored 4 messages, skipped 0 already there\n"
+    expect output_of("delete db -c 3") == "deleted 1 message\n"
+    expect output_of("scan db") == "-1\t15\t\n{escaped}2\t10\tbye\n2\t21\tkept\n"
+  })
+}
+
+test "a delete with no option or no archive creates nothing" with scenarios {
+  print = each("", " --print")
+  with_tool(() => {
+    expect run_command("delete db{print}").exit_code == 2
+    expect run_command("delete db -c 1{print}") == refused(2, "db: no such file or folder")
     expect run_command("scan db") == refused(2, "db: no such file or folder")
 
     write_file("db/notes", "this folder isn't an archive")
-    expect run_command("delete db -c 1") == refused(2, "db/pages: no such file or folder")
+    expect run_command("delete db -c 1{print}") == refused(2, "db/pages: no such file or folder")
     expect read_file_bytes("db/pages") is none
   })
 }
@@ -189,6 +213,18 @@ test "a reader that goes away ends a scan with 141" with scenarios {
 // Lines for messages so wide that four of them fill a leaf.
 fn wide(conversation: Int, times: [Int]) -> Text {
   times.map(time => "{conversation}\t{time}\t{"x".repeat(990)}\n").join("")
+}
+
+test "a delete whose reader has gone deletes nothing" with scenarios {
+  // The larger takes several batches.
+  input = wide(1, List.filled_by(each(1, 200), i => i))
+  with_tool(() => {
+    _ = output_of("import db", input)
+    process = start_command("delete db -c 1 --print")
+    process.close_output()
+    expect process.wait_for_exit(1m) == 141 and output_of("scan db") == input
+    expect run_command("delete db -c 1 --print").stdout == input and output_of("scan db") == ""
+  })
 }
 
 test "the report replays the archive's own history with plain halving" with scenarios {
@@ -316,7 +352,13 @@ test "each command that meets damage exits with 3" with scenarios {
     contents[5000] ^= 1
     write_file("db/pages", contents)
     for command in [
-      "check db", "scan db", "get db 7 10", "report db", "add db 1 1 hi", "delete db -c 7",
+      "check db",
+      "scan db",
+      "get db 7 10",
+      "report db",
+      "add db 1 1 hi",
+      "delete db -c 7",
+      "delete db -c 7 --print",
     ] {
       expect run_command(command) == refused(3, "page 1 is damaged: its checksum is wrong")
     }
@@ -363,6 +405,28 @@ test "so is a delete that frees every kind of page" with scenarios {
   })
 }
 
+test "and one that prints" with scenarios {
+  with_tool(() => {
+    store_every_kind()
+    check_all_or_nothing("delete db --from 10 --to 100 --print", reads: state)
+    expect output_of("scan db") == wide(1, [0, 110]) + "2\t0\t{"y".repeat(3000)}\n"
+  })
+}
+
+test "whatever fails, a message that's gone has been printed" with scenarios {
+  with_tool(() => {
+    store_every_kind()
+    (before, chosen) = (output_of("scan db"), output_of("scan db -c 2"))
+    outcome = simulate(() => run_command("delete db -c 2 --print"))
+    after = output_of("scan db")
+    if after == before {
+      expect outcome.exit_code != 0 and chosen.starts_with(outcome.stdout)
+    } else {
+      expect outcome.stdout == chosen and after + chosen == before
+    }
+  })
+}
+
 test "and an import into free pages" with scenarios {
   with_tool(() => {
     store_every_kind()
@@ -401,6 +465,19 @@ test "two commands at once act as if one ran after the other" with scenarios {
       reads: state,
       first_input: wide(1, first.times),
       second_input: wide(1, second.times),
+    )
+  })
+}
+
+test "a delete that prints loses nothing to a command that runs at any point in it" with scenarios {
+  other = each(Concurrent.all.filter(command => command != :delete))
+  with_tool(() => {
+    store_two_full_leaves()
+    check_concurrent(
+      "delete db --from 15 --to 80 --print",
+      other.arguments,
+      reads: ["scan db"],
+      second_input: wide(1, other.times),
     )
   })
 }
