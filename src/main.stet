@@ -226,6 +226,14 @@ fn delete(archive: Path, range: Range) {
 
 // Writers go on while it prints, so it leaves the messages that they store meanwhile.
 fn print_and_delete(archive: Path, chosen: Selection) {
+  // It deletes nothing until all is written, and then nothing that wasn't there to be printed.
+  claim before deletion.delete(_, deleting, limit) {
+    print_in_full(_, deleting) returned limit and deleting == chosen
+  }
+
+  // It only reports success once that's committed, and the archive is closed.
+  claim before io.print_error(_) { pager.read_then_change returned _ }
+
   var count = 0
   pager.read_then_change(
     archive,
@@ -242,6 +250,15 @@ fn print_and_delete(archive: Path, chosen: Selection) {
 // Returns an arrival count. Each chosen message that came before it, and is still stored, has been
 // written out.
 fn print_in_full(edit pages: Pager, chosen: Selection) -> Int {
+  // The scan has reached its end, and no write has failed.
+  claim if succeeds {
+    tree.scan(_, chosen, _) returned _ and io.with_stdout never failed
+  }
+
+  // The count is the one that the scan went by.
+  claim if succeeds { result == old pages.header.arrival_count() }
+  claim before tree.scan(scanned, _, _) { scanned.header == old pages.header }
+
   count_at_start = pages.header.arrival_count()
   var out = List<u8>()
   _ = print_batches(edit pages, chosen, edit out)
