@@ -31,4 +31,12 @@ seconds, memory = cost_of("delete", "chat", "--from", str(COUNT // 2), prints=b"
 assert seconds <= import_seconds and memory <= import_memory
 
 cost_of("check", "chat", prints=b"ok: 2,499,999 messages")
+
+# What a delete prints isn't kept in memory.
+with open("old", "wb") as file:
+    with subprocess.Popen([PROGRAM, "delete", "chat", "--from", "0", "--print"], stdout=file) as process:
+        _, status, usage = os.wait4(process.pid, 0)
+assert status == 0 and usage.ru_maxrss <= import_memory / 2
+cost_of("import", "chat", "old", prints=b"stored 2,499,999 messages, skipped 0")
+os.remove("old")
 shutil.rmtree("chat")

@@ -54,6 +54,27 @@ sed 's/.*/deleted 1 message/' in | cmp - out
 expect_exit 0 "$PROGRAM" scan emptied
 awk '{ printf "%s\t%s\tnew%s\n", $1, $2, $3 }' in | cmp - out
 
+# A delete that can't write its messages keeps them all, even if there's only one short line.
+expect_exit 0 "$PROGRAM" scan copies
+mv out whole
+for last in 1 100000; do
+  for output in '> /dev/full' '>&-'; do
+    expect_exit 2 sh -c '"$0" delete copies --to "$1" --print '"$output" "$PROGRAM" "$last"
+    grep -q '^splits: standard output: ' err
+  done
+done
+expect_exit 0 sh -c '{ "$0" delete copies --from 1 --print; echo $? > code; } | head -1' "$PROGRAM"
+test "$(cat code)" != 0
+expect_exit 0 "$PROGRAM" scan copies
+cmp whole out
+
+# What it prints can go straight back into the same archive.
+expect_exit 0 timeout 30 sh -c '"$0" delete copies --from 1 --print | "$0" import copies' "$PROGRAM"
+echo 'deleted 200,000 messages' | cmp - err
+echo 'stored 200,000 messages, skipped 0 already there' | cmp - out
+expect_exit 0 "$PROGRAM" scan copies
+cmp whole out
+
 expect_exit 2 "$PROGRAM" delete missing -c 1
 test ! -e missing
 

@@ -9,6 +9,7 @@ import os
 import random
 import select
 import shutil
+import signal
 import subprocess
 
 PROGRAM = os.environ["PROGRAM"]
@@ -83,6 +84,62 @@ def check_scan_under_deletes():
     assert seen == [line for line in before if line in expected] and len(seen) < len(before)
 
 
+def printing_delete(meanwhile, is_read_to_end=True):
+    """Returns what `delete --print` of every message printed, its exit code and its last words."""
+    fresh_archive()
+    command = [PROGRAM, "delete", "chat", "--from", str(-1 << 63), "--print"]
+    with subprocess.Popen(command, stdout=subprocess.PIPE, stderr=subprocess.PIPE) as process:
+        try:
+            seen = b""
+            for act in meanwhile:
+                seen += process.stdout.read(1 + rng.randrange(3_000_000))
+                act()
+            if is_read_to_end:
+                seen += process.stdout.read()
+            process.stdout.close()
+            return seen, process.wait(WAIT_SECONDS), process.stderr.read()
+        finally:
+            process.kill()
+
+
+def check_printing_deletes():
+    """It takes just what it has printed, though all that arrives meanwhile matches its options."""
+    before = run("scan", "original").stdout
+    report = f"deleted {len(before.splitlines()):,} messages\n".encode()
+    arrived = []
+
+    def add_history():
+        keys = scattered(400)
+        store(keys, sizes=[100])
+        arrived.extend(keys)
+
+    assert printing_delete([add_history] * 8) == (before, 0, report)
+    assert run("scan", "chat").stdout == b"".join(b"%d\t%d\t%s\n" % (*key, b"x" * 100) for key in sorted(arrived))
+
+    # The first message has been printed by then, and the last hasn't.
+    ends = [line.split(b"\t")[:2] for line in (before.splitlines()[0], before.splitlines()[-1])]
+
+    def replace_ends():
+        for conversation, at in ends:
+            assert run("delete", "chat", "-c", conversation, "--from", at, "--to", at).stdout == b"deleted 1 message\n"
+            assert run("add", "chat", conversation, at, "new").returncode == 0
+
+    fewer = f"deleted {len(before.splitlines()) - 2:,} messages\n".encode()
+    assert printing_delete([replace_ends]) == (b"".join(before.splitlines(True)[:-1]), 0, fewer)
+    assert run("scan", "chat").stdout == b"".join(b"%s\t%s\tnew\n" % tuple(key) for key in ends)
+
+    def swap():
+        os.rename("chat", "moved")
+        shutil.copytree("original", "chat")
+
+    assert printing_delete([swap]) == (before, 0, report)
+    assert run("scan", "moved").stdout == b"" and run("scan", "chat").stdout == before
+    remove()
+
+    _, exit_code, _ = printing_delete([lambda: None] * 3, is_read_to_end=False)
+    assert exit_code == -signal.SIGPIPE and run("scan", "chat").stdout == before
+
+
 def check_full_pipe(command, exit_code=0):
     """Even one line has to wait, if another command has filled the pipe."""
     reading, writing = os.pipe()
@@ -127,11 +184,14 @@ for command in ["scan chat", "scan chat -c 2 --from 1000", "get chat 7 1", "leav
     check_slow_reader(command.split(), [write, move, write, remove, write])
 
 check_scan_under_deletes()
+check_printing_deletes()
 
 fresh_archive()
 for command in ["scan chat -c 9", "get chat 9 1", "leaves chat", "report chat", "check chat", "import chat"]:
     check_full_pipe(command.split())
 check_full_pipe("delete chat -c 3".split())
+check_full_pipe("delete chat -c 2 --print".split())
+check_full_pipe("delete chat -c 2 --print".split())  # This time it only has its last line to write.
 check_full_pipe("get chat 9 2".split(), exit_code=1)
 
 # A command that meets damage has the lines before it to print, and then its error.
