@@ -65,10 +65,10 @@ comes newest batch first, with each batch oldest first, fills its leaves to the 
 | Leaves full | 50.4% | 61.5% | 98.4% | 66.4% | 82.0% | 94.6% |
 
 ## Deleting
-`splits delete ARCHIVE [-c ID] [--from TIME] [--to TIME]` deletes all of the messages that match all
-of its options, ends included, or none of them if it's stopped. It needs at least one option, and an
-archive that exists. A deleted key is free for any text, so importing an old export brings its
-messages back.
+`splits delete ARCHIVE [-c ID] [--from TIME] [--to TIME] [--print]` deletes all of the messages that
+match all of its options, ends included, or none of them if it's stopped. It needs at least one of
+`-c`, `--from` and `--to`, and an archive that exists. A deleted key is free for any text, so
+importing an old export brings its messages back.
 
 Once a delete has reported success, no file in the archive's folder holds any part of a deleted text.
 That has limits:
@@ -99,6 +99,26 @@ and disk space for a copy of those that it doesn't free. Its worst case is half 
 texts are near 990 bytes, which takes about a quarter longer than importing them in key order.
 
 Archives of earlier versions open as they are. Once this version has changed one, they refuse it.
+
+### Setting messages aside
+    splits delete chat --to 1699950000 --print > old.tsv
+
+With `--print`, a delete first writes its messages to standard output, just as `scan` would, so
+importing `old.tsv` brings them all back. It only deletes them once all are written, and then says
+`deleted 1,200 messages` on standard error. If they can't all be written, it deletes nothing, and
+exits with 2, or with 141 for a closed pipe.
+
+Writers go on while it prints. What they store meanwhile is neither printed nor deleted, even if it
+matches, and is left for the next delete. If another delete takes a message meanwhile, that one may
+still be printed, but isn't counted. It takes as long as a scan and a delete together, and no more
+memory.
+
+- **It can't know what becomes of the lines once they're written.** A pipe takes them in before its
+  reader has read them, so after `| head`, or a `| gzip` that fails, they may be both deleted and
+  lost. Nor is the file synced, so a power cut soon afterward can lose its lines, though the delete
+  lasts.
+- **If it was killed or failed, keep its file, and run it again into a new one.** It may have deleted
+  the messages already, and a second `> old.tsv` would then empty their only copy.
 
 ## What's proved
 **Order**
@@ -135,6 +155,10 @@ Archives of earlier versions open as they are. Once this version has changed one
   repeats and reorders none. One that succeeds has read a leaf for every key that matches, and has
   gone on to delete in it if it had that key. Putting joined leaves back in the tree is only tested,
   and so is that it joins all that it should.
+- With `--print`, that leaves out the messages whose numbers say that they came after it began. It
+  removes nothing until a scan with the same options has reached its end, and no write to standard
+  output has failed. That each message that the scan visits is written in full is only tested, and
+  so is that the scan and the delete get the same archive.
 - It calls for the erasing of each removed message's text, and of no other. Erasing part of a text
   page zeroes those bytes and keeps the rest. That it's given the right parts is only tested, and so
   is that no file has a deleted text afterward.
@@ -171,6 +195,8 @@ Archives of earlier versions open as they are. Once this version has changed one
   leave no leaf that should have been joined. That runs go on after them, that a scan stays whole
   under them, and that they work on an earlier version's pages. That one is all or nothing whatever
   fails, and erases what a command that was killed at any step has left.
+- **Tested, with `--print`:** that a message that's gone has been printed, whatever fails and while
+  others import, delete or move the archive. That a full disk or a closed output deletes nothing.
 - **Tested, with faults:** that a kill, a power cut or a disk fault at each file operation,
   including those of a three-page change, leaves the old archive or the new one. So does a power cut
   during or after the recovery from a kill, or in a change that has outgrown the cache. Also
