@@ -121,17 +121,21 @@ memory.
   the messages already, and a second `> old.tsv` would then empty their only copy.
 
 ## What's proved
+The rules below are proved. Several of them rely on these jobs, which are only tested:
+- Reading the command line, so that `-c`, `--from` and `--to` mean what they say.
+- Putting leaves back in the tree after a split, a shift or a join, so that the branches lead to
+  every stored message, even when a writer changes them during a scan.
+- Storing, fetching and printing a text just as it was given.
+- Telling which messages came after a command began. The proofs go by a number that each one gets as
+  it's stored, and take it that those numbers keep rising, even after a delete.
+
 **Order**
 - A leaf's messages are always in key order, with no key twice, and so are a branch's fences. No
-  insert, split or shift loses, repeats or reorders a message in the leaves that it's given. Putting
-  those leaves back in the tree is only tested.
-- Whatever the pages hold, a scan visits keys in order, each at most once, and only those that match
-  its options. Each message is numbered by how many came before it, deleted ones included, and a
-  scan gives none whose number says that it came after the scan began. One that succeeds has read a
-  leaf for every key that matches, and has visited each other message that it had under one. That the
-  branches lead to every stored message is only tested, also once a writer has changed them under
-  the scan, and so are fetching a long text, never doing so from a page that's been used again, and
-  printing.
+  insert, split or shift loses, repeats or reorders a message in the leaves that it's given.
+- Whatever the pages hold, a scan visits keys in order, each at most once. It visits only messages
+  that match its options, and none that came after it began.
+- A scan that succeeds has read the leaf for every key that matches, and has passed over no matching
+  message there, except those that came after it began.
 - A message is only added if its key's leaf has none under that key, and it's only skipped if the
   text that was fetched for it is the same.
 
@@ -151,21 +155,19 @@ memory.
   of.
 
 **Deleting**
-- A delete takes from a leaf just the messages that match its options, and joining two leaves loses,
-  repeats and reorders none. One that succeeds has read a leaf for every key that matches, and has
-  gone on to delete in it if it had that key. Putting joined leaves back in the tree is only tested,
-  and so is that it joins all that it should.
-- With `--print`, that leaves out the messages whose numbers say that they came after it began. It
-  removes nothing until a scan with the same options has reached its end, and no write to standard
-  output has failed. That each message that the scan visits is written in full is only tested, and
-  so is that the scan and the delete get the same archive.
-- It calls for the erasing of each removed message's text, and of no other. Erasing part of a text
-  page zeroes those bytes and keeps the rest. That it's given the right parts is only tested, and so
-  is that no file has a deleted text afterward.
-- A delete adds no page, and nothing to the counts of how room was made.
-- While the header lists a free page, storing a new page doesn't add to the count of pages. A listed
-  page is only taken once it's been read and found to be free. That every page that holds nothing
-  gets on that list is only tested.
+- A delete takes from a leaf just the messages that match its options. One that succeeds has read
+  the leaf for every key that matches, and has deleted in each leaf that had such a message.
+- Joining two leaves loses, repeats and reorders no message. That a delete joins all that it should
+  is only tested.
+- With `--print`, a delete leaves the messages that came after it began. It only removes the others
+  once a scan with the same options has finished without a failed write. That every scanned message
+  is written out by then is only tested, and so is that the scan and the delete get the same archive.
+- A delete calls for the erasing of each removed message's text, and of no other. Erasing part of a
+  text page zeroes those bytes and keeps the rest. That it's given the right parts is only tested,
+  and so is that no file has a deleted text afterward.
+- A delete never changes the number of pages, or the report's counts of how room was made.
+- While the header lists a free page, storing a new page doesn't add to the number of pages. That
+  every page that holds nothing gets on that list is only tested.
 
 **Pages**
 - The header, a leaf with its insert history, a branch, a text page and a free page each read back as
@@ -178,7 +180,9 @@ memory.
 - Until its commit, a change only writes to its draft of the journal, and past the pages that the
   committed header counts. It never cuts those pages off.
 - A commit syncs the new pages and the journal before it names the journal, and copies nothing over
-  the old pages until then. The journal is only removed once the pages are synced.
+  the old pages until then.
+- The journal is only removed once the file of pages has been synced. That this sync comes after the
+  copying, as it must for a commit to outlast a power cut, is only tested.
 - A writer syncs the folder before it finishes a killed writer's commit, and before it begins a
   change.
 - An archive's files are only changed through an open folder, and never by a path that could lead
@@ -205,11 +209,12 @@ memory.
 - **Also tested:** that the pages' layouts stay as they are, the line format, input that's cut off
   at any byte, and the report. The scripts in test/ run the built program on archives larger than
   its cache, kill it as it commits, and leave each command's output unread while others write.
-- **Checked as it runs:** the checksum of every page that's read, and that a leaf's keys and a
-  branch's fences are in the range that their parents give them. A failure is reported as damage,
-  and the proof about scans relies on the check of the leaves. Also that a moved fence stays between
-  those beside it, that a key is new to its leaf, and that a page fits before it's written. A
-  failure there would stop the command before its commit.
+- **Checked as it runs:** the checksum of every page that's read, that a page that's listed as free
+  is free before it's used again, and that a leaf's keys and a branch's fences are in the range that
+  their parents give them. A failure is reported as damage, and the proof about scans relies on the
+  check of the leaves. Also that a moved fence stays between those beside it, that a key is new to
+  its leaf, and that a page fits before it's written. A failure there would stop the command before
+  its commit.
 - **Not guaranteed:** that a scan notices a page that's sound but outdated, as when a disk drops a
   write that it said it had synced. `check` can find that, if it's run before the next write.
 
