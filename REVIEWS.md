@@ -90,3 +90,71 @@ program, and README.md now says that these jobs aren't proved:
 - `--from` and `--to` change places.
 - An insert stores only the start of its text.
 - A page that's listed as free is taken though it isn't free.
+
+## 2027-01-09, at 611f12a
+The code is as it was for the review above, so its three bugs are still open. This one looked
+elsewhere, and didn't go through what README.md calls proved.
+
+### Bugs
+**1. If its file is rewritten during an import, the import can store a text that nobody wrote.**
+
+    for v in a b; do
+      seq 10000 | awk -v v=$v '{ t = sprintf("%070d", 0); gsub(/0/, v, t)
+        printf "%d\t%d\t%s\n", $1 * 7919 % 9000, $1, t }' > $v.tsv
+    done
+    for i in $(seq 100); do
+      rm -rf chat; cp a.tsv in.tsv
+      ./splits import chat in.tsv & sleep 0.002; cp b.tsv in.tsv    # a fresh export lands
+      wait $! && ./splits scan chat | grep ab && break
+    done
+
+- Right: all of one version of the file, or else a refusal that stores nothing. README.md says that
+  a command stores all of its messages or none, and no text in either file has both letters.
+- Seen: "stored 10,000 messages", and exit code 0. The archive had 5,939 texts from the old file,
+  4,060 from the new one, and one, `abbb…b`, that starts in one and ends in the other. `check`
+  passed. Importing either file again was refused, with "already has another message".
+- It's a race. Of 200 tries, 41 stored such a text, 156 were refused with "in.tsv: it's busy", and 3
+  were right. With 200,000 lines it was 1 try in 150. A writer that doesn't empty the file first, as
+  in `cat b.tsv 1<> in.tsv`, got through in each of three tries, one of them with `import chat <
+  in.tsv`. Replacing the file with `mv` is safe.
+- It needs no race if the import is waiting for its turn. A file of 1,000 lines was then rewritten
+  with 3,000 others, each of the same length. The import stored the first 1,000 of the new lines and
+  none of the old, and exited with 0.
+
+### For the owner to decide
+Each of these was tried, and could hurt a user.
+- **Busy writers make a scan take minutes.** NOTES.md says that a scan "may wait for a writer partway
+  through", but it may do so at every 64 KiB. On three million messages, `scan | gzip` takes 2.5 s.
+  Beside two loops that each import 100,000 messages at a time, it took 100 s, and about 1,600 imports
+  finished meanwhile. `delete --print | gzip` went from 5 s to 84 s, in just the setting that its
+  ticket describes. With four loops, a scan was a fifth done after two minutes.
+- **A backup that's copied while messages are added is usually damaged,** and README.md doesn't say
+  how to take one. With an `add` every 20 ms, 34 of 40 copies by `cp -r` failed `check`. `scan` still
+  exited with 0 on 31 of those, and in one it left out three messages that were stored long before.
+  `flock -s chat cp -r chat backup` gave 20 sound copies of 20.
+- **Short runs can leave the leaves emptier than plain halving does,** which none of README.md's
+  figures shows. NOTES.md allows it, as these are the pages where runs start. Take 400 conversations
+  in turn, each with 21 live messages of 100 bytes that alternate with 21 of history. The leaves are
+  34.4% full, against 51.6% with halving, and with 30 of each, 49.2% against 73.8%. Two daily imports
+  of ten 56-byte messages for each of 1,000 conversations give 49.4% against 62.0%, though after 20
+  days it's 91.8% against 55.1%.
+- **An earlier version calls a newer archive damaged.** It refuses it and changes nothing, as
+  README.md says, but with "page 0 is damaged" and exit code 3. Someone might restore an old backup
+  over a sound archive.
+
+### Tried, with nothing found
+- 160 archives that were written by builds of four earlier commits, most with an import that was
+  then run under a drawn kill, and then deleted from and added to by this one. They agreed with a
+  plain map, passed `check`, and kept no deleted text.
+- 600 scans and `delete --print`s that were paused between batches while others imported and deleted,
+  with about 3,900 of those writers killed at a write or a sync. Rules 1, 2 and 14 held.
+- About 1,950 runs of the built program with one system call made to fail, by EIO, EINTR or ENOSPC.
+  Each left the old archive or the new one, and none reported a false success. The only wrong exit
+  code was that of bug 3 above.
+- 6,400 drawn patterns of bursts, at eight sizes of text. None panicked or failed `check`.
+- Every Unicode character in `add`, negative and oddly written numbers, empty and misspelled options,
+  CRLF, paths with links, `..` or odd bytes, named pipes, input that's partly read, and all three
+  standard streams closed.
+- Time and memory for up to five million messages in 50,000 interleaved conversations, and 2 GB of
+  long texts, imported, deleted and imported again. That many growing points outgrow the cache, so
+  five million take about 30 s to import, not 3 s. No command took over 360 MB.
