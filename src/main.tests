@@ -188,6 +188,38 @@ test "with --print it writes what it takes, and importing that brings it back" w
   })
 }
 
+const four = "1\t1\ta\n1\t9\tb\n2\t1\tc\n2\t9\td\n"
+
+test "an option that's given twice is refused, and nothing is printed or deleted" with scenarios {
+  command = each("scan db", "delete db", "delete db --print")
+  options = each(
+    "--to 5 --to 100",
+    "--to=5 --to 5",
+    "-c 1 -c 2",
+    "-c1 -c1",
+    "-c 1 --conversation 2",
+    "--from 9 -c 2 --from 9",
+  )
+
+  with_tool(() => {
+    _ = output_of("import db", four)
+    outcome = run_command("{command} {options}")
+    expect outcome.exit_code == 2 and outcome.stdout == "" and outcome.stderr.contains("twice")
+    expect output_of("scan db") == four
+  })
+}
+
+test "different options come in any order, and --print may be repeated" with scenarios {
+  again = each("", " --print")
+  with_tool(() => {
+    write_file("in.tsv", four)
+    expect output_of("import db in.tsv") == "stored 4 messages, skipped 0 already there\n"
+    expect run_command("delete db --to 5 --print -c 2 --from 1{again}")
+      == printed("2\t1\tc\n", "1 message")
+    expect output_of("import db in.tsv") == "stored 1 message, skipped 3 already there\n"
+  })
+}
+
 test "a delete with no option or no archive creates nothing" with scenarios {
   print = each("", " --print")
   with_tool(() => {
