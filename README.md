@@ -67,8 +67,9 @@ comes newest batch first, with each batch oldest first, fills its leaves to the 
 ## Deleting
 `splits delete ARCHIVE [-c ID] [--from TIME] [--to TIME] [--print]` deletes all of the messages that
 match all of its options, ends included, or none of them if it's stopped. It needs at least one of
-`-c`, `--from` and `--to`, and an archive that exists. A deleted key is free for any text, so
-importing an old export brings its messages back.
+`-c`, `--from` and `--to`, and an archive that exists. Like `scan`, it refuses one of those that's
+given twice, and exits with 2. A deleted key is free for any text, so importing an old export brings
+its messages back.
 
 Once a delete has reported success, no file in the archive's folder holds any part of a deleted text.
 That has limits:

@@ -321,7 +321,10 @@ fn report_usage(error: cli.Error) -> u8 {
 }
 
 fn main() -> u8 {
-  command = cli.read<Command>("splits", prints_help: false) catch e { return report_usage(e) }
+  command = cli.read<Command>("splits", reject_repeats: true, prints_help: false) catch e {
+    return report_usage(e)
+  }
+
   if command is :delete(_, range, _) and range.is_blank() {
     return report_error(2, "delete needs --conversation, --from or --to")
   }
