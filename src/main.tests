@@ -1,7 +1,8 @@
 // These tests run the real main on a simulated machine.
+import sim
 import server/scenarios {
-  CommandResult, check_all_or_nothing, check_concurrent, read_file_bytes, run_command,
-  start_command, write_file,
+  CommandResult, check_all_or_nothing, check_concurrent, kill, read_file_bytes, remove_file,
+  run_command, start_command, write_file,
 }
 
 fn with_tool(scene: fn()) { scenarios.run(main, autostart: false, scene) }
@@ -394,6 +395,50 @@ test "each command that meets damage exits with 3" with scenarios {
     ] {
       expect run_command(command) == refused(3, "page 1 is damaged: its checksum is wrong")
     }
+  })
+}
+
+// Kills a command as soon as its journal appears.
+fn kill_in_commit(command: Str) {
+  for operation in 1..100 {
+    _ = sim.pause_at_file_operation(operation, 1m, () => run_command(command), _ => kill())
+
+    if read_file_bytes("db/journal") is not none { return }
+  }
+
+  panic("it never committed")
+}
+
+const every_command: List<Text> = [
+  "check db",
+  "scan db",
+  "get db 1 20",
+  "report db",
+  "leaves db",
+  "add db 2 1 hi",
+  "import db",
+  "delete db -c 1",
+  "delete db -c 1 --print",
+]
+
+test "a backup that's restored after a crash is refused until the journal is gone" with scenarios {
+  messages = wide(1, List.filled_by(40, i => i))
+  with_tool(() => {
+    _ = output_of("import db", messages)
+    backup = read_file_bytes("db/pages") else panic("it was just made")
+    _ = output_of("delete db --to 9")
+    kill_in_commit("delete db --from 30")
+    write_file("db/pages", backup)
+
+    journal = read_file_bytes("db/journal")
+    for command in every_command {
+      outcome = run_command(command)
+      expect outcome.exit_code == 3 and outcome.stdout == ""
+      expect read_file_bytes("db/pages") == backup and read_file_bytes("db/journal") == journal
+    }
+
+    remove_file("db/journal")
+    expect output_of("scan db") == messages
   })
 }
 
