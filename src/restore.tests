@@ -1,0 +1,196 @@
+// Copies drawn backups over archives whose last command was killed, at each of its steps.
+import io
+import random
+import system { FakeDisk }
+import ./audit
+import ./deletion
+import ./header
+import ./key { Key }
+import ./page { Damaged }
+import ./pager
+import ./samples { at }
+import ./selection
+import ./tree
+
+type Files = Map<Text, List<u8>>
+type Messages = List<(Key, List<u8>)>
+
+// Each letter is a message's text, over and over.
+type Command = store(conversation: Int, from: Int, letters: List<u8>) | delete(from: Int, to: Int)
+
+fn draw_store(edit rng: random.Rng) -> Command {
+  letters = List.filled_by(1 + rng.below(1 << rng.below(5)), _ => u8('a' + rng.below(26)))
+  :store(rng.below(3), rng.below(20), letters)
+}
+
+fn draw_command(edit rng: random.Rng) -> Command {
+  from = rng.below(20)
+  if rng.below(3) == 0 { :delete(from, from + rng.below(10)) } else { draw_store(edit rng) }
+}
+
+fn Command.run(self) {
+  pager.change("db", edits: (edit pages) => match self {
+    :store(conversation, from, letters) => for i, letter in letters {
+      text = List.filled(if (from + i) % 7 == 0 { 3000 } else { 900 }, letter)
+      _ = tree.insert(edit pages, at(conversation, from + i), text) catch tree.Conflict(_) {}
+    }
+    :delete(from, to) => {
+      _ = deletion.delete(edit pages, selection.matching(none, from, to))
+    }
+  })
+}
+
+// Other texts under the same keys, which leave the same counts in the header.
+fn Command.twin(self) -> Command {
+  :store(conversation, from, letters) = self else return self
+  :store(conversation, from, letters.map(letter => letter - 'a' + 'A'))
+}
+
+fn disk_with(files: Files) -> FakeDisk {
+  var disk = FakeDisk.new()
+  for name, contents in files { disk.write_file("db/{name}", contents) }
+  disk
+}
+
+fn files_now() -> Files {
+  Map.of(io.list_names("db"), name => (name, io.read("db/{name}")))
+}
+
+fn after(commands: [Command], before: Files = Map()) -> Files {
+  with Fs, Disk, FileInfo, FileControl = disk_with(before) {
+    for command in commands { command.run() }
+    files_now()
+  }
+}
+
+// All that a kill could leave.
+fn after_kills(command: Command, before: Files) -> List<Files> {
+  var found = List<Files>(), steps = 0
+  loop {
+    with Fs, Disk, FileInfo, FileControl = disk_with(before) {
+      Disk.snapshot_at = steps
+      command.run()
+      if not Disk.has_snapshot() { return found }
+      with Fs, Disk, FileInfo, FileControl = Disk.at_snapshot() { found.push_unique(files_now()) }
+    }
+
+    steps += 1
+  }
+}
+
+fn scanned() -> Messages {
+  var pages = pager.open_to_read("db"), found: Messages = []
+  tree.scan(edit pages, selection.everything, (edit _open, stored, text) => {
+    found.push((stored, copy text))
+  })
+
+  found
+}
+
+// Returns none if it's refused as it's opened. A reader and a writer have to agree, and an archive
+// that they accept has to be sound.
+fn messages_in(files: Files) -> Messages? {
+  with Fs, Disk, FileInfo, FileControl = disk_with(files) {
+    _ = pager.open_to_read("db") catch Damaged(_) {
+      expect pager.change("db", edits: (edit _pages) => {}) fails Damaged { .. }
+      expect files_now() == files
+      return none
+    }
+
+    found = scanned()
+    pager.change("db", edits: (edit pages) => audit.check(edit pages))
+    expect scanned() == found
+    found
+  }
+}
+
+// What `cp backup/* db/` leaves.
+fn restored(backup: Files, over: Files) -> Files {
+  var files = over
+  for name, contents in backup { files[name] = contents }
+  files
+}
+
+// Earlier versions kept nothing but the header in page 0, which also ends a journal.
+fn by_earlier_version(take files: Files) -> Files {
+  for name in ["pages", "journal"] {
+    edit contents = files.get(name) else continue
+    start = if name == "pages" { 0 } else { contents.size - page.size }
+    plain = header.decode(page.unseal(0, contents[start..start + page.size])).encode()
+    contents[start..start + page.size].copy_from(page.seal(0, plain))
+  }
+
+  files
+}
+
+fn draw_history(edit rng: random.Rng) -> List<Command> {
+  List.filled_by(2 + rng.below(5), _ => draw_command(edit rng))
+}
+
+fn with_a_twin(take history: List<Command>, edit rng: random.Rng) -> List<Command> {
+  chosen = rng.below(history.size)
+  history[chosen] = history[chosen].twin()
+  history
+}
+
+test "a restore gives the backup's messages or is refused, whatever the backup is of" (seed: u64) {
+  set_time_limit(120s)
+  var rng = random.new(seed)
+  (history, killed) = (draw_history(edit rng), draw_command(edit rng))
+  split = 1 + rng.below(history.size - 1)
+  older = after(history[..split])
+  base = after(history[split..], older)
+  (began_with, if_finished) = (messages_in(base), messages_in(after([killed], base)))
+  crashes = after_kills(killed, base)
+  expect crashes.all(crashed => [began_with, if_finished].has(messages_in(crashed)))
+
+  twin_crashes = after_kills(killed.twin(), base)
+  for backup in [
+    older,
+    base,
+    after([draw_command(edit rng)], base),
+    after([killed.twin()], base),
+    after(with_a_twin(history, edit rng)),
+    twin_crashes[rng.below(twin_crashes.size)],
+  ] {
+    kept = messages_in(backup)
+    expect kept is not none
+    for crashed in crashes {
+      found = messages_in(restored(backup, crashed))
+      expect found == kept
+        or (found is none and crashed.has("journal") and not backup.has("journal"))
+        or (found == if_finished and kept == began_with)
+    }
+  }
+}
+
+// Less can be told about what an earlier version wrote, so a restore may be undone as a whole.
+test "it's never mixed, even if an earlier version wrote the pages or the journal" (seed: u64) {
+  set_time_limit(120s)
+  var rng = random.new(seed)
+  (history, killed) = (draw_history(edit rng), draw_command(edit rng))
+  base = by_earlier_version(after(history))
+  (began_with, if_finished) = (messages_in(base), messages_in(after([killed], base)))
+  var crashes = after_kills(killed, base)
+  var backups: List<Files> = [
+    after(history[..1 + rng.below(history.size - 1)]),
+    base,
+    after([draw_command(edit rng)], base),
+  ]
+
+  // Nothing in an earlier version's journal tells its archive from a twin.
+  if each("pages", "both") == "both" {
+    crashes = crashes.map(crashed => by_earlier_version(crashed))
+  } else {
+    backups.push(after(with_a_twin(history, edit rng)))
+  }
+
+  expect crashes.all(crashed => [began_with, if_finished].has(messages_in(crashed)))
+  for backup in backups {
+    kept = messages_in(backup)
+    for crashed in crashes {
+      found = messages_in(restored(by_earlier_version(backup), crashed))
+      expect found == kept or (crashed.has("journal") and (found is none or found == if_finished))
+    }
+  }
+}
