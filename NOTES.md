@@ -1,7 +1,8 @@
 # Notes
 
 ## Open questions
-There are none.
+- Rule 16 can't be kept in full for a journal that an earlier version left, as that doesn't say which
+  pages it's for, and has to be recovered from. README.md gives the cases that get through.
 
 ## Rules that must always hold
 1. Every scan returns each message that was stored when it began, and no other: once, in key order,
@@ -24,6 +25,7 @@ There are none.
     fit in one page together with a neighbor.
 14. A delete with `--print` never removes a message that it hasn't written out in full.
 15. If it can't write its messages, they all stay in the archive.
+16. A backup that's restored after a crash is never silently mixed with the archive that it replaced.
 
 ## Other rules
 - Two messages with the same conversation and time have the same key, so a chat that can have such
@@ -56,6 +58,9 @@ There are none.
   `pages` is removed or replaced while `delete --print` prints, that fails and deletes nothing.
   Copying a backup over that file in place isn't guarded against, during any command.
 - A command that only reads changes nothing on disk, even after a crash. The next writer tidies up.
+- The first change to an archive that an earlier version wrote reads each page's checksum. While an
+  earlier version's journal is there, or page 0 is torn, every command first does what `check` does,
+  so damage anywhere refuses it.
 - After a file error, a command's messages may all have been stored or deleted. Running it again
   settles that.
 - A refused or failed first command may leave an empty archive.

@@ -99,7 +99,8 @@ if that's half of every leaf. A delete needs about 50 bytes of memory for each p
 and disk space for a copy of those that it doesn't free. Its worst case is half of every leaf when the
 texts are near 990 bytes, which takes about a quarter longer than importing them in key order.
 
-Archives of earlier versions open as they are. Once this version has changed one, they refuse it.
+Archives of earlier versions open as they are. Once this version has changed one, the versions from
+before `delete` refuse it.
 
 ### Setting messages aside
     splits delete chat --to 1699950000 --print > old.tsv
@@ -120,6 +121,36 @@ memory.
   lasts.
 - **If it was killed or failed, keep its file, and run it again into a new one.** It may have deleted
   the messages already, and a second `> old.tsv` would then empty their only copy.
+
+## Backups
+A plain `cp -r` is often damaged if anything writes meanwhile. So hold the folder's lock, which makes
+writers wait, and copy the whole folder to a name that isn't in use:
+
+    flock -s chat cp -r chat backup
+    ./splits check backup && sync
+
+To restore it, stop the commands that use the archive, and replace the whole folder:
+
+    cp -r backup chat.new && sync
+    mv chat chat.old && mv chat.new chat
+
+Don't copy it into the folder, as with `cp backup/* chat/`. A crash may have left a file `journal`
+there, which belongs to the pages that you replaced. Every command then exits with 3, prints no
+message and changes nothing, until you restore it as above or remove that journal. Never remove the
+journal of an archive that you haven't restored.
+
+These can't be noticed:
+- **A backup of the very state that the killed command began from.** That command may take effect
+  whole, as it would have without the restore.
+- **Some restores, if an earlier version wrote the journal.** It doesn't say which pages it's for, so
+  it's only refused if the header's counts rule it out, or the result fails `check`. A backup that
+  only differs in pages that the journal replaces then gives the crashed archive, whole. One of
+  another history, but with the same keys in the same pages, can be mixed with it. The same goes for
+  a backup whose first page is damaged, and an earlier version itself notices nothing.
+- **A backup that an earlier version wrote,** if it has the same header as the crashed archive had,
+  and only differs in pages that the journal replaces. That gives the crashed archive, whole.
+- **A copy over `pages` while a command is running.** And only `check` is sure to look at all of a
+  backup that was taken without the lock.
 
 ## What's proved
 The rules below are proved. Several of them rely on these jobs, which are only tested:
@@ -207,10 +238,13 @@ The rules below are proved. Several of them rely on these jobs, which are only t
   during or after the recovery from a kill, or in a change that has outgrown the cache. Also
   commands that run at once, writers that commit or fail in the middle of a scan, an archive that's
   moved during a change or a scan, and damage to each kind of page.
+- **Tested, with backups:** that one that's restored over a kill at any step gives its own messages or
+  is refused, but for the cases under "Backups", and that the crash alone is recovered from.
 - **Also tested:** that the pages' layouts stay as they are, the line format, input that's cut off
   at any byte, and the report. The scripts in test/ run the built program on archives larger than
   its cache, kill it as it commits, and leave each command's output unread while others write.
-- **Checked as it runs:** the checksum of every page that's read, that a page that's listed as free
+- **Checked as it runs:** that a journal was written for the pages beside it, going by their
+  checksums. The checksum of every page that's read, that a page that's listed as free
   is free before it's used again, and that a leaf's keys and a branch's fences are in the range that
   their parents give them. A failure is reported as damage, and the proof about scans relies on the
   check of the leaves. Also that a moved fence stays between those beside it, that a key is new to
@@ -226,6 +260,6 @@ From the top down, in src/:
 - `index` finds leaves through the branches, and `texts` keeps long texts.
 - `pattern` notices runs, and `crossing` follows one over its leaf's fence.
 - `overflow` chooses how to make room, and `placement` and `shifting` work it out.
-- `pager` is the cache, and `page_file` has the files and the journal.
+- `pager` is the cache, `page_file` has the files and the journal, and `origin` ties those together.
 - `page`, `header`, `branch`, `leaf`, `entry`, `text_page`, `free_page` and `key` are what's stored.
 - proofs/ has the lemmas that show that a leaf and a branch read back.

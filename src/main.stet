@@ -29,6 +29,7 @@ claim never uses files except [
   page_file.open_to_read,
   page_file.open_to_write,
   page_file.reopen_to_write,
+  page_file.take_over,
   PageFile.unlock_during,
   PageFile.begin,
   PageFile.write,
@@ -39,6 +40,7 @@ claim never uses files except [
 
 claim never uses page_file.open_to_write except [pager.change, pager.read_then_change]
 claim never uses page_file.reopen_to_write except [pager.read_then_change]
+claim never uses page_file.take_over except [pager.change, pager.read_then_change]
 claim never uses io.Folder.rename except [PageFile.commit]
 
 // Those claims are about `write_at` and `resize`, and nothing else changes an existing file's

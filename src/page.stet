@@ -4,7 +4,7 @@ must not panic
 import crc
 
 pub const size = 4096
-const checksum_size = 4
+pub const checksum_size = 4
 pub const payload_size = size - checksum_size
 
 // A page's position in the file. The bound is that of a file's size in bytes.

@@ -4,18 +4,21 @@
 // nothing points yet, and its new versions of the others to `journal.new`. Renaming that to
 // `journal` commits the change, and only then are those pages copied over the old ones. So a file
 // named `journal` is always whole: a reader looks there first, and the next writer finishes the
-// copying.
+// copying. That's unless its origin shows that it was written for other pages than those beside it.
 //
 // The folder is held open, so a command stays with its archive even if that's moved.
+import bytes
+import crc
 import io { Folder }
-import ./page { PageNumber, damaged }
+import ./origin { Origin }
+import ./page { Damaged, PageNumber, damaged }
 
 const pages_name = "pages"
 const journal_name = "journal"
 const draft_name = "journal.new"
 
 // The journal is a row of slots, each with a page's number and then the page. The last slot is for
-// page 0, which every change rewrites.
+// page 0, which every change rewrites, and the change's origin comes after it.
 //
 // A delete may free most of the pages, and those are nearly all zeros. So a page with a payload of
 // up to this size gets a short slot, without the rest, which is marked by a bit of its number.
@@ -30,7 +33,12 @@ fn Slot.image_size(self) -> Size {
   if @is_short { short_image_size } else { page.size }
 }
 
-type Journal { file: io.File, slots: Map<PageNumber, Slot> = Map(), size: Size = 0 }
+type Journal {
+  file: io.File,
+  slots: Map<PageNumber, Slot> = Map(),
+  size: Size = 0,          // of the slots
+  origin: Origin? = none,  // as read back, and an earlier version's journal has none
+}
 
 fn Journal.image(self, number: PageNumber) -> List<u8>? {
   slot = try @slots.get(number)
@@ -52,10 +60,11 @@ pub type PageFile {
   folder: Folder,
   lock: io.Lock?,  // none while a reader lets writers in
   pages: io.File,
-  journal: Journal?,  // a reader's is committed, and a writer's is the one that it's drafting
+  journal: Journal?,               // a committed one, or else the draft of a change that has begun
   fresh_from: PageNumber? = none,  // the first page that no commit refers to, once a change begins
 }
   claim if @fresh_from is not none and @journal is some(draft) { is_draft(@folder, draft.file) }
+  claim if @fresh_from is none and @journal is some(left) { is_committed(@folder, left.file) }
 
   // Until its commit, a change neither overwrites a committed page nor cuts one off.
   claim every method except [begin] { @fresh_from == old @fresh_from }
@@ -71,6 +80,10 @@ pub type PageFile {
 
 spec fn is_draft(folder: Folder, file: io.File) -> Bool { file.name == folder.name_of(draft_name) }
 
+spec fn is_committed(folder: Folder, file: io.File) -> Bool {
+  file.name == folder.name_of(journal_name)
+}
+
 spec fn is_past_committed(fresh_from: PageNumber?, at: Int) -> Bool {
   fresh_from is some(first) and at >= first * page.size
 }
@@ -81,7 +94,8 @@ pub fn open_to_read(path: Path) -> PageFile {
 
   folder = Folder.open_to_read(path)
   lock = folder.lock(shared: true)
-  (pages, journal) = (folder.open(pages_name), committed_journal(folder))
+  pages = folder.open(pages_name)
+  journal = committed_journal(folder, pages)
   PageFile { folder, lock, pages, journal }
 }
 
@@ -100,20 +114,18 @@ pub fn PageFile.unlock_during<E>(edit self, wait: fn() fails E) -> Bool {
   // to be copied into place. So if it's as it was, then so are the others. It's no use checking the
   // journal again then, and one that a crash has left may be large.
   if read_image(@pages, 0) == first_image { return false }
-  @journal = committed_journal(@folder)
+  @journal = committed_journal(@folder, @pages)
   true
 }
 
 // Waits until nobody else is reading or writing. A missing archive is created with
-// `first_payloads`, or is a failure if there are none.
+// `first_payloads`, or is a failure if there are none. It can only be read until `take_over`.
 pub fn open_to_write(path: Path, first_payloads: [List<u8>]) -> PageFile {
   claim if first_payloads.is_empty() {
     io.make_folders never called and Folder.save_new never called
   }
 
-  claim never uses io.File.write_at except [take_over]
-  claim io.File.resize never called
-  claim if succeeds { Folder.sync(result.folder, "") returned _ }
+  claim io.File.write_at never called and io.File.resize never called
 
   creates = not first_payloads.is_empty()
   if creates { io.make_folders(path) }
@@ -125,13 +137,12 @@ pub fn open_to_write(path: Path, first_payloads: [List<u8>]) -> PageFile {
     folder.save_new(pages_name, images)
   }
 
-  take_over(folder, lock)
+  writable(folder, lock)
 }
 
 // Takes another turn at an archive that was opened to write, and has only been read since.
 pub fn reopen_to_write(take earlier: PageFile) -> PageFile {
-  claim never uses files except [files.read, Folder.lock, take_over]
-  claim if succeeds { Folder.sync(result.folder, "") returned _ }
+  claim never uses files except [files.read, Folder.lock, Folder.open_to_write]
 
   earlier.lock = none
   PageFile { folder, pages, .. } = take earlier
@@ -142,11 +153,19 @@ pub fn reopen_to_write(take earlier: PageFile) -> PageFile {
     fail folder.error(pages_name, :changed)
   }
 
-  take_over(folder, lock)
+  writable(folder, lock)
 }
 
-// Starts a writer's turn, and finishes the last one's commit if that was cut short.
-fn take_over(take folder: Folder, take lock: io.Lock) -> PageFile {
+fn writable(take folder: Folder, take lock: io.Lock) -> PageFile {
+  pages = folder.open_to_write(pages_name, create: false)
+  journal = committed_journal(folder, pages)
+  PageFile { folder, lock, pages, journal }
+}
+
+// Finishes the last writer's commit if that was cut short, so that a change can begin.
+pub fn take_over(take file: PageFile) -> PageFile {
+  require file.fresh_from is none
+
   // The last writer may have been killed between naming a file and syncing that name. A power cut
   // could then take back its journal, or bring back the one before, so nothing is built on those
   // names until they're synced.
@@ -154,18 +173,17 @@ fn take_over(take folder: Folder, take lock: io.Lock) -> PageFile {
   claim if succeeds { Folder.sync(result.folder, "") returned _ }
 
   // It only writes over pages to finish a change that was committed.
-  claim before io.File.write_at(_, _, _) { committed_journal returned some(_) }
-  claim before apply(applied, _, _) { committed_journal(applied) returned some(_) }
+  claim never uses io.File.write_at except [apply]
+  claim before apply(applied, journal, _) { is_committed(applied, journal.file) }
   claim io.File.resize never called
 
-  folder.sync()
-  pages = folder.open_to_write(pages_name, create: false)
-  if committed_journal(folder) is some(journal) { apply(folder, journal, pages) }
-  PageFile { folder, lock, pages, journal: none }
+  file.folder.sync()
+  if file.journal.take() is some(journal) { apply(file.folder, journal, file.pages) }
+  file
 }
 
 // Checks all of the journal before any of it is used.
-fn committed_journal(folder: Folder) -> Journal? {
+fn committed_journal(folder: Folder, pages: io.File) -> Journal? {
   file = folder.open(journal_name) catch io.Error { reason: :missing, .. } { return none }
   var journal = Journal { file }
   while not journal.slots.has(0) {
@@ -177,7 +195,57 @@ fn committed_journal(folder: Folder) -> Journal? {
     _ = page.unseal(number, image) catch _ { fail damaged(number, "its journal copy is garbled") }
   }
 
+  var rest = List<u8>()
+  journal.file.read_with(at: journal.size, piece => rest.extend(piece))
+  if rest.is_empty() { return journal }
+  journal.origin = bytes.try_decode<Origin>(rest) else fail damaged(0, "the journal is garbled")
+  if not journal.may_belong_to(pages) { fail stray_journal() }
   journal
+}
+
+pub fn stray_journal() -> Damaged {
+  damaged(0, "the journal isn't for these pages. If they're a restored backup, remove the journal")
+}
+
+// After a crash, page 0 is the one that the change replaces, or its own, or torn between the two.
+fn Journal.may_belong_to(self, pages: io.File) -> Bool {
+  made = @origin else return true
+  if first_in_place(pages) is some(found) and crc.crc64(0, found) != made.base {
+    if @image(0) != page.seal(0, found) { return false }
+  }
+
+  pages.size() >= made.end * page.size
+    and shares_outside(self, pages, made.from, made.end) == made.shares
+}
+
+// Whether it has a journal that may be a stray one after all, for lack of an origin or a page 0.
+pub fn PageFile.has_doubtful_journal(self) -> Bool {
+  @journal is some(left) and (left.origin is none or first_in_place(@pages) is none)
+}
+
+// Page 0's payload, whatever a journal says. It's none if that's torn.
+pub fn PageFile.first_in_place(self) -> List<u8>? { first_in_place(@pages) }
+
+fn first_in_place(pages: io.File) -> List<u8>? {
+  image = read_image(pages, 0)
+  page.unseal(0, image) catch _ { none }
+}
+
+// Adds up the shares of those pages that aren't in the journal.
+fn shares_outside(journal: read Journal?, pages: io.File, from: Int, end: Int) -> u64 {
+  var sum: u64 = 0
+  for number in from..end {
+    if journal is some(held) and held.slots.has(number) { continue }
+    sum = sum +% share_at(pages, number * page.size, number)
+  }
+
+  sum
+}
+
+fn share_at(file: io.File, at: Int, number: Int) -> u64 {
+  head = file.read_exact(at, page.checksum_size)
+    else fail damaged(number, "it's past the end of the file")
+  origin.share_of(head.load_le32(0))
 }
 
 // Copies a committed journal's pages into place. After a crash, it can be done again.
@@ -286,9 +354,32 @@ pub fn PageFile.commit(take self, first_payload: [u8]) {
   claim io.File.resize never called
   claim if succeeds { Folder.rename(durable: true) returned _ }
 
-  @write_to_draft(0, first_payload)
+  (made, fingerprint) = @origin_and_fingerprint()
+  @write_to_draft(0, origin.with_fingerprint(first_payload, fingerprint))
   draft = @journal.take() else panic("page 0 is in it")
+  draft.file.write_at(draft.size, bytes.encode(made))
   publish(@folder, draft, @pages)
+}
+
+// Those of a change that has written all but page 0.
+fn PageFile.origin_and_fingerprint(self) -> (Origin, u64) {
+  replaced = read_image(@pages, 0)
+  base = page.unseal(0, replaced)
+  had = origin.fingerprint_in(base)
+
+  // Even a backup of the very same state lacks the fresh pages. Without a fingerprint, page 0
+  // vouches for none of the others either.
+  (from, end) = (if had is none { 1 } else { @first_fresh_page() }, @pages.size() / page.size)
+  shares = shares_outside(@journal, @pages, from, end)
+  var fingerprint = (had else 0) +% shares
+  if @journal is some(draft) {
+    for number, slot in draft.slots {
+      old_share = if had is none { 0 } else { share_at(@pages, number * page.size, number) }
+      fingerprint = fingerprint -% old_share +% share_at(draft.file, slot.at, number)
+    }
+  }
+
+  (Origin { base: crc.crc64(0, base), from, end, shares }, fingerprint)
 }
 
 fn publish(folder: Folder, draft: Journal, pages: io.File) {

@@ -14,7 +14,7 @@ fn payload_of(number: Int, byte: u8) -> List<u8> {
 }
 
 fn begun() -> PageFile {
-  var file = open_to_write("db", before.map(byte => [byte]))
+  var file = take_over(open_to_write("db", before.map(byte => [byte])))
   file.begin(file.read(0, payload => payload[0]))
   file
 }
@@ -74,7 +74,7 @@ fn commit_before() {
 }
 
 // More than the number of times that a writer changes the disk in these tests.
-const max_steps = 20
+const max_steps = 22
 
 // Runs `change`, and returns the disk as a kill after that many steps would have left it.
 fn disk_after_kill(steps: Int) -> FakeDisk {
@@ -179,6 +179,34 @@ test "a damaged journal is reported, and none of it is applied" {
   expect contents() fails Damaged { .. }
   expect begun() fails Damaged { .. }
   expect io.read("db/pages") == pages
+}
+
+// Leaves the journal of a real commit, with none of it copied into place.
+fn fail_to_apply() {
+  for step in 0..max_steps {
+    _ = begun()
+    Disk.failing_changes = [step]
+    change() catch io.Error(_) {}
+    Disk.failing_changes = []
+    if io.exists("db/journal") { return }
+  }
+
+  panic("it never committed")
+}
+
+test "a page 0 that a power cut has torn is recovered" {
+  fail_to_apply()
+  io.open_to_write("db/pages").write_at(each(0, 2048, page.size - 4), "torn")
+  expect contents() == after
+  _ = begun()
+  expect contents() == after and io.list_names("db") == ["pages"]
+}
+
+test "a journal whose origin is cut short is reported" {
+  fail_to_apply()
+  journal = io.read("db/journal")
+  io.save("db/journal", journal[..journal.size - each(1, 10, 20)])
+  expect contents() fails Damaged { page: 0, problem: "the journal is garbled" }
 }
 
 test "a file that has lost pages isn't written to" {

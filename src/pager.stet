@@ -1,6 +1,7 @@
 // The pages of an open archive, decoded and cached.
 import io
 import lru { Lru }
+import ./audit
 import ./branch { Branch }
 import ./free_page { FreePage }
 import ./header { Header }
@@ -104,7 +105,18 @@ pub type Pager {
 pub fn open_to_read(folder: Path) -> Pager { reader_of(page_file.open_to_read(folder)) }
 
 fn reader_of(take file: PageFile) -> Pager {
-  Pager { header: file.read(0, header.decode), file, cache_pages: reader_cache_pages }
+  var reader = Pager { header: file.read(0, header.decode), file, cache_pages: reader_cache_pages }
+  if reader.file.has_doubtful_journal() { reader.check_journal() }
+  reader
+}
+
+// Judges a journal by its result, which has to follow from the header in place, and be sound.
+fn Pager.check_journal(edit self) {
+  if @file.first_in_place() is some(payload) and not header.decode(payload).may_become(@header) {
+    fail page_file.stray_journal()
+  }
+
+  audit.check(edit self)
 }
 
 // Lets writers in while `wait` runs. Pages may have split or shifted by the time it returns, so a
@@ -142,12 +154,17 @@ pub fn read_then_change<T: Owned, E>(
   change_file(file, cache_pages, (edit pager) => edits(edit pager, found))
 }
 
-fn change_file<E>(take file: PageFile, cache_pages: Size, edits: fn(edit Pager) fails E) {
+fn change_file<E>(take opened: PageFile, cache_pages: Size, edits: fn(edit Pager) fails E) {
   // The pages that the file keeps safe are those that the committed header counts.
   claim before PageFile.begin(_, page_count) {
     last header.decode returned found and page_count == found.page_count
   }
 
+  // The folder has been synced by then, and the last commit finished.
+  claim before PageFile.begin(_, _) { page_file.take_over returned _ }
+
+  var reader = reader_of(opened)
+  var file = page_file.take_over(take reader.file)
   committed = file.read(0, header.decode)
   file.begin(committed.page_count)
 

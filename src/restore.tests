@@ -111,13 +111,14 @@ fn restored(backup: Files, over: Files) -> Files {
   files
 }
 
-// Earlier versions kept nothing but the header in page 0, which also ends a journal.
+// Earlier versions kept nothing but the header in page 0, and ended a journal with that page.
 fn by_earlier_version(take files: Files) -> Files {
-  for name in ["pages", "journal"] {
-    edit contents = files.get(name) else continue
-    start = if name == "pages" { 0 } else { contents.size - page.size }
+  for name, contents in copy files {
+    if name == "journal.new" { continue }
+    start = (contents.find_bytes("splits 1\n") else panic("it has page 0")) - page.checksum_size
     plain = header.decode(page.unseal(0, contents[start..start + page.size])).encode()
-    contents[start..start + page.size].copy_from(page.seal(0, plain))
+    rest = if name == "pages" { contents[page.size..] } else { [] }
+    files[name] = concat([contents[..start], page.seal(0, plain), rest])
   }
 
   files
@@ -192,5 +193,14 @@ test "it's never mixed, even if an earlier version wrote the pages or the journa
       found = messages_in(restored(by_earlier_version(backup), crashed))
       expect found == kept or (crashed.has("journal") and (found is none or found == if_finished))
     }
+  }
+}
+
+// The leaves then hold as many messages as the journal counts, so `check` would pass.
+test "an earlier version's journal is refused if a text was replaced since the backup" {
+  backup = by_earlier_version(after([:store(1, 1, List.filled(6, u8('a')))]))
+  base = after([:delete(1, 1), :store(1, 1, ['b'])], backup)
+  for crashed in after_kills(:store(2, 1, ['c']), base).filter(files => files.has("journal")) {
+    expect messages_in(restored(backup, by_earlier_version(crashed))) is none
   }
 }
