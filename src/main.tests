@@ -81,6 +81,34 @@ test "wherever its input is cut, an import only stores lines whose ends it saw" 
   })
 }
 
+// Lines of one length, whose texts are all of one letter. A hundred take several reads.
+fn version(letter: Str, count: Size = 100) -> Text {
+  List.filled_by(count, i => "1\t{1000 + i}\t{letter.repeat(70)}\n").join("")
+}
+
+// Calls `meanwhile` while a command on an archive of many leaves is paused in its turn.
+fn during_turn<T>(command: Str, meanwhile: concurrent fn() -> T) -> T {
+  (outcome, found) =
+    sim.pause_at_file_operation(30, 1m, () => run_command(command), _ => meanwhile())
+  expect outcome.exit_code == 0
+  found else panic("it was paused")
+}
+
+test "an import whose file is rewritten while it waits for its turn stores nothing" with scenarios {
+  with_tool(() => {
+    _ = output_of("import db", wide(2, List.filled_by(160, i => i)))
+    write_file("in", version("a"))
+    waiting = during_turn("check db", () => {
+      started = start_command("import db in")
+      expect started.wait_for_exit(1s) is none
+      write_file("in", version("b", 300))
+      started
+    })
+
+    expect waiting.wait_for_exit(1m) == 2 and output_of("scan db -c 1") == ""
+  })
+}
+
 test "a file or a pipe may have a byte-order mark, and CR LF" with scenarios {
   marked = "\u{feff}1\t1\tone\r\n1\t2\t\u{feff}two\r\n"
   with_tool(() => {
