@@ -109,6 +109,41 @@ test "an import whose file is rewritten while it waits for its turn stores nothi
   })
 }
 
+// The simulated disk's times don't change here, as with a rewrite within one tick of its clock.
+test "whenever its file is rewritten, an import stores one whole version or exits with 2"
+    with scenarios {
+  set_time_limit(120s)
+  first = version("a")
+  second = each(
+    version("b"),
+    version("b", 300),
+    version("b", 70),
+    version("a", 101),
+    version("bc", 60),  // Its lines are longer, so a mix isn't even well formed.
+    "",
+  )
+
+  (operation, last_operation) = (each(1..=60), 60)
+  with_tool(() => {
+    _ = output_of("import db")
+    write_file("in", first)
+    (outcome, rewrite) = sim.pause_at_file_operation(
+      operation,
+      1m,
+      () => run_command("import db in"),
+      _ => write_file("in", second),
+    )
+
+    expect operation < last_operation or rewrite is none
+    stored = output_of("scan db")
+    if outcome.exit_code == 0 {
+      expect stored == first or stored == second
+    } else {
+      expect outcome.exit_code == 2 and stored == "" and rewrite is not none
+    }
+  })
+}
+
 test "a file or a pipe may have a byte-order mark, and CR LF" with scenarios {
   marked = "\u{feff}1\t1\tone\r\n1\t2\t\u{feff}two\r\n"
   with_tool(() => {

@@ -1,0 +1,63 @@
+#!/usr/bin/env python3
+"""Stops imports partway through their file, which they get in each way, and rewrites it.
+
+A simulated machine can't show this, since its standard input is never a file.
+"""
+import os
+import shutil
+import signal
+import subprocess
+
+PROGRAM = os.environ["PROGRAM"]
+HEADING = b"conversation\ttime\ttext\n"
+
+
+def version(letter, count=100_000):
+    return b"".join(b"1\t%d\t%s\n" % (1_000_000 + i, letter * 70) for i in range(count))
+
+
+FIRST, SAME_SIZE, LONGER_LINES, SHORTER = version(b"a"), version(b"b"), version(b"bc"), version(b"b", 50_000)
+
+
+def bytes_read(process):
+    with open(f"/proc/{process.pid}/io") as counts:
+        return int(counts.readline().split()[1])
+
+
+def try_import(way, second, keeps_time=False):
+    shutil.rmtree("chat", ignore_errors=True)
+    heading = HEADING if way == "partly read" else b""
+    with open("in", "wb") as file:
+        file.write(heading + FIRST)
+    was = os.stat("in")
+
+    with open("in", "r+b" if way == "open for writing too" else "rb", buffering=0) as given:
+        given.read(len(heading))
+        process = subprocess.Popen(
+            [PROGRAM, "import", "chat"] + (["in"] if way == "by name" else []),
+            stdin=subprocess.DEVNULL if way == "by name" else given,
+            stdout=subprocess.DEVNULL,
+        )
+
+    if second is not None:
+        while process.poll() is None and bytes_read(process) < 500_000:
+            pass
+        process.send_signal(signal.SIGSTOP)
+        with open("in", "r+b") as file:
+            file.write(heading + second)
+            file.truncate()
+        if keeps_time:
+            os.utime("in", ns=(was.st_atime_ns, was.st_mtime_ns))
+        process.send_signal(signal.SIGCONT)
+
+    exit_code = process.wait()
+    stored = subprocess.run([PROGRAM, "scan", "chat"], capture_output=True).stdout
+    is_whole = exit_code == 0 and stored in (FIRST, second)
+    assert is_whole or (second is not None and exit_code == 2 and stored == b""), (way, exit_code)
+
+
+for way in ["by name", "redirected", "partly read", "open for writing too"]:
+    for second in [None, SAME_SIZE, LONGER_LINES, SHORTER]:
+        try_import(way, second)
+    try_import(way, SAME_SIZE, keeps_time=True)
+shutil.rmtree("chat", ignore_errors=True)
