@@ -26,6 +26,7 @@
 14. A delete with `--print` never removes a message that it hasn't written out in full.
 15. If it can't write its messages, they all stay in the archive.
 16. A backup that's restored after a crash is never silently mixed with the archive that it replaced.
+17. An import that succeeds has stored one version of its file, whole.
 
 ## Other rules
 - Two messages with the same conversation and time have the same key, so a chat that can have such

@@ -39,6 +39,17 @@ refused input or a missing message, 2 for a wrong command line or a file error, 
 An import whose last line has no newline is refused, since it may have been cut off. A cut just after
 a newline can't be noticed, and importing the whole input then adds the rest.
 
+An import stores one version of its file, whether that's named or given by `<`. If the file changes
+or grows before all of it has been read, the import exits with 2 and stores nothing. It goes by the
+file's size and time, and reads it a second time to compare. Replacing a file with `mv` is always
+safe. These changes can't be noticed:
+- **A rewrite that began before the import, and is paused or dead for all of it.** The half-written
+  file then looks like a version. If a file is named, an import first waits up to a second for any
+  program that has it open for writing, where the system can tell, as Linux can for your own files.
+- **One that keeps the size and the time,** if both readings get the same mix of versions.
+- **A change to a file that comes through a pipe,** as in `cat in.tsv | splits import chat`. Nor is one
+  noticed after `<>` or in input that's been partly read, if the file can't be opened as /dev/stdin.
+
 No command holds up a writer while it waits for its output to be read, so a scan can go to `less`, or
 to a loop that adds to the same archive or deletes from it. `scan`, `get` and `leaves` each print the
 archive as it stood at one moment before their first line, except that a scan may leave out a message
@@ -241,10 +252,10 @@ The rules below are proved. Several of them rely on these jobs, which are only t
 - **Tested, with backups:** that one that's restored over a kill at any step gives its own messages or
   is refused, but for the cases under "Backups", and that the crash alone is recovered from.
 - **Also tested:** that the pages' layouts stay as they are, the line format, input that's cut off
-  at any byte, and the report. The scripts in test/ run the built program on archives larger than
+  at any byte or rewritten at any step, and the report. The scripts in test/ run the built program on archives larger than
   its cache, kill it as it commits, and leave each command's output unread while others write.
-- **Checked as it runs:** that a journal was written for the pages beside it, going by their
-  checksums. The checksum of every page that's read, that a page that's listed as free
+- **Checked as it runs:** that a journal was written for the pages beside it, and that an import's
+  file hasn't changed, both by checksums. The checksum of every page that's read, that a page that's listed as free
   is free before it's used again, and that a leaf's keys and a branch's fences are in the range that
   their parents give them. A failure is reported as damage, and the proof about scans relies on the
   check of the leaves. Also that a moved fence stays between those beside it, that a key is new to

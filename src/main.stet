@@ -68,7 +68,7 @@ claim never uses files except [
 // input.
 claim never uses io.Folder.open_to_edit except [page_file.open_to_write]
 claim never uses io.Folder.open_to_read except [page_file.open_to_read]
-claim never uses io.open except [io.reader_or_stdin]
+claim never uses io.open except [input.with_whole]
 
 // Nothing but a delete takes a message out of its leaf, erases a text or frees a page.
 claim never uses Leaf.remove except [delete, print_and_delete]

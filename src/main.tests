@@ -123,7 +123,7 @@ test "whenever its file is rewritten, an import stores one whole version or exit
     "",
   )
 
-  (operation, last_operation) = (each(1..=60), 60)
+  (operation, last_operation) = (each(1..=80), 80)
   with_tool(() => {
     _ = output_of("import db")
     write_file("in", first)

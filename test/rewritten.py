@@ -7,6 +7,7 @@ import os
 import shutil
 import signal
 import subprocess
+import time
 
 PROGRAM = os.environ["PROGRAM"]
 HEADING = b"conversation\ttime\ttext\n"
@@ -60,4 +61,22 @@ for way in ["by name", "redirected", "partly read", "open for writing too"]:
     for second in [None, SAME_SIZE, LONGER_LINES, SHORTER]:
         try_import(way, second)
     try_import(way, SAME_SIZE, keeps_time=True)
+
+# A rewrite may have begun before the import, and pause for under a second. A file may also just be
+# held open.
+for rest in [b"1\t2\tsecond\n", b""]:
+    shutil.rmtree("chat", ignore_errors=True)
+    with open("in", "wb", buffering=0) as file:
+        file.write(b"1\t1\tfirst\n")
+        began = time.monotonic()
+        process = subprocess.Popen([PROGRAM, "import", "chat", "in"], stdout=subprocess.DEVNULL)
+        time.sleep(0.2)
+        file.write(rest)
+        pause = time.monotonic() - began
+        exit_code = process.wait()
+    if rest and pause >= 1:
+        print("This machine is too busy to make a short pause.")
+        continue
+    stored = subprocess.run([PROGRAM, "scan", "chat"], capture_output=True).stdout
+    assert (exit_code, stored) == (0, b"1\t1\tfirst\n" + rest) or (rest and (exit_code, stored) == (2, b""))
 shutil.rmtree("chat", ignore_errors=True)

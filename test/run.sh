@@ -23,6 +23,9 @@ printf '3\t99\thello there\n7\t10\tfirst\n7\t20\tsecond\n' | diff - out
 expect_exit 1 "$PROGRAM" add chat 7 10 other
 expect_exit 2 "$PROGRAM" scan missing
 
+# A file may be named by its descriptor.
+expect_exit 0 "$PROGRAM" import chat /dev/fd/3 3< in
+
 # A text is stored as the bytes that were given, whether or not they're UTF-8.
 text=$(printf 'caf\351 \303\251 \364\217\273\277')
 expect_exit 0 "$PROGRAM" add chat 4 1 "$text"
