@@ -140,8 +140,8 @@ def check_printing_deletes():
     assert exit_code == -signal.SIGPIPE and run("scan", "chat").stdout == before
 
 
-def check_full_pipe(command, exit_code=0):
-    """Even one line has to wait, if another command has filled the pipe."""
+def check_full_pipe(command, exit_code=0, room=0):
+    """Even one line has to wait, if another command has filled the pipe but for `room` bytes."""
     reading, writing = os.pipe()
 
     # The program would enlarge a smaller pipe, and not have to wait.
@@ -152,6 +152,7 @@ def check_full_pipe(command, exit_code=0):
             os.write(writing, b"." * 4096)
     except BlockingIOError:
         os.set_blocking(writing, True)
+    assert len(os.read(reading, room)) == room
 
     with start(command, writing) as process, open(reading, "rb") as output:
         try:
@@ -193,6 +194,12 @@ check_full_pipe("delete chat -c 3".split())
 check_full_pipe("delete chat -c 2 --print".split())
 check_full_pipe("delete chat -c 2 --print".split())  # This time it only has its last line to write.
 check_full_pipe("get chat 9 2".split(), exit_code=1)
+
+# These stall in their last messages, which come alone or after two whole batches.
+for count, room in [(1, 0), (180, 160 << 10)]:
+    store([(-2, at) for at in range(count)], sizes=[1000])
+    check_full_pipe("scan chat -c -2".split(), room=room)
+    check_full_pipe("delete chat -c -2 --print".split(), room=room)
 
 # A command that meets damage has the lines before it to print, and then its error.
 last_leaf = int(run("leaves", "chat").stdout.splitlines()[-1].split(b"\t")[0])
