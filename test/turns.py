@@ -1,0 +1,62 @@
+#!/usr/bin/env python3
+"""Runs commands on three million messages, beside loops of others that never leave a gap."""
+import contextlib
+import os
+import shutil
+import subprocess
+import threading
+import time
+
+PROGRAM = os.environ["PROGRAM"]
+COUNT = 3_000_000
+
+
+def run(command, timeout=120):
+    """Returns how many seconds it took."""
+    began = time.monotonic()
+    subprocess.run([PROGRAM, *command.split()], stdout=subprocess.DEVNULL, check=True, timeout=timeout)
+    return time.monotonic() - began
+
+
+def write_lines(name, keys):
+    with open(name, "wb") as file:
+        file.writelines(b"%d\t%d\t%074d\n" % (conversation, at, at) for conversation, at in keys)
+
+
+def fresh_archive(keys):
+    shutil.rmtree("chat", ignore_errors=True)
+    write_lines("in", keys)
+    run("import chat in")
+    os.remove("in")
+
+
+@contextlib.contextmanager
+def loops(commands):
+    """Runs each command again and again. Gives a list for each, of how long its runs have taken."""
+    stop, runs = threading.Event(), [[] for _ in commands]
+
+    def repeat(command, seconds):
+        while not stop.is_set():
+            seconds.append(run(command))
+
+    threads = [threading.Thread(target=repeat, args=pair) for pair in zip(commands, runs)]
+    try:
+        for thread in threads:
+            thread.start()
+            time.sleep(0.07)
+        yield runs
+        assert all(thread.is_alive() for thread in threads), commands
+    finally:
+        stop.set()
+        for thread in threads:
+            thread.join()
+
+
+def check_writer_among_readers():
+    fresh_archive((i, i) for i in range(1, COUNT + 1))
+    with loops(["scan chat --to 5"] * 3):
+        print(f"an add among scans: {run('add chat 1 2 hello', timeout=5):.1f} s")
+
+
+check_writer_among_readers()
+shutil.rmtree("chat")
