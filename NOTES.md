@@ -27,6 +27,7 @@
 15. If it can't write its messages, they all stay in the archive.
 16. A backup that's restored after a crash is never silently mixed with the archive that it replaced.
 17. An import that succeeds has stored one version of its file, whole.
+18. Readers that start later never keep a waiting writer out.
 
 ## Other rules
 - Two messages with the same conversation and time have the same key, so a chat that can have such
@@ -46,8 +47,13 @@
   page, but a later write can make things worse. After an outdated header, a writer cuts off the
   newer pages. After an outdated text page, a new long text can take an older one's place, and
   `check` then passes.
-- A command that writes waits while any other reads or writes that archive, and they wait for it. A
+- A command that writes waits while any other reads or writes that archive, and they wait for it.
+  Turns go in the order that they were asked for, so a reader also waits behind a waiting writer. A
   scan takes a new turn for each 64 KiB that it prints, so it may wait for a writer partway through.
+- A command that's suspended while it waits is passed over within two seconds, though it's in the way
+  again for that long every four minutes. One that's suspended in its turn holds up the others. A wait
+  of ten seconds is mentioned on standard error.
+- An earlier version or `flock` is still kept apart from other commands, but doesn't stand in line.
 - By rule 7, `delete --print` lets writers in as a scan does, and takes one more turn to delete. So it
   leaves the messages that were stored after it began, even under a key that it printed. It may print
   one that another delete then takes first, and its count is of those that it removed itself.

@@ -55,6 +55,9 @@ to a loop that adds to the same archive or deletes from it. `scan`, `get` and `l
 archive as it stood at one moment before their first line, except that a scan may leave out a message
 that's been deleted since.
 
+Commands take turns in the order that they came, so a writer only waits for those that were there
+before it.
+
 `report` replays the messages that remain, in the order that they came, in a tree that always splits
 in the middle. These are its figures for a million messages of 100 bytes, of which 40 fill a leaf to
 98.4%:
@@ -139,6 +142,9 @@ writers wait, and copy the whole folder to a name that isn't in use:
 
     flock -s chat cp -r chat backup
     ./splits check backup && sync
+
+Don't run `splits` on the archive from inside that `flock`. It would wait behind any writer that's
+waiting for the lock.
 
 To restore it, stop the commands that use the archive, and replace the whole folder:
 
@@ -247,7 +253,7 @@ The rules below are proved. Several of them rely on these jobs, which are only t
 - **Tested, with faults:** that a kill, a power cut or a disk fault at each file operation,
   including those of a three-page change, leaves the old archive or the new one. So does a power cut
   during or after the recovery from a kill, or in a change that has outgrown the cache. Also
-  commands that run at once, writers that commit or fail in the middle of a scan, an archive that's
+  commands that run at once and the order of their turns, writers that commit or fail in the middle of a scan, an archive that's
   moved during a change or a scan, and damage to each kind of page.
 - **Tested, with backups:** that one that's restored over a kill at any step gives its own messages or
   is refused, but for the cases under "Backups", and that the crash alone is recovered from.
@@ -272,5 +278,6 @@ From the top down, in src/:
 - `pattern` notices runs, and `crossing` follows one over its leaf's fence.
 - `overflow` chooses how to make room, and `placement` and `shifting` work it out.
 - `pager` is the cache, `page_file` has the files and the journal, and `origin` ties those together.
+- `turns` has commands wait in line for the archive's lock.
 - `page`, `header`, `branch`, `leaf`, `entry`, `text_page`, `free_page` and `key` are what's stored.
 - proofs/ has the lemmas that show that a leaf and a branch read back.

@@ -17,6 +17,7 @@ import ./report
 import ./selection { Selection }
 import ./texts
 import ./tree
+import ./turns
 
 // Only these change an archive's files, and each has claims about when it may. A spool is no
 // part of an archive.
@@ -53,6 +54,7 @@ claim never uses files except [
   file_changes.Spool.next,
   io.Folder.open_to_edit,
   io.Folder.lock,
+  system.Disk.lock,
   io.Folder.save_new,
   io.Folder.open_to_write,
   io.Folder.create_new,
@@ -69,6 +71,9 @@ claim never uses files except [
 claim never uses io.Folder.open_to_edit except [page_file.open_to_write]
 claim never uses io.Folder.open_to_read except [page_file.open_to_read]
 claim never uses io.open except [input.with_whole]
+
+// No command gets ahead of those that are waiting.
+claim never uses io.Folder.lock except [turns.take_turn]
 
 // Nothing but a delete takes a message out of its leaf, erases a text or frees a page.
 claim never uses Leaf.remove except [delete, print_and_delete]

@@ -12,6 +12,7 @@ import crc
 import io { Folder }
 import ./origin { Origin }
 import ./page { Damaged, PageNumber, damaged }
+import ./turns { take_turn }
 
 const pages_name = "pages"
 const journal_name = "journal"
@@ -88,12 +89,12 @@ spec fn is_past_committed(fresh_from: PageNumber?, at: Int) -> Bool {
   fresh_from is some(first) and at >= first * page.size
 }
 
-// Waits until nobody is writing. It changes nothing on disk, even after a crash.
+// Waits for the writers that came before it. It changes nothing on disk, even after a crash.
 pub fn open_to_read(path: Path) -> PageFile {
-  claim never uses files except [files.read, Folder.lock]
+  claim never uses files except [files.read, take_turn]
 
   folder = Folder.open_to_read(path)
-  lock = folder.lock(shared: true)
+  lock = take_turn(folder, pages_name, shared: true)
   pages = folder.open(pages_name)
   journal = committed_journal(folder, pages)
   PageFile { folder, lock, pages, journal }
@@ -103,12 +104,12 @@ pub fn open_to_read(path: Path) -> PageFile {
 // that the pages it has read may no longer fit together with those that it reads next.
 pub fn PageFile.unlock_during<E>(edit self, wait: fn() fails E) -> Bool {
   require @fresh_from is none
-  claim never uses files except [files.read, Folder.lock]
+  claim never uses files except [files.read, take_turn]
 
   first_image = read_image(@pages, 0)
   @lock = none
   wait()
-  @lock = @folder.lock(shared: true)
+  @lock = take_turn(@folder, pages_name, shared: true)
 
   // Each commit counts more arrivals or more deleted messages in page 0, and that's the first page
   // to be copied into place. So if it's as it was, then so are the others. It's no use checking the
@@ -118,7 +119,7 @@ pub fn PageFile.unlock_during<E>(edit self, wait: fn() fails E) -> Bool {
   true
 }
 
-// Waits until nobody else is reading or writing. A missing archive is created with
+// Waits for all the commands that came before it. A missing archive is created with
 // `first_payloads`, or is a failure if there are none. It can only be read until `take_over`.
 pub fn open_to_write(path: Path, first_payloads: [List<u8>]) -> PageFile {
   claim if first_payloads.is_empty() {
@@ -130,7 +131,7 @@ pub fn open_to_write(path: Path, first_payloads: [List<u8>]) -> PageFile {
   creates = not first_payloads.is_empty()
   if creates { io.make_folders(path) }
   folder = Folder.open_to_edit(path)
-  lock = folder.lock()
+  lock = take_turn(folder, pages_name)
   if creates and not folder.exists(pages_name) {
     var images = List<u8>()
     for number, payload in first_payloads { images.append(page.seal(number, payload)) }
@@ -142,11 +143,11 @@ pub fn open_to_write(path: Path, first_payloads: [List<u8>]) -> PageFile {
 
 // Takes another turn at an archive that was opened to write, and has only been read since.
 pub fn reopen_to_write(take earlier: PageFile) -> PageFile {
-  claim never uses files except [files.read, Folder.lock, Folder.open_to_write]
+  claim never uses files except [files.read, take_turn, Folder.open_to_write]
 
   earlier.lock = none
   PageFile { folder, pages, .. } = take earlier
-  lock = folder.lock()
+  lock = take_turn(folder, pages_name)
 
   // What was read says nothing about another archive's pages, if they've been put in this folder.
   if not folder.open(pages_name).stat().is_same_file(pages.stat()) {

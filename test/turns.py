@@ -1,8 +1,10 @@
 #!/usr/bin/env python3
 """Runs commands on three million messages, beside loops of others that never leave a gap."""
 import contextlib
+import fcntl
 import os
 import shutil
+import signal
 import subprocess
 import threading
 import time
@@ -58,5 +60,32 @@ def check_writer_among_readers():
         print(f"an add among scans: {run('add chat 1 2 hello', timeout=5):.1f} s")
 
 
+def check_stuck_waiters():
+    """One is suspended as it waits, and the other can't write its notice of a long wait."""
+    fresh_archive([(1, 1)])
+    reading, writing = os.pipe()
+    os.write(writing, b"." * fcntl.fcntl(writing, fcntl.F_SETPIPE_SZ, 1 << 20))
+    folder = os.open("chat", os.O_RDONLY)
+    fcntl.flock(folder, fcntl.LOCK_EX)
+    suspended = subprocess.Popen([PROGRAM, "add", "chat", "1", "2", "suspended"])
+    unread = subprocess.Popen([PROGRAM, "check", "chat"], stdout=writing, stderr=writing)
+    try:
+        os.close(writing)
+        time.sleep(1)
+        suspended.send_signal(signal.SIGSTOP)
+        time.sleep(11)
+        os.close(folder)
+        run("add chat 1 3 later", timeout=20)
+
+        suspended.send_signal(signal.SIGCONT)
+        with open(reading, "rb") as output:
+            assert output.read().lstrip(b".").startswith(b"waiting for the lock on chat\n")
+        assert suspended.wait() == 0 and unread.wait() == 0
+    finally:
+        suspended.kill()
+        unread.kill()
+
+
 check_writer_among_readers()
+check_stuck_waiters()
 shutil.rmtree("chat")
