@@ -60,6 +60,37 @@ def check_writer_among_readers():
         print(f"an add among scans: {run('add chat 1 2 hello', timeout=5):.1f} s")
 
 
+def cost_into_gzip(command):
+    """Returns how many seconds it took, its most memory in KB, and the size of what it printed."""
+    began = time.monotonic()
+    with open("out.gz", "w+b") as out, subprocess.Popen(["gzip", "-1"], stdin=subprocess.PIPE, stdout=out) as gzip:
+        with subprocess.Popen(["timeout", "100", PROGRAM, *command.split()], stdout=gzip.stdin) as process:
+            _, status, usage = os.wait4(process.pid, 0)
+        gzip.communicate()
+        assert status == 0 and gzip.returncode == 0, command
+        out.seek(-4, os.SEEK_END)
+        return time.monotonic() - began, usage.ru_maxrss, int.from_bytes(out.read(), "little")
+
+
+def check_scan_among_writers():
+    fresh_archive((i % 3000, i) for i in range(1, COUNT + 1))
+    write_lines("recent", ((i % 3000, -i) for i in range(100_000)))
+    run("import chat recent")
+
+    # Where a scan takes 1.4 s by itself, it may take 15 s. Other tests may slow this machine down.
+    alone, _, size = cost_into_gzip("scan chat --from 1")
+    for command, writers in [
+        ("scan chat --from 1", ["import chat recent"] * 2),
+        ("delete chat --from 1 --print", ["import chat recent"] * 2),
+    ]:
+        with loops(writers) as runs:
+            counts = [len(each) for each in runs]
+            seconds, memory, printed = cost_into_gzip(command)
+            done = [len(each) - count for each, count in zip(runs, counts)]
+        print(f"{command} beside {done} of {writers[0]}: {seconds:.1f} s, not {alone:.1f} s, and {memory:,} KB")
+        assert printed == size and seconds < 13.6 + alone and min(done) >= 3 and memory < 60_000
+
+
 def check_stuck_waiters():
     """One is suspended as it waits, and the other can't write its notice of a long wait."""
     fresh_archive([(1, 1)])
@@ -87,5 +118,6 @@ def check_stuck_waiters():
 
 
 check_writer_among_readers()
+check_scan_among_writers()
 check_stuck_waiters()
 shutil.rmtree("chat")
