@@ -1,5 +1,7 @@
 // These tests run the real main on a simulated machine.
 import sim
+import system { FakeDisk, FakeStdout }
+import tasks
 import server/scenarios {
   CommandResult, check_all_or_nothing, check_concurrent, kill, read_file_bytes, remove_file,
   run_command, start_command, write_file,
@@ -655,6 +657,36 @@ test "commands that have to wait get their turns in the order that they came" (v
     for i, command in commands {
       alone = run_command(command)
       expect outcomes[i] == (some(alone.exit_code), alone.stdout)
+    }
+  })
+}
+
+// Beside its first two waits, it may lose 50 ms for each megabyte. That makes 14 s for three
+// million short messages.
+test "a scan's waits don't add up, however many writers there are and however long they take"
+    with Fs, Disk, FileInfo, FileControl = FakeDisk.new(), Stdout, Console = FakeStdout.new() {
+  set_time_limit(120s)
+  (writer_count, turn) = (each(1, 2, 4), each(1ms, 5ms, 20ms, 100ms, 1s))
+  pager.change("db", edits: (edit pages) => {
+    for time in 0..1000 {
+      _ = tree.insert(edit pages, Key { conversation: 1, time }, "x".repeat(990))
+    }
+  })
+
+  _ = tasks.map(List.filled_by(writer_count + 1, i => i), role => {
+    if role < writer_count {
+      while not io.exists("done") {
+        pager.change("db", edits: (edit _pages) => { _ = Timer.sleep(turn) })
+      }
+    } else {
+      _ = Timer.sleep(turn * 2 + 1ms)  // The writers are under way by then.
+      began = Clock.monotonic()
+      expect print_messages("db", selection.everything) == 1000
+
+      // Each change of turns takes a little time too.
+      round = (turn + turn / 20 + 2ms) * writer_count
+      expect Clock.monotonic() - began <= round * 2 + 50ms
+      io.save("done", "")
     }
   })
 }
