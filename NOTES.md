@@ -50,6 +50,7 @@
 - A command that writes waits while any other reads or writes that archive, and they wait for it.
   Turns go in the order that they were asked for, so a reader also waits behind a waiting writer. A
   scan takes a new turn for each 64 KiB that it prints, so it may wait for a writer partway through.
+  It then reads 64 KiB more in that turn for each millisecond that it waited, up to 32 MiB.
 - A command that's suspended while it waits is passed over within two seconds, though it's in the way
   again for that long every four minutes. One that's suspended in its turn holds up the others. A wait
   of ten seconds is mentioned on standard error.

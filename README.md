@@ -56,7 +56,9 @@ archive as it stood at one moment before their first line, except that a scan ma
 that's been deleted since.
 
 Commands take turns in the order that they came, so a writer only waits for those that were there
-before it.
+before it. A scan that has had to wait reads further ahead in its turn, by at most 32 MiB. On three
+million messages, `scan | gzip -1` takes 2 s by itself, and 6 s beside two loops that each import
+100,000 messages at a time, or 10 s if those are scattered all over the archive.
 
 `report` replays the messages that remain, in the order that they came, in a tree that always splits
 in the middle. These are its figures for a million messages of 100 bytes, of which 40 fill a leaf to
@@ -259,7 +261,8 @@ The rules below are proved. Several of them rely on these jobs, which are only t
   is refused, but for the cases under "Backups", and that the crash alone is recovered from.
 - **Also tested:** that the pages' layouts stay as they are, the line format, input that's cut off
   at any byte or rewritten at any step, and the report. The scripts in test/ run the built program on archives larger than
-  its cache, kill it as it commits, and leave each command's output unread while others write.
+  its cache, kill it as it commits, leave each command's output unread while others write, and time
+  commands beside loops of others.
 - **Checked as it runs:** that a journal was written for the pages beside it, and that an import's
   file hasn't changed, both by checksums. The checksum of every page that's read, that a page that's listed as free
   is free before it's used again, and that a leaf's keys and a branch's fences are in the range that

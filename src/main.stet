@@ -181,20 +181,28 @@ fn read_then_print<E>(archive: Path, gather: fn(edit Pager, edit List<u8>) fails
 // This leaves nothing in a buffer, to be flushed once the archive is locked again.
 fn print_now(bytes: [u8]) { io.with_stdout(print => print(bytes)) }
 
-// A scan prints whenever it has this much, which is what a pipe holds.
-const batch_bytes = 1 << 16
+// The smaller is what a pipe holds, and the larger bounds a scan's memory.
+type BatchSize = Int where 1 << 16 <= it <= 1 << 25
+
+// How much a scan gathers before it lets writers in and prints. A turn that it had to wait for is
+// used for longer, so that its waits come to about 16 ms for each megabyte.
+fn batch_size(waited: Duration) -> BatchSize { (waited.ms() + 1).clamp(1, 1 << 9) << 16 }
 
 // Prints the chosen messages, but for a last batch that it leaves in `out`. Returns their number.
 fn print_batches(edit pages: Pager, chosen: Selection, edit out: List<u8>) -> Int {
-  var count = 0
+  var count = 0, batch = batch_size(waited: 0s)
   tree.scan(edit pages, chosen, (edit open, found, text) => {
     lines.format_to(edit out, found, text)
     count += 1
-    if out.size >= batch_bytes {
+    if out.size >= batch {
+      var printed_at = Clock.monotonic()
       open.unlock_during(() => {
         print_now(out)
         out.clear()
+        printed_at = Clock.monotonic()
       })
+
+      batch = batch_size(waited: Clock.monotonic() - printed_at)
     }
   })
 
