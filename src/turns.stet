@@ -26,11 +26,11 @@ pub fn take_turn(folder: Folder, line_name: Str, shared: Bool = false) -> io.Loc
   var renewed_in = -1, first_since = came_at, is_mentioned = false
   loop {
     second = Clock.monotonic_micros() / 1_000_000
-    if second != renewed_in { renew(line, place, second) }
-    renewed_in = second
-
     is_first = Disk.is_locked(line.handle, row_start(second), place) is not :locked
     if is_first and try_lock(folder, shared) is some(lock) { return lock }
+
+    if second != renewed_in { renew(line, place, second) }
+    renewed_in = second
 
     now = Clock.monotonic()
     if not is_first { first_since = now }
