@@ -47,8 +47,9 @@ safe. These changes can't be noticed:
   file then looks like a version. If a file is named, an import first waits up to a second for any
   program that has it open for writing, where the system can tell, as Linux can for your own files.
 - **One that keeps the size and the time,** if both readings get the same mix of versions.
-- **A change to a file that comes through a pipe,** as in `cat in.tsv | splits import chat`. Nor is one
-  noticed after `<>` or in input that's been partly read, if the file can't be opened as /dev/stdin.
+- **A change to a file that comes through a pipe,** as in `cat in.tsv | splits import chat`. Nor is
+  one noticed after `<>` or in input that's been partly read, if the file can't be opened as
+  /dev/stdin.
 
 No command holds up a writer while it waits for its output to be read, so a scan can go to `less`, or
 to a loop that adds to the same archive or deletes from it. `scan`, `get` and `leaves` each print the
@@ -161,15 +162,16 @@ journal of an archive that you haven't restored.
 These can't be noticed:
 - **A backup of the very state that the killed command began from.** That command may take effect
   whole, as it would have without the restore.
-- **Some restores, if an earlier version wrote the journal.** It doesn't say which pages it's for, so
-  it's only refused if the header's counts rule it out, or the result fails `check`. A backup that
-  only differs in pages that the journal replaces then gives the crashed archive, whole. One of
-  another history, but with the same keys in the same pages, can be mixed with it. The same goes for
-  a backup whose first page is damaged, and an earlier version itself notices nothing.
+- **Some restores, if an earlier version wrote the journal.** It doesn't say which pages it's for,
+  so it's only refused if the header's counts rule it out, or the result fails `check`. A backup
+  that only differs in pages that the journal replaces then gives the crashed archive, whole. One of
+  another history, but with the same keys in the same pages, can be mixed with it. A backup whose
+  first page is damaged is only judged by `check` too. An earlier version itself notices nothing.
 - **A backup that an earlier version wrote,** if it has the same header as the crashed archive had,
   and only differs in pages that the journal replaces. That gives the crashed archive, whole.
-- **A copy over `pages` while a command is running.** And only `check` is sure to look at all of a
-  backup that was taken without the lock.
+- **A copy over `pages` while a command is running.**
+- **A backup that was taken without the lock, by any command but `check`.** A scan of it may
+  succeed, and leave messages out.
 
 ## What's proved
 The rules below are proved. Several of them rely on these jobs, which are only tested:
@@ -255,21 +257,22 @@ The rules below are proved. Several of them rely on these jobs, which are only t
 - **Tested, with faults:** that a kill, a power cut or a disk fault at each file operation,
   including those of a three-page change, leaves the old archive or the new one. So does a power cut
   during or after the recovery from a kill, or in a change that has outgrown the cache. Also
-  commands that run at once and the order of their turns, writers that commit or fail in the middle of a scan, an archive that's
-  moved during a change or a scan, and damage to each kind of page.
-- **Tested, with backups:** that one that's restored over a kill at any step gives its own messages or
-  is refused, but for the cases under "Backups", and that the crash alone is recovered from.
+  commands that run at once and the order of their turns, writers that commit or fail in the middle
+  of a scan, an archive that's moved during a change or a scan, and damage to each kind of page.
+- **Tested, with backups:** that one that's restored over a kill at any step gives its own messages
+  or is refused, but for the cases under "Backups", and that the crash alone is recovered from.
 - **Also tested:** that the pages' layouts stay as they are, the line format, input that's cut off
-  at any byte or rewritten at any step, and the report. The scripts in test/ run the built program on archives larger than
-  its cache, kill it as it commits, leave each command's output unread while others write, and time
-  commands beside loops of others.
-- **Checked as it runs:** that a journal was written for the pages beside it, and that an import's
-  file hasn't changed, both by checksums. The checksum of every page that's read, that a page that's listed as free
+  at any byte or rewritten at any step, and the report. The scripts in test/ run the built program
+  on archives larger than its cache, kill it as it commits, leave each command's output unread while
+  others write, and time commands beside loops of others.
+- **Checked as it runs:** the checksum of every page that's read, that a page that's listed as free
   is free before it's used again, and that a leaf's keys and a branch's fences are in the range that
   their parents give them. A failure is reported as damage, and the proof about scans relies on the
   check of the leaves. Also that a moved fence stays between those beside it, that a key is new to
   its leaf, and that a page fits before it's written. A failure there would stop the command before
   its commit.
+- **Checked by checksums:** that a journal was written for the pages beside it, and that an import's
+  file hasn't changed.
 - **Not guaranteed:** that a scan notices a page that's sound but outdated, as when a disk drops a
   write that it said it had synced. `check` can find that, if it's run before the next write.
 
