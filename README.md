@@ -165,7 +165,7 @@ These can't be noticed:
 - **Some restores, if an earlier version wrote the journal.** It doesn't say which pages it's for,
   so it's only refused if the header's counts rule it out, or the result fails `check`. A backup
   that only differs in pages that the journal replaces then gives the crashed archive, whole. One of
-  another history, but with the same keys in the same pages, can be mixed with it. A backup whose
+  another history, as when two copies have each been changed, can be mixed with it. A backup whose
   first page is damaged is only judged by `check` too. An earlier version itself notices nothing.
 - **A backup that an earlier version wrote,** if it has the same header as the crashed archive had,
   and only differs in pages that the journal replaces. That gives the crashed archive, whole.

@@ -176,13 +176,14 @@ test "it's never mixed, even if an earlier version wrote the pages or the journa
   var backups: List<Files> = [
     after(history[..1 + rng.below(history.size - 1)]),
     base,
-    after([draw_command(edit rng)], base),
+    after([killed, draw_command(edit rng)], base),
   ]
 
-  // Nothing in an earlier version's journal tells its archive from a twin.
+  // Nothing in an earlier version's journal tells its archive from one of another history.
   if each("pages", "both") == "both" {
     crashes = crashes.map(crashed => by_earlier_version(crashed))
   } else {
+    backups.push(after([draw_command(edit rng)], base))
     backups.push(after(with_a_twin(history, edit rng)))
   }
 
@@ -202,5 +203,16 @@ test "an earlier version's journal is refused if a text was replaced since the b
   base = after([:delete(1, 1), :store(1, 1, ['b'])], backup)
   for crashed in after_kills(:store(2, 1, ['c']), base).filter(files => files.has("journal")) {
     expect messages_in(restored(backup, by_earlier_version(crashed))) is none
+  }
+}
+
+// Only a fresh page tells them apart, where each has the end of a long text.
+test "a backup is refused even if it has the header that the killed command would have left" {
+  base = by_earlier_version(after([:store(2, 14, ['f'])]))
+  (killed, backup) = (Command.store(2, 0, ['u', 'e']), after([:store(1, 7, ['r', 'x'])], base))
+  expect by_earlier_version(backup)["pages"][..page.size]
+    == by_earlier_version(after([killed], base))["pages"][..page.size]
+  for crashed in after_kills(killed, base).filter(files => files.has("journal")) {
+    expect messages_in(restored(each(backup, by_earlier_version(backup)), crashed)) is none
   }
 }
