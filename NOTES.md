@@ -1,15 +1,19 @@
 # Notes
 
-## Open questions
-- Rule 16 can't be kept in full for a journal that an earlier version left, as that doesn't say which
-  pages it's for, and has to be recovered from. README.md gives the cases that get through.
-
 ## Rules that must always hold
 1. Every scan returns each message that was stored when it began, and no other: once, in key order,
    and with the text that it was given. One that's deleted meanwhile is given whole or left out.
 2. A command that is killed or loses power, even during a three-page change, stores or deletes all
    of its messages or none. One that reports success has done so for good.
-3. A steady run of equal-sized inserts leaves the pages behind it full.
+3. A steady run of equal-sized inserts leaves the leaves behind it full, so that one more of its
+   messages wouldn't fit. A run is steady while no two strays come into its leaf in a row. These
+   pages may be partly empty:
+   - Those where a run starts, as it shares them with what was there. A join after a delete may
+     have it share its page again.
+   - Two or three where a message that's dated ahead of the run makes it start again.
+   - Those that a scattered insert has taken entries from, by a shift or by turning two into three.
+   - Those that have lost messages to a delete.
+   - Branch pages, which are about 1% of the file, and are split in half.
 4. A scattered insert causes a split only when the neighboring pages can't help.
 5. A stored message is never replaced by another.
 6. A damaged page is reported, and is never read as if it were messages.
@@ -23,74 +27,66 @@
 12. The file of pages never grows while it has a free one. Each page is either free or in use.
 13. After a delete, no leaf is empty unless it's the only one, and no leaf that lost messages would
     fit in one page together with a neighbor.
-14. A delete with `--print` never removes a message that it hasn't written out in full.
-15. If it can't write its messages, they all stay in the archive.
-16. A backup that's restored after a crash is never silently mixed with the archive that it replaced.
-17. An import that succeeds has stored one version of its file, whole.
-18. Readers that start later never keep a waiting writer out.
+14. A delete with `--print` removes no message unless it has written all of its messages out in full.
+15. Readers that start later never keep a waiting writer out.
+16. A backup that's restored after a crash is never silently mixed with the archive that it replaced,
+    within the limits that README.md gives under "Backups", as for an earlier version's journal.
+17. An import that succeeds has stored one version of its file, whole, within the limits that
+    README.md gives under "Importing", as for a rewrite that's paused throughout the import.
 
 ## Other rules
+### Commands
 - Two messages with the same conversation and time have the same key, so a chat that can have such
-  ties needs a finer unit of time. There's no editing, but a deleted key is free for any text.
+  ties needs a finer unit of time.
+- `add` takes any bytes as its text, even with a dash first. Only `--`, `-h`, `-help` and `--help` are
+  refused, unless `--` comes before them.
+- If `--from` is after `--to`, no message matches.
+- An import reads a pipe to its end before it takes its turn. Piped input of over 1 MiB is kept on
+  the archive's disk until the import ends.
+- `leaves` keeps its output in memory until it has read every leaf. `report` and `check` take up to
+  about 100 bytes of memory for each message.
+- A run's cut that needs no new page counts as a shift in the report. A new leaf for a scattered
+  insert at an edge counts as "two pages into three".
+
+### Runs and pages
 - A run is eight inserts that each land right next to the one before, in one direction, or fewer if
-  they're all that the archive holds. Each stray insert in the same leaf sets the count back by one.
-- Rising keys that fall between stored ones count as scattered. So a message that's dated ahead of a
-  run makes the run start again, which can leave two or three pages partly empty.
-- Rule 3 is about leaves, and "full" means that one more of the run's messages wouldn't fit. The pages
-  where a run starts may be partly empty, as it shares them with what was there. Branch pages are
-  about 1% of the file, and are split in half.
-- A scattered insert that shifts entries, or turns two full pages into three, may take them from a
-  page that's behind a run. So rule 3 holds for the pages that no scattered insert has made room in.
-  A run is steady while no two strays come into its leaf in a row, and a leaf follows at most eight
-  runs and strays at once.
-- A disk that drops a write it said it had synced isn't guarded against. `check` finds the outdated
-  page, but a later write can make things worse. After an outdated header, a writer cuts off the
-  newer pages. After an outdated text page, a new long text can take an older one's place, and
-  `check` then passes.
-- A command that writes waits while any other reads or writes that archive, and they wait for it.
-  Turns go in the order that they were asked for, so a reader also waits behind a waiting writer. A
-  scan takes a new turn for each 64 KiB that it prints, so it may wait for a writer partway through.
-  It then reads 64 KiB more in that turn for each millisecond that it waited, up to 32 MiB.
+  they're all that the archive holds. It may go on from one conversation into the next, as an import
+  in key order does, and it goes on after a delete if its latest message remains. Each stray insert
+  in the same leaf sets the count back by one. Rising keys that fall between stored ones count as
+  scattered.
+- A leaf follows at most eight runs and strays at once. When a delete joins two leaves that have more
+  between them, the strays are forgotten first.
+- Two runs that grow toward each other each keep their own pages.
+- A shift evens the pages out, but a neighbor that has a run takes only what it must.
+- Pages are 4,096 bytes. A message takes 26 bytes of a leaf beside its text. A text of over 990 bytes
+  is kept outside the leaves, takes 24 there, and otherwise doesn't count in their fullness.
+- A page of long texts is free once all of its texts are deleted. Until then, the gaps between them
+  aren't filled. In an archive from before `delete`, a long text that came right after a page was
+  filled exactly also keeps that page in use, though none of its bytes are there.
+- A branch that loses leaves is joined to one beside it, if they fit in one page.
+
+### Turns
+- Readers may share a turn, but a writer has its turn alone. An earlier version or `flock` takes its
+  turn without standing in line.
+- A scan takes a new turn for each 64 KiB that it prints, so it may wait for a writer partway through.
+  It then reads 64 KiB more in that turn for each millisecond that it waited. `delete --print` does
+  the same, and takes one more turn to delete.
 - A command that's suspended while it waits is passed over within two seconds, though it's in the way
   again for that long every four minutes. One that's suspended in its turn holds up the others. A wait
   of ten seconds is mentioned on standard error.
-- An earlier version or `flock` is still kept apart from other commands, but doesn't stand in line.
-- By rule 7, `delete --print` lets writers in as a scan does, and takes one more turn to delete. So it
-  leaves the messages that were stored after it began, even under a key that it printed. It may print
-  one that another delete then takes first, and its count is of those that it removed itself.
-- `leaves` reads every leaf before it prints, and keeps its output in memory until then.
-- An import reads a pipe to its end before it takes its turn. Piped input of over 1 MiB is kept on
-  the archive's disk until the import ends.
+
+### Files, failures and damage
 - A command stays with the archive that it opened, even if that folder is moved or another takes its
-  name. The folder may be reached by a link, but the files in it may not be links. If the file
-  `pages` is removed or replaced while `delete --print` prints, that fails and deletes nothing.
-  Copying a backup over that file in place isn't guarded against, during any command.
+  name. The folder may be reached by a symbolic link, but the files in it may not be such links. If
+  the file `pages` is removed or replaced while `delete --print` prints, that fails and deletes nothing.
 - A command that only reads changes nothing on disk, even after a crash. The next writer tidies up.
+- After a file error, a command's messages may all have been stored or deleted. Running it again
+  settles that. A refused or failed first command may leave an empty archive.
+- A scan that meets damage stops there, after printing the messages before it. `delete --print` may
+  have printed only some of those, and deletes none.
 - The first change to an archive that an earlier version wrote reads each page's checksum. While an
   earlier version's journal is there, or page 0 is torn, every command first does what `check` does,
   so damage anywhere refuses it.
-- After a file error, a command's messages may all have been stored or deleted. Running it again
-  settles that.
-- A refused or failed first command may leave an empty archive.
-- A scan that meets damage stops there, after printing the messages before it. `delete --print` may
-  have printed only some of those, and deletes none.
-- `add` takes any bytes as its text, even with a dash first. Only `--`, `-h`, `-help` and `--help` are
-  refused, unless `--` comes before them.
-- `--from` and `--to` include their ends. If `--from` is after `--to`, no message matches.
-- A run goes on after a delete if its latest message remains. When two leaves are joined and have
-  more than eight runs and strays between them, the strays are forgotten first. The run may then
-  share its page with others, as it does where it starts. Rule 3 isn't about pages that have lost
-  messages since.
-- A page of long texts is free once all of its texts are deleted. Until then, the gaps between them
-  aren't filled. A branch that loses leaves is joined to one beside it, if they fit in one page.
-- In an archive from before `delete`, a long text that came right after a page was filled exactly
-  also keeps that page in use, though none of its bytes are there.
-- Pages are 4,096 bytes. A message takes 26 bytes of a leaf beside its text. A text of over 990 bytes
-  is kept outside the leaves, takes 24 there, and otherwise doesn't count in their fullness.
-- A shift evens the pages out, but a neighbor that has a run takes only what it must.
-- A run may go on from one conversation into the next, as an import in key order does.
-- Two runs that grow toward each other each keep their own pages.
-- A run's cut that needs no new page counts as a shift in the report. A new leaf for a scattered
-  insert at an edge counts as "two pages into three".
-- `report` and `check` take memory in proportion to the number of messages, up to about 100 bytes
-  for each.
+- If a disk drops a write that it said it had synced, a later write can make things worse. After an
+  outdated header, a writer cuts off the newer pages. After an outdated text page, a new long text can
+  take an older one's place, and `check` then passes.

@@ -36,6 +36,7 @@ Each command stores all of its messages or none. A message that's already there 
 safe to run a command again. A different text for a stored key is refused. The exit code is 1 for
 refused input or a missing message, 2 for a wrong command line or a file error, and 3 for damage.
 
+### Importing
 An import whose last line has no newline is refused, since it may have been cut off. A cut just after
 a newline can't be noticed, and importing the whole input then adds the rest.
 
@@ -51,6 +52,7 @@ safe. These changes can't be noticed:
   one noticed after `<>` or in input that's been partly read, if the file can't be opened as
   /dev/stdin.
 
+### Several commands at once
 No command holds up a writer while it waits for its output to be read, so a scan can go to `less`, or
 to a loop that adds to the same archive or deletes from it. `scan`, `get` and `leaves` each print the
 archive as it stood at one moment before their first line, except that a scan may leave out a message
@@ -61,6 +63,7 @@ before it. A scan that has had to wait reads further ahead in its turn, by at mo
 million messages, `scan | gzip -1` takes 2 s by itself, and 6 s beside two loops that each import
 100,000 messages at a time, or 10 s if those are scattered all over the archive.
 
+### How full the leaves get
 `report` replays the messages that remain, in the order that they came, in a tree that always splits
 in the middle. These are its figures for a million messages of 100 bytes, of which 40 fill a leaf to
 98.4%:
