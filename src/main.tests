@@ -38,6 +38,24 @@ test "messages come back in key order" with scenarios {
   })
 }
 
+test "every command agrees on an archive of negative times and escaped texts" with scenarios {
+  history = "\u{feff}7\t-5\t-a\\x09b\\\\c\r\n7\t-6\t\\x41\\x1B\r\n"
+    + "7\t-7\tx\n7\t-8\tx\n7\t-9\tx\n7\t-10\tx\n7\t-11\tx\n7\t-12\tx\n"
+  taken = "conversation 7 at time -6 already has another message"
+  with_tool(() => {
+    expect output_of("add chat 7 -5 '-a\tb\\c'") == ""
+    expect output_of("import chat", history) == "stored 7 messages, skipped 1 already there\n"
+    expect run_command("import chat", input: "7\t4\tnew\n7\t-6\tother\n")
+      == refused(1, "line 2: {taken}, so nothing was imported")
+    expect run_command("get chat 7 4") == refused(1, "conversation 7 at time 4 has no message")
+    expect output_of("delete chat --from -5 --to -12") == "deleted 0 messages\n"
+    expect output_of("scan chat -c 7 --from -6") == "7\t-6\tA\\x1b\n7\t-5\t-a\\tb\\\\c\n"
+    expect output_of("leaves chat")
+      == "page\tfirst\tlast\tmessages\tfull\trun\n1\t7:-12\t7:-5\t8\t5.4%\tdescending\n"
+    expect output_of("check chat") == "ok: 8 messages in 2 pages\n"
+  })
+}
+
 test "an import can be run again" with scenarios {
   with_tool(() => {
     write_file("in", chat + "9\t9\tnew\n")
