@@ -286,7 +286,7 @@ From the top down, in src/:
 - `index` finds leaves through the branches, and `texts` keeps long texts.
 - `pattern` notices runs, and `crossing` follows one over its leaf's fence.
 - `overflow` chooses how to make room, and `placement` and `shifting` work it out.
-- `pager` is the cache, `page_file` has the files and the journal, and `origin` ties those together.
+- `pager` is the cache, `page_file` has the files, and `origin` ties a `journal` to them.
 - `turns` has commands wait in line for the archive's lock.
 - `page`, `header`, `branch`, `leaf`, `entry`, `text_page`, `free_page` and `key` are what's stored.
 - proofs/ has the lemmas that show that a leaf and a branch read back.

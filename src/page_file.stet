@@ -10,6 +10,7 @@
 import bytes
 import crc
 import io { Folder }
+import ./journal { Journal }
 import ./origin { Origin }
 import ./page { Damaged, PageNumber, damaged }
 import ./turns { take_turn }
@@ -17,45 +18,6 @@ import ./turns { take_turn }
 const pages_name = "pages"
 const journal_name = "journal"
 const draft_name = "journal.new"
-
-// The journal is a row of slots, each with a page's number and then the page. The last slot is for
-// page 0, which every change rewrites, and the change's origin comes after it.
-//
-// A delete may free most of the pages, and those are nearly all zeros. So a page with a payload of
-// up to this size gets a short slot, without the rest, which is marked by a bit of its number.
-const short_payload_size = 12
-const short_image_size = page.size - page.payload_size + short_payload_size
-const short_mark = 1 << 48
-
-// Where a page's image is in a journal.
-data Slot { at: Size, is_short: Bool }
-
-fn Slot.image_size(self) -> Size {
-  if @is_short { short_image_size } else { page.size }
-}
-
-type Journal {
-  file: io.File,
-  slots: Map<PageNumber, Slot> = Map(),
-  size: Size = 0,          // of the slots
-  origin: Origin? = none,  // as read back, and an earlier version's journal has none
-}
-
-fn Journal.image(self, number: PageNumber) -> List<u8>? {
-  slot = try @slots.get(number)
-  var image =
-    @file.read_exact(slot.at, slot.image_size()) else fail damaged(0, "the journal is cut short")
-  image.grow_to(page.size, 0)
-  image
-}
-
-// A page's later slot takes the place of an earlier one.
-fn Journal.add_slot(edit self, number: PageNumber, is_short: Bool) -> Slot {
-  slot = Slot { at: @size + 8, is_short }
-  @slots[number] = slot
-  @size = slot.at + slot.image_size()
-  slot
-}
 
 pub type PageFile {
   folder: Folder,
@@ -96,8 +58,8 @@ pub fn open_to_read(path: Path) -> PageFile {
   folder = Folder.open_to_read(path)
   lock = take_turn(folder, pages_name, shared: true)
   pages = folder.open(pages_name)
-  journal = committed_journal(folder, pages)
-  PageFile { folder, lock, pages, journal }
+  left = committed_journal(folder, pages)
+  PageFile { folder, lock, pages, journal: left }
 }
 
 // Lets writers in while `wait` runs. Returns true if they have changed what this reader sees, so
@@ -159,8 +121,8 @@ pub fn reopen_to_write(take earlier: PageFile) -> PageFile {
 
 fn writable(take folder: Folder, take lock: io.Lock) -> PageFile {
   pages = folder.open_to_write(pages_name, create: false)
-  journal = committed_journal(folder, pages)
-  PageFile { folder, lock, pages, journal }
+  left = committed_journal(folder, pages)
+  PageFile { folder, lock, pages, journal: left }
 }
 
 // Finishes the last writer's commit if that was cut short, so that a change can begin.
@@ -175,33 +137,26 @@ pub fn take_over(take file: PageFile) -> PageFile {
 
   // It only writes over pages to finish a change that was committed.
   claim never uses io.File.write_at except [apply]
-  claim before apply(applied, journal, _) { is_committed(applied, journal.file) }
+  claim before apply(applied, left, _) { is_committed(applied, left.file) }
   claim io.File.resize never called
 
   file.folder.sync()
-  if file.journal.take() is some(journal) { apply(file.folder, journal, file.pages) }
+  if file.journal.take() is some(left) { apply(file.folder, left, file.pages) }
   file
 }
 
-// Checks all of the journal before any of it is used.
 fn committed_journal(folder: Folder, pages: io.File) -> Journal? {
   file = folder.open(journal_name) catch io.Error { reason: :missing, .. } { return none }
-  var journal = Journal { file }
-  while not journal.slots.has(0) {
-    head = journal.file.read_exact(journal.size, 8) else fail damaged(0, "the journal is cut short")
-    marked = head.le_i64(0) else panic("it has 8 bytes")
-    number = PageNumber.of(marked & ~short_mark) else fail damaged(0, "the journal is garbled")
-    _ = journal.add_slot(number, is_short: marked != number)
-    image = journal.image(number) else panic("it has a slot")
-    _ = page.unseal(number, image) catch _ { fail damaged(number, "its journal copy is garbled") }
-  }
+  left = journal.load(file)
+  if origin_in(left) is some(made) and not may_belong_to(left, made, pages) { fail stray_journal() }
+  left
+}
 
-  var rest = List<u8>()
-  journal.file.read_with(at: journal.size, piece => rest.extend(piece))
-  if rest.is_empty() { return journal }
-  journal.origin = bytes.try_decode<Origin>(rest) else fail damaged(0, "the journal is garbled")
-  if not journal.may_belong_to(pages) { fail stray_journal() }
-  journal
+// An earlier version's journal has none.
+fn origin_in(left: Journal) -> Origin? {
+  trailer = left.trailer()
+  if trailer.is_empty() { return none }
+  bytes.try_decode<Origin>(trailer) else fail damaged(0, "the journal is garbled")
 }
 
 pub fn stray_journal() -> Damaged {
@@ -209,19 +164,18 @@ pub fn stray_journal() -> Damaged {
 }
 
 // After a crash, page 0 is the one that the change replaces, or its own, or torn between the two.
-fn Journal.may_belong_to(self, pages: io.File) -> Bool {
-  made = @origin else return true
+fn may_belong_to(left: Journal, made: Origin, pages: io.File) -> Bool {
   if first_in_place(pages) is some(found) and crc.crc64(0, found) != made.base {
-    if @image(0) != page.seal(0, found) { return false }
+    if left.image(0) != page.seal(0, found) { return false }
   }
 
   pages.size() >= made.end * page.size
-    and shares_outside(self, pages, made.from, made.end) == made.shares
+    and shares_outside(left, pages, made.from, made.end) == made.shares
 }
 
 // Whether it has a journal that may be a stray one after all, for lack of an origin or a page 0.
 pub fn PageFile.has_doubtful_journal(self) -> Bool {
-  @journal is some(left) and (left.origin is none or first_in_place(@pages) is none)
+  @journal is some(left) and (origin_in(left) is none or first_in_place(@pages) is none)
 }
 
 // Page 0's payload, whatever a journal says. It's none if that's torn.
@@ -233,10 +187,10 @@ fn first_in_place(pages: io.File) -> List<u8>? {
 }
 
 // Adds up the shares of those pages that aren't in the journal.
-fn shares_outside(journal: read Journal?, pages: io.File, from: Int, end: Int) -> u64 {
+fn shares_outside(change: read Journal?, pages: io.File, from: Int, end: Int) -> u64 {
   var sum: u64 = 0
   for number in from..end {
-    if journal is some(held) and held.slots.has(number) { continue }
+    if change is some(held) and held.slots.has(number) { continue }
     sum = sum +% share_at(pages, number * page.size, number)
   }
 
@@ -250,12 +204,12 @@ fn share_at(file: io.File, at: Int, number: Int) -> u64 {
 }
 
 // Copies a committed journal's pages into place. After a crash, it can be done again.
-fn apply(folder: Folder, journal: Journal, pages: io.File) {
+fn apply(folder: Folder, committed: Journal, pages: io.File) {
   claim before Folder.remove(_, _, _) { io.File.sync(pages) returned _ }
 
   // Page 0 goes first, as `unlock_during` relies on.
-  for number in journal.slots.keys().sorted() {
-    pages.write_at(number * page.size, journal.image(number) else panic("it has a slot"))
+  for number in committed.slots.keys().sorted() {
+    pages.write_at(number * page.size, committed.image(number) else panic("it has a slot"))
   }
 
   pages.sync()
@@ -328,22 +282,11 @@ fn PageFile.write_to_draft(edit self, number: PageNumber, payload: [u8]) {
   require @fresh_from is not none
 
   if @journal is none {
-    @journal = Journal { file: @folder.create_new(draft_name, replacing: pages_name) }
+    @journal = journal.start(@folder.create_new(draft_name, replacing: pages_name))
   }
 
   edit draft = @journal else panic("it was just made")
-  is_short = payload.size <= short_payload_size
-
-  // A full slot is always written over, so that none is left with a text that's since been erased.
-  slot = if draft.slots.get(number) is some(had) and (is_short or not had.is_short) {
-    had
-  } else {
-    draft.add_slot(number, is_short)
-  }
-
-  marked = if slot.is_short { number + short_mark } else { number }
-  image = page.seal(number, payload)
-  draft.file.write_at(slot.at - 8, concat([u64(marked).le_bytes(), image[..slot.image_size()]]))
+  draft.write(number, payload)
 }
 
 // Ends the change with a new page 0, and makes it durable.
@@ -358,7 +301,7 @@ pub fn PageFile.commit(take self, first_payload: [u8]) {
   (made, fingerprint) = @origin_and_fingerprint()
   @write_to_draft(0, origin.with_fingerprint(first_payload, fingerprint))
   draft = @journal.take() else panic("page 0 is in it")
-  draft.file.write_at(draft.size, bytes.encode(made))
+  draft.write_trailer(bytes.encode(made))
   publish(@folder, draft, @pages)
 }
 

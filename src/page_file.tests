@@ -164,18 +164,18 @@ test "a page that's written again leaves nothing of a full version in the journa
 test "a damaged journal is reported, and none of it is applied" {
   leave_journal()
   pages = io.read("db/pages")
-  var journal = io.read("db/journal")
-  second_slot = 8 + short_image_size
+  var left = io.read("db/journal")
+  second_slot = 8 + 16  // The first has a page's number, and a short image.
   match each(0..6) {
-    0 => journal.truncate(second_slot + 8 + page.size)
-    1 => journal.truncate(journal.size - 1)
-    2 => journal[second_slot + 100] ^= 1
-    3 => journal[second_slot + 7] = 0xff
-    4 => journal[each(0, second_slot) + 6] ^= 1  // This says whether the slot is short.
-    else => journal[20] ^= 1
+    0 => left.truncate(second_slot + 8 + page.size)
+    1 => left.truncate(left.size - 1)
+    2 => left[second_slot + 100] ^= 1
+    3 => left[second_slot + 7] = 0xff
+    4 => left[each(0, second_slot) + 6] ^= 1  // This says whether the slot is short.
+    else => left[20] ^= 1
   }
 
-  io.save("db/journal", journal)
+  io.save("db/journal", left)
   expect contents() fails Damaged { .. }
   expect begun() fails Damaged { .. }
   expect io.read("db/pages") == pages
@@ -204,8 +204,8 @@ test "a page 0 that a power cut has torn is recovered" {
 
 test "a journal whose origin is cut short is reported" {
   fail_to_apply()
-  journal = io.read("db/journal")
-  io.save("db/journal", journal[..journal.size - each(1, 10, 20)])
+  left = io.read("db/journal")
+  io.save("db/journal", left[..left.size - each(1, 10, 20)])
   expect contents() fails Damaged { page: 0, problem: "the journal is garbled" }
 }
 
