@@ -7,8 +7,6 @@
 // copying. That's unless its origin shows that it was written for other pages than those beside it.
 //
 // The folder is held open, so a command stays with its archive even if that's moved.
-import bytes
-import crc
 import io { Folder }
 import ./journal { Journal }
 import ./origin { Origin }
@@ -148,15 +146,11 @@ pub fn take_over(take file: PageFile) -> PageFile {
 fn committed_journal(folder: Folder, pages: io.File) -> Journal? {
   file = folder.open(journal_name) catch io.Error { reason: :missing, .. } { return none }
   left = journal.load(file)
-  if origin_in(left) is some(made) and not may_belong_to(left, made, pages) { fail stray_journal() }
-  left
-}
+  if origin.recorded_in(left) is some(made) and not may_belong_to(left, made, pages) {
+    fail stray_journal()
+  }
 
-// An earlier version's journal has none.
-fn origin_in(left: Journal) -> Origin? {
-  trailer = left.trailer()
-  if trailer.is_empty() { return none }
-  bytes.try_decode<Origin>(trailer) else fail damaged(0, "the journal is garbled")
+  left
 }
 
 pub fn stray_journal() -> Damaged {
@@ -165,17 +159,17 @@ pub fn stray_journal() -> Damaged {
 
 // After a crash, page 0 is the one that the change replaces, or its own, or torn between the two.
 fn may_belong_to(left: Journal, made: Origin, pages: io.File) -> Bool {
-  if first_in_place(pages) is some(found) and crc.crc64(0, found) != made.base {
+  if first_in_place(pages) is some(found) and origin.checksum_of(found) != made.base {
     if left.image(0) != page.seal(0, found) { return false }
   }
 
   pages.size() >= made.end * page.size
-    and shares_outside(left, pages, made.from, made.end) == made.shares
+    and origin.shares_outside(left, pages, made.from, made.end) == made.shares
 }
 
 // Whether it has a journal that may be a stray one after all, for lack of an origin or a page 0.
 pub fn PageFile.has_doubtful_journal(self) -> Bool {
-  @journal is some(left) and (origin_in(left) is none or first_in_place(@pages) is none)
+  @journal is some(left) and (origin.recorded_in(left) is none or first_in_place(@pages) is none)
 }
 
 // Page 0's payload, whatever a journal says. It's none if that's torn.
@@ -184,23 +178,6 @@ pub fn PageFile.first_in_place(self) -> List<u8>? { first_in_place(@pages) }
 fn first_in_place(pages: io.File) -> List<u8>? {
   image = read_image(pages, 0)
   page.unseal(0, image) catch _ { none }
-}
-
-// Adds up the shares of those pages that aren't in the journal.
-fn shares_outside(change: read Journal?, pages: io.File, from: Int, end: Int) -> u64 {
-  var sum: u64 = 0
-  for number in from..end {
-    if change is some(held) and held.slots.has(number) { continue }
-    sum = sum +% share_at(pages, number * page.size, number)
-  }
-
-  sum
-}
-
-fn share_at(file: io.File, at: Int, number: Int) -> u64 {
-  head = file.read_exact(at, page.checksum_size)
-    else fail damaged(number, "it's past the end of the file")
-  origin.share_of(head.load_le32(0))
 }
 
 // Copies a committed journal's pages into place. After a crash, it can be done again.
@@ -281,12 +258,15 @@ pub fn PageFile.write(edit self, number: PageNumber, payload: [u8]) {
 fn PageFile.write_to_draft(edit self, number: PageNumber, payload: [u8]) {
   require @fresh_from is not none
 
-  if @journal is none {
-    @journal = journal.start(@folder.create_new(draft_name, replacing: pages_name))
-  }
-
+  if @journal is none { @journal = @new_draft() }
   edit draft = @journal else panic("it was just made")
   draft.write(number, payload)
+}
+
+fn PageFile.new_draft(self) -> Journal {
+  claim if succeeds { is_draft(@folder, result.file) }
+
+  journal.start(@folder.create_new(draft_name, replacing: pages_name))
 }
 
 // Ends the change with a new page 0, and makes it durable.
@@ -298,32 +278,13 @@ pub fn PageFile.commit(take self, first_payload: [u8]) {
   claim io.File.resize never called
   claim if succeeds { Folder.rename(durable: true) returned _ }
 
-  (made, fingerprint) = @origin_and_fingerprint()
-  @write_to_draft(0, origin.with_fingerprint(first_payload, fingerprint))
-  draft = @journal.take() else panic("page 0 is in it")
-  draft.write_trailer(bytes.encode(made))
-  publish(@folder, draft, @pages)
-}
-
-// Those of a change that has written all but page 0.
-fn PageFile.origin_and_fingerprint(self) -> (Origin, u64) {
+  var draft = @journal.take() else @new_draft()
   replaced = read_image(@pages, 0)
-  base = page.unseal(0, replaced)
-  had = origin.fingerprint_in(base)
-
-  // Even a backup of the very same state lacks the fresh pages. Without a fingerprint, page 0
-  // vouches for none of the others either.
-  (from, end) = (if had is none { 1 } else { @first_fresh_page() }, @pages.size() / page.size)
-  shares = shares_outside(@journal, @pages, from, end)
-  var fingerprint = (had else 0) +% shares
-  if @journal is some(draft) {
-    for number, slot in draft.slots {
-      old_share = if had is none { 0 } else { share_at(@pages, number * page.size, number) }
-      fingerprint = fingerprint -% old_share +% share_at(draft.file, slot.at, number)
-    }
-  }
-
-  (Origin { base: crc.crc64(0, base), from, end, shares }, fingerprint)
+  (made, fingerprint) =
+    origin.of_change(page.unseal(0, replaced), draft, @pages, @first_fresh_page())
+  draft.write(0, origin.with_fingerprint(first_payload, fingerprint))
+  draft.write_trailer(made.encode())
+  publish(@folder, draft, @pages)
 }
 
 fn publish(folder: Folder, draft: Journal, pages: io.File) {
