@@ -4,5 +4,5 @@ stet 55 sha384:26ddffcae810c9e652173bd82c143449b901fbec22662ef3d37be99e9c436ea6b
 limits src/main.stet
   may edit $1
   may read $2, /dev/stdin
-  only src/page_file, src/journal, src/turns, src/input may use files except files.read
-  only src/page_file, src/journal, src/turns, src/input, src/origin may use files.read
+  only src/page_file, src/transaction, src/journal, src/turns, src/input may use files except files.read
+  only src/page_file, src/transaction, src/journal, src/turns, src/input, src/origin may use files.read

@@ -16,6 +16,7 @@ import ./pager { Pager }
 import ./report
 import ./selection { Selection }
 import ./texts
+import ./transaction { Transaction }
 import ./tree
 import ./turns
 
@@ -30,19 +31,18 @@ claim never uses files except [
   page_file.open_to_read,
   page_file.open_to_write,
   page_file.reopen_to_write,
-  page_file.take_over,
   PageFile.unlock_during,
-  PageFile.begin,
-  PageFile.write,
-  PageFile.discard,
-  PageFile.sync_tidying,
-  PageFile.commit,
+  transaction.begin,
+  Transaction.write,
+  Transaction.discard,
+  Transaction.sync_tidying,
+  Transaction.commit,
 ]
 
 claim never uses page_file.open_to_write except [pager.change, pager.read_then_change]
 claim never uses page_file.reopen_to_write except [pager.read_then_change]
-claim never uses page_file.take_over except [pager.change, pager.read_then_change]
-claim never uses io.Folder.rename except [PageFile.commit]
+claim never uses transaction.begin except [pager.change, pager.read_then_change]
+claim never uses io.Folder.rename except [Transaction.commit]
 
 // Those claims are about `write_at` and `resize`, and nothing else changes an existing file's
 // bytes. No file is changed by its path, which may lead to another archive by then.

@@ -9,6 +9,7 @@ import ./leaf { Leaf }
 import ./page { Damaged, PageNumber, damaged }
 import ./page_file { PageFile }
 import ./text_page { TextPage }
+import ./transaction { Transaction }
 
 // A writer comes back to its growing points, and this many pages take 100 to 300 MB, as shorter
 // texts take more. A reader only comes back to the branches above it.
@@ -93,10 +94,35 @@ pub proof fn pages_read_back(number: PageNumber, node: Node) {
 
 type Cached { node: Node, is_dirty: Bool }
 
+// Where a pager's pages come from, and whether it may change them.
+type Source = reading(PageFile) | changing(Transaction)
+
+fn Source.read<T: Owned, E>(self, number: PageNumber, use: fn([u8]) -> T fails E) -> T {
+  match self {
+    :reading(file) => file.read(number, use)
+    :changing(begun) => begun.read(number, use)
+  }
+}
+
+fn Source.file(edit self) -> edit PageFile {
+  :reading(file) = edit self else panic("no change has begun")
+  file
+}
+
+fn Source.into_file(take self) -> PageFile {
+  :reading(file) = take self else panic("no change has begun")
+  file
+}
+
+fn Source.transaction(edit self) -> edit Transaction {
+  :changing(begun) = edit self else panic("a change has begun")
+  begun
+}
+
 // Only `trim` evicts, so a page may be overfull or half rearranged until then.
 pub type Pager {
   pub header: Header,
-  file: PageFile,
+  source: Source,
   cache_pages: Size,
   cache: Lru<PageNumber, Cached> = Lru.new(max_entries: Int.max_value(), max_weight: 0),
   has_edits: Bool = false,  // to any page, even one that has left the cache since
@@ -105,14 +131,16 @@ pub type Pager {
 pub fn open_to_read(folder: Path) -> Pager { reader_of(page_file.open_to_read(folder)) }
 
 fn reader_of(take file: PageFile) -> Pager {
-  var reader = Pager { header: file.read(0, header.decode), file, cache_pages: reader_cache_pages }
-  if reader.file.has_doubtful_journal() { reader.check_journal() }
+  committed = file.read(0, header.decode)
+  var reader = Pager { header: committed, source: :reading(file), cache_pages: reader_cache_pages }
+  if reader.source.file().has_doubtful_journal() { reader.check_journal() }
   reader
 }
 
 // Judges a journal by its result, which has to follow from the header in place, and be sound.
 fn Pager.check_journal(edit self) {
-  if @file.first_in_place() is some(payload) and not header.decode(payload).may_become(@header) {
+  if @source.file().first_in_place() is some(payload)
+      and not header.decode(payload).may_become(@header) {
     fail page_file.stray_journal()
   }
 
@@ -122,9 +150,9 @@ fn Pager.check_journal(edit self) {
 // Lets writers in while `wait` runs. Pages may have split or shifted by the time it returns, so a
 // reader has to find its place again by key.
 pub fn Pager.unlock_during<E>(edit self, wait: fn() fails E) {
-  if @file.unlock_during(wait) {
+  if @source.file().unlock_during(wait) {
     @cache.clear()
-    @header = @file.read(0, header.decode)
+    @header = @source.read(0, header.decode)
   }
 }
 
@@ -150,27 +178,25 @@ pub fn read_then_change<T: Owned, E>(
 ) {
   var reader = reader_of(page_file.open_to_write(folder, []))
   found = reads(edit reader)
-  file = page_file.reopen_to_write(take reader.file)
+  file = page_file.reopen_to_write((take reader.source).into_file())
   change_file(file, cache_pages, (edit pager) => edits(edit pager, found))
 }
 
 fn change_file<E>(take opened: PageFile, cache_pages: Size, edits: fn(edit Pager) fails E) {
   // The pages that the file keeps safe are those that the committed header counts.
-  claim before PageFile.begin(_, page_count) {
+  claim before transaction.begin(_, page_count) {
     last header.decode returned found and page_count == found.page_count
   }
 
-  // The folder has been synced by then, and the last commit finished.
-  claim before PageFile.begin(_, _) { page_file.take_over returned _ }
-
   var reader = reader_of(opened)
-  var file = page_file.take_over(take reader.file)
+  file = (take reader.source).into_file()
   committed = file.read(0, header.decode)
-  file.begin(committed.page_count)
+  begun = transaction.begin(file, committed.page_count)
 
-  var pager = Pager { header: committed, file, cache_pages }
+  var pager = Pager { header: committed, source: :changing(begun), cache_pages }
   edits(edit pager) catch failure {
-    pager.file.discard() catch _ {}  // This only frees space, and the next writer does it too.
+    // This only frees space, and the next writer does it too.
+    pager.source.transaction().discard() catch _ {}
     fail failure
   }
 
@@ -182,18 +208,19 @@ fn new_archive() -> List<List<u8>> { [Header {}.encode(), Node.leaf(leaf.empty()
 fn Pager.commit(take self) {
   for number in @cache.entries.map(cached => cached.key).sorted() {
     cached = @cache.lookup(number) else panic("it was just listed")
-    if cached.is_dirty { @file.write(number, cached.node.encode()) }
+    if cached.is_dirty { @source.transaction().write(number, cached.node.encode()) }
   }
 
-  @file.commit(@header.encode())
+  :changing(begun) = take @source else panic("a change has begun")
+  begun.commit(@header.encode())
 }
 
-pub fn Pager.sync_tidying(self) { @file.sync_tidying() }
+pub fn Pager.sync_tidying(edit self) { @source.transaction().sync_tidying() }
 
 // Brings the cache back down to its size. Call it between operations.
 pub fn Pager.trim(edit self) {
   while @cache.size() > @cache_pages and @cache.pop_oldest() is some((number, cached)) {
-    if cached.is_dirty { @file.write(number, cached.node.encode()) }
+    if cached.is_dirty { @source.transaction().write(number, cached.node.encode()) }
   }
 }
 
@@ -250,7 +277,7 @@ fn Pager.node(edit self, number: PageNumber, will_edit: Bool) -> edit Node
 // Returns the page's index in the cache.
 fn Pager.load(edit self, number: PageNumber) -> Int {
   if number >= @header.page_count { fail damaged(number, "it's past the last page") }
-  node = @file.read(number, decode_node) else fail damaged(number, "its contents are invalid")
+  node = @source.read(number, decode_node) else fail damaged(number, "its contents are invalid")
   _ = @cache.put(number, Cached { node, is_dirty: false }, weight: 0)
   @cache.peek_index(number) else panic("it was just cached")
 }

@@ -13,10 +13,10 @@ fn payload_of(number: Int, byte: u8) -> List<u8> {
   List.filled(if number == 2 { page.payload_size } else { 1 }, byte)
 }
 
-fn begun() -> PageFile {
-  var file = take_over(open_to_write("db", before.map(byte => [byte])))
-  file.begin(file.read(0, payload => payload[0]))
-  file
+fn begun() -> Transaction {
+  file = page_file.open_to_write("db", before.map(byte => [byte]))
+  page_count = file.read(0, payload => payload[0])
+  begin(file, page_count)
 }
 
 fn change() {
@@ -27,7 +27,7 @@ fn change() {
 }
 
 fn contents(archive: Path = "db") -> List<u8> {
-  file = open_to_read(archive)
+  file = page_file.open_to_read(archive)
   List.filled_by(file.read(0, payload => payload[0]), n => file.read(n, payload => payload[0]))
 }
 
@@ -218,7 +218,7 @@ test "a file that has lost pages isn't written to" {
 
 test "a reader that lets writers in is told of a change, but not of a journal that it had" {
   leave_journal()
-  var file = open_to_read("db")
+  var file = page_file.open_to_read("db")
   expect not file.unlock_during(() => {})
   expect file.unlock_during(() => {
     var writer = begun()
