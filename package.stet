@@ -5,4 +5,4 @@ limits src/main.stet
   may edit $1
   may read $2, /dev/stdin
   only src/page_file, src/transaction, src/journal, src/turns, src/input may use files except files.read
-  only src/page_file, src/transaction, src/journal, src/turns, src/input, src/origin may use files.read
+  only src/page_file, src/transaction, src/journal, src/turns, src/input, src/origin, src/restore, src/page may use files.read

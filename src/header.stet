@@ -45,12 +45,6 @@ pub fn Header.count_deleted(edit self, count: Size) {
   @deleted_count += count
 }
 
-// Whether one command could have made `next` of it. A command stores or deletes, but never both.
-pub fn Header.may_become(self, next: Header) -> Bool {
-  (stored, deleted) = (next.arrival_count() - @arrival_count(), next.deleted_count - @deleted_count)
-  min(stored, deleted) == 0
-}
-
 pub fn Header.encode(self) -> List<u8> { concat([magic, bytes.encode(self)]) }
 
 pub fn decode(payload: [u8]) -> Header {

@@ -2,6 +2,7 @@
 must not panic
 
 import crc
+import io
 
 pub const size = 4096
 pub const checksum_size = 4
@@ -51,6 +52,11 @@ pub fn seal(number: PageNumber, payload: [u8]) -> List<u8> {
   image[checksum_size..checksum_size + payload.size].copy_from(payload)
   image.store_le32(0, checksum(number, image[checksum_size..]))
   image
+}
+
+// Returns the page as it's stored in the file of pages, whatever a journal says.
+pub fn read_image(pages: io.File, number: PageNumber) -> List<u8> {
+  pages.read_exact(number * size, size) else fail damaged(number, "it's past the end of the file")
 }
 
 // Returns the payload of a stored page, with its padding.

@@ -7,8 +7,8 @@
 // The folder is held open, so a command stays with its archive even if that's moved.
 import io { Folder }
 import ./journal { Journal }
-import ./origin { Origin }
-import ./page { Damaged, PageNumber, damaged }
+import ./page { PageNumber, read_image }
+import ./restore { Doubt }
 import ./turns { take_turn }
 
 pub const pages_name = "pages"
@@ -21,6 +21,7 @@ pub type PageFile {
   lock: io.Lock?,  // none while it lets writers in
   pub readonly pages: io.File,
   pub readonly journal: Journal?,
+  pub readonly doubt: Doubt?,  // about that journal, for whoever opens the archive to settle
 }
   claim if @journal is some(left) { is_committed(@folder, left.file) }
   claim every method {
@@ -38,8 +39,7 @@ pub fn open_to_read(path: Path) -> PageFile {
   folder = Folder.open_to_read(path)
   lock = take_turn(folder, pages_name, shared: true)
   pages = folder.open(pages_name)
-  left = committed_journal(folder, pages)
-  PageFile { folder, lock, pages, journal: left }
+  file_of(folder, lock, pages)
 }
 
 // Lets writers in while `wait` runs. Returns true if they have changed what this reader sees, so
@@ -56,7 +56,7 @@ pub fn PageFile.unlock_during<E>(edit self, wait: fn() fails E) -> Bool {
   // to be copied into place. So if it's as it was, then so are the others. It's no use checking the
   // journal again then, and one that a crash has left may be large.
   if read_image(@pages, 0) == first_image { return false }
-  @journal = committed_journal(@folder, @pages)
+  (@journal, @doubt) = committed_journal(@folder, @pages)
   true
 }
 
@@ -100,51 +100,19 @@ pub fn reopen_to_write(take earlier: PageFile) -> PageFile {
 
 fn writable(take folder: Folder, take lock: io.Lock) -> PageFile {
   pages = folder.open_to_write(pages_name, create: false)
-  left = committed_journal(folder, pages)
-  PageFile { folder, lock, pages, journal: left }
+  file_of(folder, lock, pages)
 }
 
-fn committed_journal(folder: Folder, pages: io.File) -> Journal? {
-  file = folder.open(journal_name) catch io.Error { reason: :missing, .. } { return none }
+fn file_of(take folder: Folder, take lock: io.Lock, take pages: io.File) -> PageFile {
+  (left, doubt) = committed_journal(folder, pages)
+  PageFile { folder, lock, pages, journal: left, doubt }
+}
+
+fn committed_journal(folder: Folder, pages: io.File) -> (Journal?, Doubt?) {
+  file = folder.open(journal_name) catch io.Error { reason: :missing, .. } { return (none, none) }
   left = journal.load(file)
-  if origin.recorded_in(left) is some(made) and not may_belong_to(left, made, pages) {
-    fail stray_journal()
-  }
-
-  left
-}
-
-pub fn stray_journal() -> Damaged {
-  damaged(0, "the journal isn't for these pages. If they're a restored backup, remove the journal")
-}
-
-// After a crash, page 0 is the one that the change replaces, or its own, or torn between the two.
-fn may_belong_to(left: Journal, made: Origin, pages: io.File) -> Bool {
-  if first_in_place(pages) is some(found) and origin.checksum_of(found) != made.base {
-    if left.image(0) != page.seal(0, found) { return false }
-  }
-
-  pages.size() >= made.end * page.size
-    and origin.shares_outside(left, pages, made.from, made.end) == made.shares
-}
-
-// Whether it has a journal that may be a stray one after all, for lack of an origin or a page 0.
-pub fn PageFile.has_doubtful_journal(self) -> Bool {
-  @journal is some(left) and (origin.recorded_in(left) is none or first_in_place(@pages) is none)
-}
-
-// Page 0's payload, whatever a journal says. It's none if that's torn.
-pub fn PageFile.first_in_place(self) -> List<u8>? { first_in_place(@pages) }
-
-fn first_in_place(pages: io.File) -> List<u8>? {
-  image = read_image(pages, 0)
-  page.unseal(0, image) catch _ { none }
-}
-
-// The page as it's stored in place, whatever a journal says.
-pub fn read_image(pages: io.File, number: PageNumber) -> List<u8> {
-  pages.read_exact(number * page.size, page.size)
-    else fail damaged(number, "it's past the end of the file")
+  doubt = restore.judge(left, pages)
+  (left, doubt)
 }
 
 // Passes `use` the payload of the page's latest version.

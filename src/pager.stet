@@ -131,20 +131,13 @@ pub type Pager {
 pub fn open_to_read(folder: Path) -> Pager { reader_of(page_file.open_to_read(folder)) }
 
 fn reader_of(take file: PageFile) -> Pager {
-  committed = file.read(0, header.decode)
+  (committed, doubt) = (file.read(0, header.decode), file.doubt)
   var reader = Pager { header: committed, source: :reading(file), cache_pages: reader_cache_pages }
-  if reader.source.file().has_doubtful_journal() { reader.check_journal() }
-  reader
-}
-
-// Judges a journal by its result, which has to follow from the header in place, and be sound.
-fn Pager.check_journal(edit self) {
-  if @source.file().first_in_place() is some(payload)
-      and not header.decode(payload).may_become(@header) {
-    fail page_file.stray_journal()
+  if doubt is some(open) {
+    open.settle(committed, audit: () => audit.check(edit reader))
   }
 
-  audit.check(edit self)
+  reader
 }
 
 // Lets writers in while `wait` runs. Pages may have split or shifted by the time it returns, so a

@@ -6,8 +6,8 @@
 import io { Folder }
 import ./journal { Journal }
 import ./origin
-import ./page { PageNumber, damaged }
-import ./page_file { PageFile, draft_name, is_committed, journal_name, pages_name, read_image }
+import ./page { PageNumber, damaged, read_image }
+import ./page_file { PageFile, draft_name, is_committed, journal_name, pages_name }
 
 pub type Transaction {
   folder: Folder,
