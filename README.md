@@ -286,7 +286,7 @@ From the top down, in src/:
 - `index` finds leaves through the branches, and `texts` keeps long texts.
 - `pattern` notices runs, and `crossing` follows one over its leaf's fence.
 - `overflow` chooses how to make room, and `placement` and `shifting` work it out.
-- `pager` is the cache, `page_file` reads the files, and a `transaction` changes them by way of a
+- `archive` opens one, `pager` is the cache, `page_file` reads the files, and a `transaction` changes them by way of a
   `journal`, which `origin` ties to them. `restore` refuses a journal that's for other pages.
 - `turns` has commands wait in line for the archive's lock.
 - `page`, `header`, `branch`, `leaf`, `entry`, `text_page`, `free_page` and `key` are what's stored.

@@ -1,5 +1,6 @@
 import io
 import system { FakeDisk }
+import ./archive
 import ./branch
 import ./free_page { FreePage }
 import ./leaf
@@ -11,7 +12,7 @@ with Fs, Disk, FileInfo, FileControl = FakeDisk.new()
 
 // An archive with every kind of page.
 fn build() {
-  pager.change("db", edits: (edit pages) => {
+  archive.change("db", edits: (edit pages) => {
     for time in 0..12 {
       _ = tree.insert(edit pages, at(1, 2 * time), List.filled(900, u8('x')))
     }
@@ -21,7 +22,7 @@ fn build() {
 }
 
 fn check_file() {
-  var pages = pager.open_to_read("db")
+  var pages = archive.open_to_read("db")
   check(edit pages)
 }
 
@@ -40,7 +41,7 @@ test "a changed byte is found in any page" {
 test "a leaf whose latest write was lost is found" {
   build()
   old_contents = io.read("db/pages")
-  pager.change("db", edits: (edit pages) => { _ = tree.insert(edit pages, at(1, 1), "new") })
+  archive.change("db", edits: (edit pages) => { _ = tree.insert(edit pages, at(1, 1), "new") })
   file = io.open_to_write("db/pages")
   file.write_at(page.size, old_contents[page.size..2 * page.size])
   expect check_file() fails Damaged {
@@ -58,14 +59,14 @@ test "a page of any kind that's neither free nor in use is found" {
     :free(FreePage { next: none }),
   )
 
-  pager.change("db", edits: (edit pages) => { _ = pages.add(node) })
+  archive.change("db", edits: (edit pages) => { _ = pages.add(node) })
   expect check_file() fails Damaged { page: 7, problem: "it's neither free nor in use" }
 }
 
 test "so is one that's both" {
   build()
   (number, is_erased) = (each(1..7), each(true, false))
-  pager.change("db", edits: (edit pages) => {
+  archive.change("db", edits: (edit pages) => {
     if is_erased {
       pages.free(number)
     } else {
@@ -79,7 +80,7 @@ test "so is one that's both" {
 // Adds pages 7 and 8, and frees them.
 fn build_with_free_pages() {
   build()
-  pager.change("db", edits: (edit pages) => {
+  archive.change("db", edits: (edit pages) => {
     for number in [pages.add(:text(TextPage {})), pages.add(:text(TextPage {}))] {
       pages.free(number)
     }
@@ -90,9 +91,9 @@ fn build_with_free_pages() {
 
 test "a list of free pages that goes in a circle, or isn't as long as it's said to be, is found" {
   build_with_free_pages()
-  pager.change("db", edits: (edit pages) => pages.header.free_count = 3)
+  archive.change("db", edits: (edit pages) => pages.header.free_count = 3)
   expect check_file() fails Damaged { page: 0, problem: "it counts 3 free pages, but lists 2" }
-  pager.change("db", edits: (edit pages) => pages.free(7))
+  archive.change("db", edits: (edit pages) => pages.free(7))
   expect check_file() fails Damaged { page: 7, problem: "it's free twice over" }
 }
 
@@ -104,7 +105,7 @@ test "a changed byte is found in a free page" {
 
 test "a text that no message has is found" {
   build()
-  pager.change("db", edits: (edit pages) => {
+  archive.change("db", edits: (edit pages) => {
     _ = texts.store(edit pages, List.filled(1000, u8('z')))
   })
 
@@ -113,7 +114,7 @@ test "a text that no message has is found" {
 
 test "a message that's there in place of another is found" {
   build()
-  pager.change("db", edits: (edit pages) => {
+  archive.change("db", edits: (edit pages) => {
     _ = pages.edit_leaf(1).insert(entry_of(1, 30, arrival: 0))
     pages.header.message_count += 1
   })

@@ -1,4 +1,5 @@
 import system { FakeDisk }
+import ./archive
 import ./samples { at, leaf_of }
 
 with Fs, Disk, FileInfo, FileControl = FakeDisk.new()
@@ -6,7 +7,7 @@ with Fs, Disk, FileInfo, FileControl = FakeDisk.new()
 // Builds two leaves with a fence between them, and returns the fence after `new` has had its turn.
 fn fence_after(left: [Int], fence: Int, right: [Int], new: Key) -> Key {
   var moved = key.lowest
-  pager.change("db", edits: (edit pages) => {
+  archive.change("db", edits: (edit pages) => {
     pages.edit_leaf(1) = leaf_of(left)
     index.add_leaf(edit pages, at(1, fence), pages.add(:leaf(leaf_of(right))))
     spot = index.locate(edit pages, new)

@@ -3,6 +3,7 @@ import file_changes
 import io
 import random
 import system { FakeDisk }
+import ./archive
 import ./audit
 import ./header { Header }
 import ./leaf { Leaf }
@@ -19,27 +20,27 @@ const overhead = 26
 type Message = (Key, List<u8>)
 
 fn store_all(messages: [Message], cache_pages: Size = 4) {
-  pager.change("db", cache_pages, (edit pages) => {
+  archive.change("db", cache_pages, (edit pages) => {
     for (new, text) in messages { _ = tree.insert(edit pages, new, text) }
   })
 }
 
 fn delete_all(chosen: Selection, cache_pages: Size = 4) -> Int {
   var count = 0
-  pager.change("db", cache_pages, (edit pages) => count = delete(edit pages, chosen))
+  archive.change("db", cache_pages, (edit pages) => count = delete(edit pages, chosen))
   count
 }
 
 // Each leaf of an archive that has passed `check`.
 fn leaves() -> List<Leaf> {
-  var pages = pager.open_to_read("db"), found = List<Leaf>()
+  var pages = archive.open_to_read("db"), found = List<Leaf>()
   audit.check(edit pages)
   tree.each_leaf(edit pages, visit: (edit _open, _, held) => found.push(held))
   found
 }
 
 fn scanned() -> List<Message> {
-  var pages = pager.open_to_read("db"), found = List<Message>()
+  var pages = archive.open_to_read("db"), found = List<Message>()
   tree.scan(edit pages, selection.everything, (edit _open, stored, text) => {
     found.push((stored, copy text))
   })
@@ -47,7 +48,7 @@ fn scanned() -> List<Message> {
   found
 }
 
-fn committed() -> Header { pager.open_to_read("db").header }
+fn committed() -> Header { archive.open_to_read("db").header }
 
 // A text that's one mark over and over, so that any 9 bytes of it tell which it is.
 fn text_of(serial: Int, size: Size) -> List<u8> {
@@ -162,7 +163,7 @@ test "a delete can leave what has arrived since, even under a key that came back
   }
 
   options = draw_options(edit rng)
-  pager.change("db", rng.below(20), (edit pages) => {
+  archive.change("db", rng.below(20), (edit pages) => {
     expect delete(edit pages, options.selection(), arrived_before)
       == early.count(stored => options.names(stored))
   })

@@ -3,6 +3,7 @@
 import io
 import random
 import system { FakeDisk }
+import ./archive
 import ./audit
 import ./index { Spot }
 import ./key { Key }
@@ -114,13 +115,13 @@ fn Traffic.add_stray(edit self, edit pages: Pager) {
 // One insert in `stray_odds` is a stray. Commands have from 1 to 64 inserts, and caches of any
 // size.
 fn Traffic.play(edit self, stray_odds: Int) {
-  pager.change("db", edits: (edit pages) => {
+  archive.change("db", edits: (edit pages) => {
     for turn in 0..12 * @runs.size { @extend(edit pages, turn % @runs.size) }
   })
 
   @excused.extend(@inserts.map(insert => insert.0))
   while @inserts.size < 250 * @runs.size {
-    pager.change("db", @rng.below(20), (edit pages) => {
+    archive.change("db", @rng.below(20), (edit pages) => {
       for _ in 0..1 << @rng.below(7) {
         if @rng.below(stray_odds) == 0 {
           @add_stray(edit pages)
@@ -134,7 +135,7 @@ fn Traffic.play(edit self, stray_odds: Int) {
 
 // The leaves that a run has passed through and left, with the size of that run's texts.
 fn Traffic.pages_behind(self) -> List<(Leaf, Size)> {
-  var pages = pager.open_to_read("db"), behind = List<(Leaf, Size)>()
+  var pages = archive.open_to_read("db"), behind = List<(Leaf, Size)>()
   audit.check(edit pages)
   tree.each_leaf(edit pages, visit: (edit _open, spot, held) => {
     if @runs.any(run => spot.covers(run.tip())) { return }
@@ -167,7 +168,7 @@ test "most of those pages are judged, in spite of the strays" {
 test "where the commands end makes no difference to the file" (shapes: Shapes, seed: u64) {
   var traffic = Traffic(shapes, seed)
   traffic.play(4)
-  pager.change("at once", edits: (edit pages) => {
+  archive.change("at once", edits: (edit pages) => {
     for (new, size) in traffic.inserts { put(edit pages, new, size) }
   })
 
@@ -223,7 +224,7 @@ test "runs through any number of conversations fill their pages, whatever was th
     runs.push(Passage { is_upward, stay, stride: [1, 50][rng.below(2)] })
   }
 
-  pager.change("db", edits: (edit pages) => {
+  archive.change("db", edits: (edit pages) => {
     for earlier in past { store_earlier(edit pages, edit rng, earlier, size) }
     for turn in 0..10 * runs.size { runs[turn % runs.size].extend(edit pages, size) }
     while runs.any(run => run.keys.size < 10 + 8 * per_page) {

@@ -1,11 +1,12 @@
 import system { FakeDisk }
+import ./archive
 import ./page { Damaged }
 import ./samples { at }
 
 with Fs, Disk, FileInfo, FileControl = FakeDisk.new()
 
 test "a lone leaf covers every key, and has no neighbors" {
-  pager.change("db", edits: (edit pages) => {
+  archive.change("db", edits: (edit pages) => {
     spot = locate(edit pages, each(key.lowest, at(1, 1), key.highest))
     expect spot == Spot { page: 1, low: key.lowest, high: none }
     expect left_of(edit pages, spot) is none and right_of(edit pages, spot) is none
@@ -17,7 +18,7 @@ const leaf_count = 30_011
 
 test "leaves stay in a row as branches split and fences move" {
   stride = each(1, leaf_count - 1, 7_919)  // These add them ascending, descending and scattered.
-  pager.change("db", edits: (edit pages) => {
+  archive.change("db", edits: (edit pages) => {
     for step in 1..leaf_count {
       n = step * stride % leaf_count
       add_leaf(edit pages, at(1, 10 * n), 1 + n)
@@ -40,7 +41,7 @@ test "leaves stay in a row as branches split and fences move" {
 
 test "they stay in a row as leaves are removed, and the branches go with them" {
   stride = each(1, leaf_count - 1, 7_919)
-  pager.change("db", edits: (edit pages) => {
+  archive.change("db", edits: (edit pages) => {
     var page_of: List<PageNumber> = [1], is_kept = List.filled(leaf_count, true)
     for n in 1..leaf_count {
       page_of.push(pages.add(:leaf(leaf.empty())))

@@ -4,6 +4,7 @@ import file_changes
 import io
 import streams
 import system
+import ./archive
 import ./audit
 import ./deletion
 import ./input
@@ -28,9 +29,10 @@ claim never uses files except [
   file_changes.spool_with,
   file_changes.Spool.add,
   file_changes.Spool.next,
-  page_file.open_to_read,
-  page_file.open_to_write,
-  page_file.reopen_to_write,
+  page_file.open_shared,
+  page_file.open_exclusive,
+  page_file.open_or_create_exclusive,
+  page_file.reopen_exclusive,
   PageFile.unlock_during,
   transaction.begin,
   Transaction.write,
@@ -39,9 +41,11 @@ claim never uses files except [
   Transaction.commit,
 ]
 
-claim never uses page_file.open_to_write except [pager.change, pager.read_then_change]
-claim never uses page_file.reopen_to_write except [pager.read_then_change]
-claim never uses transaction.begin except [pager.change, pager.read_then_change]
+claim never uses page_file.open_or_create_exclusive except [archive.change]
+claim never uses page_file.open_exclusive except [archive.change_existing, archive.read_then_change]
+claim never uses page_file.reopen_exclusive except [archive.read_then_change]
+claim never uses transaction.begin except [archive.change_file]
+claim never uses pager.reader_of except [archive.checked_reader]
 claim never uses io.Folder.rename except [Transaction.commit]
 
 // Those claims are about `write_at` and `resize`, and nothing else changes an existing file's
@@ -68,8 +72,12 @@ claim never uses files except [
 
 // An archive's folder is only looked up as it's opened, and `io.open` is only for an import's
 // input.
-claim never uses io.Folder.open_to_edit except [page_file.open_to_write]
-claim never uses io.Folder.open_to_read except [page_file.open_to_read]
+claim never uses io.Folder.open_to_edit except [
+  page_file.open_exclusive,
+  page_file.open_or_create_exclusive,
+]
+
+claim never uses io.Folder.open_to_read except [page_file.open_shared]
 claim never uses io.open except [input.with_whole]
 
 // No command gets ahead of those that are waiting.
@@ -121,18 +129,18 @@ fn conflict_text(conflict: tree.Conflict) -> Text {
   "{describe(conflict.key)} already has another message"
 }
 
-fn add(archive: Path, new: Key, text: Str) {
-  pager.change(archive, edits: (edit pages) => {
+fn add(folder: Path, new: Key, text: Str) {
+  archive.change(folder, edits: (edit pages) => {
     _ = tree.insert(edit pages, new, system.raw_name_bytes(text)) catch tree.Conflict(conflict) {
       fail Refusal { reason: conflict_text(conflict) }
     }
   })
 }
 
-fn import_lines(archive: Path, file: Path?) {
+fn import_lines(folder: Path, file: Path?) {
   var reader = streams.LineReader.new(system.no_limit), stored = 0
-  input.with_whole(file, spool_folder: archive, use: next_piece => {
-    pager.change(archive, edits: (edit pages) => {
+  input.with_whole(file, spool_folder: folder, use: next_piece => {
+    archive.change(folder, edits: (edit pages) => {
       while reader.next(next_piece) {
         if not reader.line_with_ending().ends_with("\n") {
           fail bad_line(reader.number, "it has no newline and may be cut off")
@@ -165,10 +173,10 @@ fn bad_line(line_number: Int, problem: Str) -> Refusal {
 
 // Output may wait for ever to be read, so it's never printed while the archive is locked. This has
 // `gather` read the archive, closes that, and prints what was gathered, even if `gather` failed.
-fn read_then_print<E>(archive: Path, gather: fn(edit Pager, edit List<u8>) fails E) {
+fn read_then_print<E>(folder: Path, gather: fn(edit Pager, edit List<u8>) fails E) {
   var out = List<u8>()
   {
-    var pages = pager.open_to_read(archive)
+    var pages = archive.open_to_read(folder)
     gather(edit pages, edit out)
   } catch failure {
     print_now(out)
@@ -210,29 +218,29 @@ fn print_batches(edit pages: Pager, chosen: Selection, edit out: List<u8>) -> In
 }
 
 // Returns the number of messages that it printed.
-fn print_messages(archive: Path, chosen: Selection) -> Int {
+fn print_messages(folder: Path, chosen: Selection) -> Int {
   var count = 0
-  read_then_print(archive, (edit pages, edit out) => {
+  read_then_print(folder, (edit pages, edit out) => {
     count = print_batches(edit pages, chosen, edit out)
   })
 
   count
 }
 
-fn get(archive: Path, wanted: Key) {
-  if print_messages(archive, selection.only(wanted)) == 0 {
+fn get(folder: Path, wanted: Key) {
+  if print_messages(folder, selection.only(wanted)) == 0 {
     fail Refusal { reason: "{describe(wanted)} has no message" }
   }
 }
 
-fn scan(archive: Path, range: Range) { _ = print_messages(archive, range.selection()) }
+fn scan(folder: Path, range: Range) { _ = print_messages(folder, range.selection()) }
 
-fn delete(archive: Path, range: Range) {
+fn delete(folder: Path, range: Range) {
   // It only reports success once that's committed, and the archive is closed.
-  claim before print_now(_) { pager.change returned _ }
+  claim before print_now(_) { archive.change_existing returned _ }
 
   var count = 0
-  pager.change(archive, pager.delete_cache_pages, must_exist: true, edits: (edit pages) => {
+  archive.change_existing(folder, archive.delete_cache_pages, edits: (edit pages) => {
     count = deletion.delete(edit pages, range.selection())
   })
 
@@ -240,19 +248,19 @@ fn delete(archive: Path, range: Range) {
 }
 
 // Writers go on while it prints, so it leaves the messages that they store meanwhile.
-fn print_and_delete(archive: Path, chosen: Selection) {
+fn print_and_delete(folder: Path, chosen: Selection) {
   // It deletes nothing until all is written, and then nothing that wasn't there to be printed.
   claim before deletion.delete(_, deleting, limit) {
     print_in_full(_, deleting) returned limit and deleting == chosen
   }
 
   // It only reports success once that's committed, and the archive is closed.
-  claim before io.print_error(_) { pager.read_then_change returned _ }
+  claim before io.print_error(_) { archive.read_then_change returned _ }
 
   var count = 0
-  pager.read_then_change(
-    archive,
-    pager.delete_cache_pages,
+  archive.read_then_change(
+    folder,
+    archive.delete_cache_pages,
     reads: (edit pages) => print_in_full(edit pages, chosen),
     edits: (edit pages, arrived_before) => {
       count = deletion.delete(edit pages, chosen, arrived_before)
@@ -283,13 +291,13 @@ fn print_in_full(edit pages: Pager, chosen: Selection) -> Int {
 
 fn deleted_line(count: Int) -> Text { "deleted {count.with_noun("message", "messages")}" }
 
-fn print_report(archive: Path) {
-  read_then_print(archive, (edit pages, edit out) => out.extend(report.summary(edit pages) + "\n"))
+fn print_report(folder: Path) {
+  read_then_print(folder, (edit pages, edit out) => out.extend(report.summary(edit pages) + "\n"))
 }
 
 // A writer would change the leaves that are still to come, so all are read before any is printed.
-fn print_leaves(archive: Path) {
-  read_then_print(archive, (edit pages, edit out) => {
+fn print_leaves(folder: Path) {
+  read_then_print(folder, (edit pages, edit out) => {
     out.extend(report.leaf_heading + "\n")
     tree.each_leaf(edit pages, visit: (edit _open, spot, held) => {
       out.extend(report.leaf_line(spot, held) + "\n")
@@ -297,8 +305,8 @@ fn print_leaves(archive: Path) {
   })
 }
 
-fn check(archive: Path) {
-  read_then_print(archive, (edit pages, edit out) => {
+fn check(folder: Path) {
+  read_then_print(folder, (edit pages, edit out) => {
     audit.check(edit pages)
     messages = pages.header.message_count.with_noun("message", "messages")
     out.extend("ok: {messages} in {pages.header.page_count.with_noun("page", "pages")}\n")
@@ -307,17 +315,17 @@ fn check(archive: Path) {
 
 fn run(command: Command) {
   match command {
-    :add(archive, conversation, time, text) =>
-      add(archive.path(), Key { conversation, time }, text.text())
-    :import_lines(archive, file) => import_lines(archive.path(), file?.path())
-    :get(archive, conversation, time) => get(archive.path(), Key { conversation, time })
-    :scan(archive, range) => scan(archive.path(), range)
-    :delete(archive, range, output) if output.print =>
-      print_and_delete(archive.path(), range.selection())
-    :delete(archive, range, _) => delete(archive.path(), range)
-    :report(archive) => print_report(archive.path())
-    :leaves(archive) => print_leaves(archive.path())
-    :check(archive) => check(archive.path())
+    :add(folder, conversation, time, text) =>
+      add(folder.path(), Key { conversation, time }, text.text())
+    :import_lines(folder, file) => import_lines(folder.path(), file?.path())
+    :get(folder, conversation, time) => get(folder.path(), Key { conversation, time })
+    :scan(folder, range) => scan(folder.path(), range)
+    :delete(folder, range, output) if output.print =>
+      print_and_delete(folder.path(), range.selection())
+    :delete(folder, range, _) => delete(folder.path(), range)
+    :report(folder) => print_report(folder.path())
+    :leaves(folder) => print_leaves(folder.path())
+    :check(folder) => check(folder.path())
   }
 }
 

@@ -169,8 +169,8 @@ test "a file or a pipe may have a byte-order mark, and CR LF" with scenarios {
   with_tool(() => {
     write_file("in", marked)
     _ = output_of("import from_file in") + output_of("import from_pipe", marked)
-    for archive in ["from_file", "from_pipe"] {
-      expect output_of("scan {archive}") == "1\t1\tone\n1\t2\t\u{feff}two\n"
+    for folder in ["from_file", "from_pipe"] {
+      expect output_of("scan {folder}") == "1\t1\tone\n1\t2\t\u{feff}two\n"
     }
   })
 }
@@ -685,7 +685,7 @@ test "a scan's waits don't add up, however many writers there are and however lo
     with Fs, Disk, FileInfo, FileControl = FakeDisk.new(), Stdout, Console = FakeStdout.new() {
   set_time_limit(120s)
   (writer_count, turn) = (each(1, 2, 4), each(1ms, 5ms, 20ms, 100ms, 1s))
-  pager.change("db", edits: (edit pages) => {
+  archive.change("db", edits: (edit pages) => {
     for time in 0..1000 {
       _ = tree.insert(edit pages, Key { conversation: 1, time }, "x".repeat(990))
     }
@@ -694,7 +694,7 @@ test "a scan's waits don't add up, however many writers there are and however lo
   _ = tasks.map(List.filled_by(writer_count + 1, i => i), role => {
     if role < writer_count {
       while not io.exists("done") {
-        pager.change("db", edits: (edit _pages) => { _ = Timer.sleep(turn) })
+        archive.change("db", edits: (edit _pages) => { _ = Timer.sleep(turn) })
       }
     } else {
       _ = Timer.sleep(turn * 2 + 1ms)  // The writers are under way by then.

@@ -1,6 +1,7 @@
 // The promises about how full the leaves get, tried on whole trees.
 import random
 import system { FakeDisk }
+import ./archive
 import ./halving
 import ./key { Key }
 import ./samples { at }
@@ -27,7 +28,7 @@ fn leaves(edit pages: Pager) -> List<Leaf> {
 fn is_full(held: Leaf, size: TextSize) -> Bool { held.used + overhead + size > room }
 
 test "one run leaves every page but its last full" (size: TextSize, is_backward: Bool) {
-  pager.change("db", edits: (edit pages) => {
+  archive.change("db", edits: (edit pages) => {
     count = 10 * (room / (overhead + size)) + 1
     for i in 0..count {
       put(edit pages, at(1, if is_backward { -i } else { i }), size)
@@ -39,7 +40,7 @@ test "one run leaves every page but its last full" (size: TextSize, is_backward:
 }
 
 test "a run in the middle of stored messages fills its pages" (size: TextSize, is_backward: Bool) {
-  pager.change("db", edits: (edit pages) => {
+  archive.change("db", edits: (edit pages) => {
     for i in 0..200 { put(edit pages, at(1, i * 10_000), 300) }
     count = 12 * (room / (overhead + size))
     for i in 1..=count {
@@ -58,7 +59,7 @@ type Conversations = List<Bool> where 1 <= it.size <= 12
 test "many runs at once leave full pages behind them" (has_history: Conversations, seed: u64) {
   var rng = random.new(seed)
   size = 100 + rng.below(800)
-  pager.change("db", edits: (edit pages) => {
+  archive.change("db", edits: (edit pages) => {
     // Each conversation grows forward, and some get their history backward at the same time.
     for step in 0..12 * (room / (overhead + size)) {
       for conversation, is_importing in has_history {
@@ -85,7 +86,7 @@ test "many runs at once leave full pages behind them" (has_history: Conversation
 test "two runs that close one gap leave full pages behind them" (size: TextSize, seed: u64) {
   var rng = random.new(seed), low = 0, high = 20 * (room / (overhead + size)) + 40
   upward_share = 1 + rng.below(9)
-  pager.change("db", edits: (edit pages) => {
+  archive.change("db", edits: (edit pages) => {
     var started = List<Key>()
     for step in 0..=high {
       goes_up = if step < 20 { step % 2 == 0 } else { rng.below(10) < upward_share }
@@ -108,7 +109,7 @@ test "a run fills its pages as it nears the end of an older one" (
   is_backward: Bool,
 ) {
   (step, count) = (if is_backward { -1 } else { 1 }, 12 * (room / (overhead + size)))
-  pager.change("db", edits: (edit pages) => {
+  archive.change("db", edits: (edit pages) => {
     for i in reverse 0..20 { put(edit pages, at(1, (count + i) * step), 300) }
     for i in 0..count { put(edit pages, at(1, i * step), size) }
 
@@ -121,7 +122,7 @@ test "a run fills its pages as it nears the end of an older one" (
 
 test "a run through many conversations fills its pages, beside an older one that faces it" {
   (step, older_count, per_conversation) = (each(1, -1), each(80, 100), each(1, 45))
-  pager.change("db", edits: (edit pages) => {
+  archive.change("db", edits: (edit pages) => {
     for i in 0..older_count { put(edit pages, at(1000 * step, -i * step), 74) }
     for i in 0..500 {
       put(edit pages, at(i / per_conversation * step, i * step), 74)
@@ -165,7 +166,7 @@ fn fewest_pages(sizes: [Int]) -> Int {
 
 test "a scattered insert adds a leaf only if the neighbors can't help" (seed: u64, varies: Bool) {
   var rng = random.new(seed)
-  pager.change("db", edits: (edit pages) => {
+  archive.change("db", edits: (edit pages) => {
     for _ in 0..2500 {
       (new, size) =
         (at(rng.below(5), rng.below(1 << 60)), if varies { rng.below(991) } else { 400 })
@@ -194,7 +195,7 @@ test "a scattered insert adds a leaf only if the neighbors can't help" (seed: u6
 test "many short runs take fewer leaves than halving would" {
   var rng = random.new(1), inserts = List<halving.Insert>()
   step = each(1, -1)
-  pager.change("db", edits: (edit pages) => {
+  archive.change("db", edits: (edit pages) => {
     for _ in 0..1000 {
       conversation = rng.below(1 << 40)
       for i in 0..8 + rng.below(23) {
@@ -209,13 +210,13 @@ test "many short runs take fewer leaves than halving would" {
 
 // The percentage of the leaves' room that's used after 400 batches of `count` messages.
 fn fullness_after_batches(count: Int, key_of: fn(Int, Int) -> Key) -> Int {
-  pager.change("db", edits: (edit pages) => {
+  archive.change("db", edits: (edit pages) => {
     for batch in 1..=400 {
       for i in 0..count { put(edit pages, key_of(batch, i), 74) }
     }
   })
 
-  var pages = pager.open_to_read("db")
+  var pages = archive.open_to_read("db")
   100 * 400 * count * (overhead + 74) / (room * leaves(edit pages).size)
 }
 
@@ -238,7 +239,7 @@ test "a leaf that's added for an insert at an edge leaves all the others as they
 ) {
   var rng = random.new(seed)
   size = 200 + rng.below(791)
-  pager.change("db", edits: (edit pages) => {
+  archive.change("db", edits: (edit pages) => {
     // Lone inserts, bursts and runs, in either direction, in a new conversation or an old one.
     for _ in 0..20 {
       (conversation, start, step) = (rng.below(10), rng.below(1 << 40), 2 * rng.below(2) - 1)

@@ -32,8 +32,8 @@ pub spec fn is_committed(folder: Folder, file: io.File) -> Bool {
   file.name == folder.name_of(journal_name)
 }
 
-// Waits for the writers that came before it. It changes nothing on disk, even after a crash.
-pub fn open_to_read(path: Path) -> PageFile {
+// Takes a turn that other readers may share.
+pub fn open_shared(path: Path) -> PageFile {
   claim never uses files except [files.read, take_turn]
 
   folder = Folder.open_to_read(path)
@@ -60,30 +60,33 @@ pub fn PageFile.unlock_during<E>(edit self, wait: fn() fails E) -> Bool {
   true
 }
 
-// Waits for all the commands that came before it. A missing archive is created with
-// `first_payloads`, or is a failure if there are none.
-pub fn open_to_write(path: Path, first_payloads: [List<u8>]) -> PageFile {
-  claim if first_payloads.is_empty() {
-    io.make_folders never called and Folder.save_new never called
-  }
+// Takes a turn that no other command shares, as a transaction needs.
+pub fn open_exclusive(path: Path) -> PageFile {
+  claim never uses files except [files.read, Folder.open_to_edit, take_turn, Folder.open_to_write]
 
-  claim io.File.write_at never called and io.File.resize never called
-
-  creates = not first_payloads.is_empty()
-  if creates { io.make_folders(path) }
   folder = Folder.open_to_edit(path)
   lock = take_turn(folder, pages_name)
-  if creates and not folder.exists(pages_name) {
+  exclusive_file(folder, lock)
+}
+
+// Like `open_exclusive`, but it creates a missing archive, with a page for each of these payloads.
+pub fn open_or_create_exclusive(path: Path, payloads: [List<u8>]) -> PageFile {
+  claim io.File.write_at never called and io.File.resize never called
+
+  io.make_folders(path)
+  folder = Folder.open_to_edit(path)
+  lock = take_turn(folder, pages_name)
+  if not folder.exists(pages_name) {
     var images = List<u8>()
-    for number, payload in first_payloads { images.append(page.seal(number, payload)) }
+    for number, payload in payloads { images.append(page.seal(number, payload)) }
     folder.save_new(pages_name, images)
   }
 
-  writable(folder, lock)
+  exclusive_file(folder, lock)
 }
 
-// Takes another turn at an archive that was opened to write, and has only been read since.
-pub fn reopen_to_write(take earlier: PageFile) -> PageFile {
+// Takes another turn at an archive that `open_exclusive` has opened.
+pub fn reopen_exclusive(take earlier: PageFile) -> PageFile {
   claim never uses files except [files.read, take_turn, Folder.open_to_write]
 
   earlier.lock = none
@@ -95,10 +98,11 @@ pub fn reopen_to_write(take earlier: PageFile) -> PageFile {
     fail folder.error(pages_name, :changed)
   }
 
-  writable(folder, lock)
+  exclusive_file(folder, lock)
 }
 
-fn writable(take folder: Folder, take lock: io.Lock) -> PageFile {
+// It opens the file of pages so that a transaction can write to it later.
+fn exclusive_file(take folder: Folder, take lock: io.Lock) -> PageFile {
   pages = folder.open_to_write(pages_name, create: false)
   file_of(folder, lock, pages)
 }

@@ -1,7 +1,6 @@
 // The pages of an open archive, decoded and cached.
 import io
 import lru { Lru }
-import ./audit
 import ./branch { Branch }
 import ./free_page { FreePage }
 import ./header { Header }
@@ -11,13 +10,8 @@ import ./page_file { PageFile }
 import ./text_page { TextPage }
 import ./transaction { Transaction }
 
-// A writer comes back to its growing points, and this many pages take 100 to 300 MB, as shorter
-// texts take more. A reader only comes back to the branches above it.
-pub const writer_cache_pages = 16_384
+// A reader only comes back to the branches above it.
 const reader_cache_pages = 64
-
-// A delete passes each leaf once, and only comes back to branches and text pages.
-pub const delete_cache_pages = 1024
 
 pub type Node = leaf(Leaf) | branch(Branch) | text(TextPage) | free(FreePage)
 
@@ -104,16 +98,6 @@ fn Source.read<T: Owned, E>(self, number: PageNumber, use: fn([u8]) -> T fails E
   }
 }
 
-fn Source.file(edit self) -> edit PageFile {
-  :reading(file) = edit self else panic("no change has begun")
-  file
-}
-
-fn Source.into_file(take self) -> PageFile {
-  :reading(file) = take self else panic("no change has begun")
-  file
-}
-
 fn Source.transaction(edit self) -> edit Transaction {
   :changing(begun) = edit self else panic("a change has begun")
   begun
@@ -128,75 +112,48 @@ pub type Pager {
   has_edits: Bool = false,  // to any page, even one that has left the cache since
 }
 
-pub fn open_to_read(folder: Path) -> Pager { reader_of(page_file.open_to_read(folder)) }
+// The payloads of the pages that an empty archive has.
+pub fn new_archive() -> List<List<u8>> { [Header {}.encode(), Node.leaf(leaf.empty()).encode()] }
 
-fn reader_of(take file: PageFile) -> Pager {
-  (committed, doubt) = (file.read(0, header.decode), file.doubt)
-  var reader = Pager { header: committed, source: :reading(file), cache_pages: reader_cache_pages }
-  if doubt is some(open) {
-    open.settle(committed, audit: () => audit.check(edit reader))
-  }
+pub fn reader_of(take file: PageFile) -> Pager {
+  Pager { header: read_header(file), source: :reading(file), cache_pages: reader_cache_pages }
+}
 
-  reader
+fn read_header(file: PageFile) -> Header {
+  claim if succeeds { last header.decode returned found and result == found }
+
+  file.read(0, header.decode)
+}
+
+pub fn Pager.into_file(take self) -> PageFile {
+  :reading(file) = take @source else panic("no change has begun")
+  file
 }
 
 // Lets writers in while `wait` runs. Pages may have split or shifted by the time it returns, so a
 // reader has to find its place again by key.
 pub fn Pager.unlock_during<E>(edit self, wait: fn() fails E) {
-  if @source.file().unlock_during(wait) {
+  :reading(file) = edit @source else panic("no change has begun")
+  if file.unlock_during(wait) {
+    @header = read_header(file)
     @cache.clear()
-    @header = @source.read(0, header.decode)
   }
 }
 
-// Commits all that `edits` does, or none of it if that fails. It creates a missing archive,
-// unless it `must_exist`.
-pub fn change<E>(
-  folder: Path,
-  cache_pages: Size = writer_cache_pages,
-  edits: fn(edit Pager) fails E,
-  must_exist: Bool = false,
-) {
-  file = page_file.open_to_write(folder, if must_exist { [] } else { new_archive() })
-  change_file(file, cache_pages, edits)
-}
-
-// A change to an archive that exists, which only begins once `reads` has succeeded. That may let
-// writers in, but both get the same archive, whatever has its name by then.
-pub fn read_then_change<T: Owned, E>(
-  folder: Path,
-  cache_pages: Size,
-  reads: fn(edit Pager) -> T fails E,
-  edits: fn(edit Pager, T) fails E,
-) {
-  var reader = reader_of(page_file.open_to_write(folder, []))
-  found = reads(edit reader)
-  file = page_file.reopen_to_write((take reader.source).into_file())
-  change_file(file, cache_pages, (edit pager) => edits(edit pager, found))
-}
-
-fn change_file<E>(take opened: PageFile, cache_pages: Size, edits: fn(edit Pager) fails E) {
-  // The pages that the file keeps safe are those that the committed header counts.
-  claim before transaction.begin(_, page_count) {
-    last header.decode returned found and page_count == found.page_count
-  }
-
-  var reader = reader_of(opened)
-  file = (take reader.source).into_file()
-  committed = file.read(0, header.decode)
-  begun = transaction.begin(file, committed.page_count)
-
-  var pager = Pager { header: committed, source: :changing(begun), cache_pages }
-  edits(edit pager) catch failure {
+// Goes on from reading to a change, in a turn that no other command shares. It commits all that
+// `edits` does, or none of it if that fails.
+pub fn Pager.change<E>(take self, cache_pages: Size, edits: fn(edit Pager) fails E) {
+  committed = @header
+  begun = transaction.begin(@into_file(), committed.page_count)
+  var writer = Pager { header: committed, source: :changing(begun), cache_pages }
+  edits(edit writer) catch failure {
     // This only frees space, and the next writer does it too.
-    pager.source.transaction().discard() catch _ {}
+    writer.source.transaction().discard() catch _ {}
     fail failure
   }
 
-  if pager.has_edits or pager.header != committed { pager.commit() }
+  if writer.has_edits or writer.header != committed { writer.commit() }
 }
-
-fn new_archive() -> List<List<u8>> { [Header {}.encode(), Node.leaf(leaf.empty()).encode()] }
 
 fn Pager.commit(take self) {
   for number in @cache.entries.map(cached => cached.key).sorted() {

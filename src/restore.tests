@@ -2,12 +2,12 @@
 import io
 import random
 import system { FakeDisk }
+import ./archive
 import ./audit
 import ./deletion
 import ./header
 import ./key { Key }
 import ./page { Damaged }
-import ./pager
 import ./samples { at }
 import ./selection
 import ./tree
@@ -29,7 +29,7 @@ fn draw_command(edit rng: random.Rng) -> Command {
 }
 
 fn Command.run(self) {
-  pager.change("db", edits: (edit pages) => match self {
+  archive.change("db", edits: (edit pages) => match self {
     :store(conversation, from, letters) => for i, letter in letters {
       text = List.filled(if (from + i) % 7 == 0 { 3000 } else { 900 }, letter)
       _ = tree.insert(edit pages, at(conversation, from + i), text) catch tree.Conflict(_) {}
@@ -79,7 +79,7 @@ fn after_kills(command: Command, before: Files) -> List<Files> {
 }
 
 fn scanned() -> Messages {
-  var pages = pager.open_to_read("db"), found: Messages = []
+  var pages = archive.open_to_read("db"), found: Messages = []
   tree.scan(edit pages, selection.everything, (edit _open, stored, text) => {
     found.push((stored, copy text))
   })
@@ -91,14 +91,14 @@ fn scanned() -> Messages {
 // that they accept has to be sound.
 fn messages_in(files: Files) -> Messages? {
   with Fs, Disk, FileInfo, FileControl = disk_with(files) {
-    _ = pager.open_to_read("db") catch Damaged(_) {
-      expect pager.change("db", edits: (edit _pages) => {}) fails Damaged { .. }
+    _ = archive.open_to_read("db") catch Damaged(_) {
+      expect archive.change("db", edits: (edit _pages) => {}) fails Damaged { .. }
       expect files_now() == files
       return none
     }
 
     found = scanned()
-    pager.change("db", edits: (edit pages) => audit.check(edit pages))
+    archive.change("db", edits: (edit pages) => audit.check(edit pages))
     expect scanned() == found
     found
   }

@@ -14,7 +14,7 @@ fn payload_of(number: Int, byte: u8) -> List<u8> {
 }
 
 fn begun() -> Transaction {
-  file = page_file.open_to_write("db", before.map(byte => [byte]))
+  file = page_file.open_or_create_exclusive("db", before.map(byte => [byte]))
   page_count = file.read(0, payload => payload[0])
   begin(file, page_count)
 }
@@ -27,7 +27,7 @@ fn change() {
 }
 
 fn contents(archive: Path = "db") -> List<u8> {
-  file = page_file.open_to_read(archive)
+  file = page_file.open_shared(archive)
   List.filled_by(file.read(0, payload => payload[0]), n => file.read(n, payload => payload[0]))
 }
 
@@ -218,7 +218,7 @@ test "a file that has lost pages isn't written to" {
 
 test "a reader that lets writers in is told of a change, but not of a journal that it had" {
   leave_journal()
-  var file = page_file.open_to_read("db")
+  var file = page_file.open_shared("db")
   expect not file.unlock_during(() => {})
   expect file.unlock_during(() => {
     var writer = begun()

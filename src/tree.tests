@@ -1,6 +1,7 @@
 import io
 import random
 import system { FakeDisk }
+import ./archive
 import ./audit
 import ./branch
 import ./deletion
@@ -12,20 +13,20 @@ with Fs, Disk, FileInfo, FileControl = FakeDisk.new()
 type Message = (Key, List<u8>)
 
 fn scanned(chosen: Selection = selection.everything) -> List<Message> {
-  var pages = pager.open_to_read("db"), found = List<Message>()
+  var pages = archive.open_to_read("db"), found = List<Message>()
   scan(edit pages, chosen, (edit _open, stored, text) => found.push((stored, copy text)))
   found
 }
 
 fn store_all(messages: [Message], cache_pages: Size = 4) {
-  pager.change("db", cache_pages, (edit pages) => {
+  archive.change("db", cache_pages, (edit pages) => {
     for (new, text) in messages { _ = insert(edit pages, new, text) }
   })
 }
 
 test "a repeat is skipped, and another text under the same key is refused" {
   text = List.filled(each(0, 5, 5000), u8('a'))
-  pager.change("db", edits: (edit pages) => {
+  archive.change("db", edits: (edit pages) => {
     expect insert(edit pages, at(1, 1), text) == :stored
     expect insert(edit pages, at(1, 1), text) == :repeat
     expect insert(edit pages, at(1, 1), text + ['b']) fails Conflict { key: at(1, 1) }
@@ -100,7 +101,7 @@ test "scans agree with a plain map" (bursts: Bursts, seed: u64, from: Small, tim
 
 test "a leaf that has another's keys is damage" {
   store_all(List.filled_by(12, i => (at(1, i), List.filled(990, u8('x')))))
-  pager.change("db", edits: (edit pages) => {
+  archive.change("db", edits: (edit pages) => {
     first = pages.read_leaf(1, held => held)
     pages.edit_leaf(2) = first
   })
@@ -112,7 +113,7 @@ test "a leaf that has another's keys is damage" {
 test "a branch whose split was lost is damage, and no scan passes over it" {
   per_branch = 4 * (branch.max_fences + 1)
   store_all(wide(List.filled_by(per_branch, i => 2 * i)))
-  (old_root, old_contents) = (pager.open_to_read("db").header.root, io.read("db/pages"))
+  (old_root, old_contents) = (archive.open_to_read("db").header.root, io.read("db/pages"))
 
   // This adds a leaf in the middle, so the fence that rises to the new root is new too.
   store_all(wide([per_branch - 5]))
@@ -139,7 +140,7 @@ fn in_order(messages: [Message]) -> List<Message> { messages.sorted_by(message =
 test "a change that outgrows the cache leaves the committed pages alone until its commit" {
   store_all(committed)
   before = io.read("db/pages")
-  pager.change("db", 0, (edit pages) => {
+  archive.change("db", 0, (edit pages) => {
     for (new, text) in pending {
       _ = insert(edit pages, new, text)
       pages.trim()
@@ -171,7 +172,7 @@ test "a power cut in such a change stores all of its messages or none" {
 
   store_all(pending)
   expect scanned() == in_order(committed + pending)
-  var pages = pager.open_to_read("db")
+  var pages = archive.open_to_read("db")
   audit.check(edit pages)
 }
 
@@ -183,7 +184,7 @@ test "a scan stops at a damaged page of any kind, and gives only sound messages 
   contents[number * page.size + 40] ^= 1
   io.save("db/pages", contents)
 
-  var pages = pager.open_to_read("db"), seen = List<Message>()
+  var pages = archive.open_to_read("db"), seen = List<Message>()
   expect scan(
     edit pages,
     selection.everything,
@@ -215,7 +216,7 @@ fn try_to_store(messages: [Message], failing_step: Int) {
 
 // Scans the archive, and has `meanwhile` write to it after each message.
 fn scanned_slowly(chosen: Selection, meanwhile: fn(Int)) -> List<Message> {
-  var pages = pager.open_to_read("db"), found = List<Message>()
+  var pages = archive.open_to_read("db"), found = List<Message>()
   scan(edit pages, chosen, (edit open, stored, text) => {
     found.push((stored, copy text))
     open.unlock_during(() => meanwhile(found.size))
@@ -256,11 +257,11 @@ test "a scan goes on when the tree grows taller under it" {
   store_all(before)
   more = wide(List.filled_by(4 * (branch.max_fences + 2), i => 1 + i))
   expect scanned_slowly(selection.everything, count => if count == 1 { store_all(more) }) == before
-  expect pager.open_to_read("db").header.height == 2
+  expect archive.open_to_read("db").header.height == 2
 }
 
 fn delete_all(chosen: Selection) {
-  pager.change("db", 4, (edit pages) => { _ = deletion.delete(edit pages, chosen) })
+  archive.change("db", 4, (edit pages) => { _ = deletion.delete(edit pages, chosen) })
 }
 
 fn try_to_delete(chosen: Selection, failing_step: Int) {
