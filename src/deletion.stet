@@ -6,16 +6,15 @@ import ./pager { Pager }
 import ./selection { Selection }
 import ./texts
 
-// Returns the number of messages that it deleted. With `arrived_before`, it leaves those that were
-// stored since the header had that arrival count.
-pub fn delete(edit pages: Pager, chosen: Selection, arrived_before: Int = Int.max_value()) -> Int {
-  // It removes no message that wasn't chosen, or that came too late.
-  claim before Leaf.remove(_, removing, limit) { removing == chosen and limit == arrived_before }
+// Returns the number of messages that it deleted.
+pub fn delete(edit pages: Pager, chosen: Selection) -> Int {
+  // It removes no message that wasn't chosen.
+  claim before Leaf.remove(_, removing) { removing == chosen }
 
   // It passes over no other, in the leaf that's responsible for it.
   claim if succeeds {
     every wanted: Key {
-      if chosen.has(wanted) { was_cleared(wanted, arrived_before) }
+      if chosen.covers(wanted) { was_cleared(wanted, chosen) }
     }
   }
 
@@ -26,19 +25,19 @@ pub fn delete(edit pages: Pager, chosen: Selection, arrived_before: Int = Int.ma
   var count = 0, next = chosen.first_from(key.lowest)
   while next is some(from) {
     invariant every wanted: Key {
-      if chosen.has(wanted) and (next is not some(first) or wanted < first) {
-        was_cleared(wanted, arrived_before)
+      if chosen.covers(wanted) and (next is not some(first) or wanted < first) {
+        was_cleared(wanted, chosen)
       }
     }
 
     pages.trim()
     spot = index.locate(edit pages, from)
     has_any = index.read_leaf(edit pages, spot, held => {
-      held.entries.any(each => each.is_among(chosen, arrived_before))
+      held.entries.any(each => chosen.has(each.key, each.arrival))
     })
 
     if has_any {
-      count += delete_in(edit pages, spot, chosen, arrived_before)
+      count += delete_in(edit pages, spot, chosen)
       close_up(edit pages, from)
     }
 
@@ -53,30 +52,30 @@ pub fn delete(edit pages: Pager, chosen: Selection, arrived_before: Int = Int.ma
 
 // The key's leaf has been read, and either had no message under it that came in time, or has had
 // its turn.
-spec fn was_cleared(wanted: Key, arrived_before: Int) -> Bool {
+spec fn was_cleared(wanted: Key, chosen: Selection) -> Bool {
   any index.check_leaf(spot, held) returned _ {
     spot.covers(wanted)
       and (held.get(wanted) is not some(found)
-        or found.arrival >= arrived_before
-        or delete_in(_, spot, _, _) returned _)
+        or found.arrival >= chosen.arrived_before
+        or delete_in(_, spot, _) returned _)
   }
 }
 
-fn delete_in(edit pages: Pager, spot: Spot, chosen: Selection, arrived_before: Int) -> Size {
+fn delete_in(edit pages: Pager, spot: Spot, chosen: Selection) -> Size {
   // It erases the text of each message that it removes, and of no other.
   claim if succeeds {
-    any Leaf.remove(_, _, _) returned removed {
+    any Leaf.remove(_, _) returned removed {
       result == removed.size and every gone in removed { texts.erase(_, gone.body) returned _ }
     }
   }
 
   claim before texts.erase(_, body) {
-    any Leaf.remove(_, _, _) returned removed {
+    any Leaf.remove(_, _) returned removed {
       any gone in removed { gone.body == body }
     }
   }
 
-  removed = pages.edit_leaf(spot.page).remove(chosen, arrived_before)
+  removed = pages.edit_leaf(spot.page).remove(chosen)
   pages.header.count_deleted(removed.size)
   for at, gone in removed {
     invariant every done in removed[..at] { texts.erase(_, done.body) returned _ }

@@ -41,7 +41,7 @@ fn leaves() -> List<Leaf> {
 
 fn scanned() -> List<Message> {
   var pages = archive.open_to_read("db"), found = List<Message>()
-  tree.scan(edit pages, selection.everything, (edit _open, stored, text) => {
+  _ = tree.scan(edit pages, selection.everything, (edit _open, stored, text) => {
     found.push((stored, copy text))
   })
 
@@ -164,7 +164,7 @@ test "a delete can leave what has arrived since, even under a key that came back
 
   options = draw_options(edit rng)
   archive.change("db", rng.below(20), (edit pages) => {
-    expect delete(edit pages, options.selection(), arrived_before)
+    expect delete(edit pages, options.selection().as_of(arrived_before))
       == early.count(stored => options.names(stored))
   })
 

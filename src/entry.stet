@@ -1,7 +1,6 @@
 // One message, as a leaf holds it.
 import ./key { Key }
 import ./page { PageNumber, stored_number }
-import ./selection { Selection }
 
 // A quarter of a leaf. With entries no larger, two full leaves and one more entry always fit in
 // three.
@@ -24,10 +23,6 @@ pub type Body = short(ShortText) | long(LongText)
 
 // `arrival` is the number of messages that were stored before this one, even if deleted since.
 pub data Entry { key: Key, arrival: Size, body: Body }
-
-pub fn Entry.is_among(self, chosen: Selection, arrived_before: Int) -> Bool {
-  chosen.has(@key) and @arrival < arrived_before
-}
 
 pub type EntrySize = Int where head_size <= it <= max_size
 

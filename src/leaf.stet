@@ -79,18 +79,19 @@ pub fn Leaf.insert(edit self, take new: Entry) -> Insertion {
   Insertion { at, is_at_edge: at == 0 or at == @entries.size - 1, trail }
 }
 
-// Removes and returns the chosen entries whose arrival numbers are below `arrived_before`. A trail
-// ends if its tip is one of them.
-pub fn Leaf.remove(edit self, chosen: Selection, arrived_before: Int) -> List<Entry> {
-  claim @entries
-    == (old @entries).filter(each => not chosen.has(each.key) or each.arrival >= arrived_before)
-  claim result
-    == (old @entries).filter(each => chosen.has(each.key) and each.arrival < arrived_before)
+// Removes and returns the chosen entries. A trail ends if its tip is one of them.
+pub fn Leaf.remove(edit self, chosen: Selection) -> List<Entry> {
+  claim @entries == (old @entries).filter(
+    each => not chosen.covers(each.key) or each.arrival >= chosen.arrived_before
+  )
+  claim result == (old @entries).filter(
+    each => chosen.covers(each.key) and each.arrival < chosen.arrived_before
+  )
 
-  removed = @entries.filter(each => each.is_among(chosen, arrived_before))
-  @entries.retain(each => not each.is_among(chosen, arrived_before))
+  removed = @entries.filter(each => chosen.has(each.key, each.arrival))
+  @entries.retain(each => not chosen.has(each.key, each.arrival))
   @used = @entries.sum(each => each.size())
-  @history.trails.retain(trail => not (chosen.has(trail.tip) and trail.arrival < arrived_before))
+  @history.trails.retain(trail => not chosen.has(trail.tip, trail.arrival))
   removed
 }
 

@@ -47,15 +47,15 @@ test "splitting and appending lose nothing" {
 
 test "a run goes on after a removal, unless that takes its latest entry" {
   var held = leaf_of(List.filled_by(10, i => i))
-  expect held.remove(Selection { from: 1, to: 8 }, arrived_before: 10).size == 8
+  expect held.remove(Selection { from: 1, to: 8 }.as_of(10)).size == 8
   expect times_in(held) == [0, 9] and held.used == 200 and held.latest_run() == :ascending
-  expect held.remove(Selection { from: 9 }, arrived_before: 10).map(each => each.arrival) == [9]
+  expect held.remove(Selection { from: 9 }.as_of(10)).map(each => each.arrival) == [9]
   expect held.latest_run() is none and reread(held) == held
 }
 
 test "a removal leaves the entries that came too late, and their run" {
   var held = leaf_of(List.filled_by(10, i => -i))
-  expect held.remove(selection.everything, arrived_before: 9).size == 9
+  expect held.remove(selection.everything.as_of(9)).size == 9
   expect times_in(held) == [-9] and held.latest_run() == :descending and reread(held) == held
 }
 

@@ -196,10 +196,13 @@ type BatchSize = Int where 1 << 16 <= it <= 1 << 25
 // used for longer, so that its waits come to about 16 ms for each megabyte.
 fn batch_size(waited: Duration) -> BatchSize { (waited.ms() + 1).clamp(1, 1 << 9) << 16 }
 
-// Prints the chosen messages, but for a last batch that it leaves in `out`. Returns their number.
-fn print_batches(edit pages: Pager, chosen: Selection, edit out: List<u8>) -> Int {
+// What a scan went by, and the number of messages that it gave.
+data Scanned { chosen: Selection, count: Int }
+
+// Prints the chosen messages, but for a last batch that it leaves in `out`.
+fn print_batches(edit pages: Pager, chosen: Selection, edit out: List<u8>) -> Scanned {
   var count = 0, batch = batch_size(waited: 0s)
-  tree.scan(edit pages, chosen, (edit open, found, text) => {
+  went_by = tree.scan(edit pages, chosen, (edit open, found, text) => {
     lines.format_to(edit out, found, text)
     count += 1
     if out.size >= batch {
@@ -214,14 +217,14 @@ fn print_batches(edit pages: Pager, chosen: Selection, edit out: List<u8>) -> In
     }
   })
 
-  count
+  Scanned { chosen: went_by, count }
 }
 
 // Returns the number of messages that it printed.
 fn print_messages(folder: Path, chosen: Selection) -> Int {
   var count = 0
   read_then_print(folder, (edit pages, edit out) => {
-    count = print_batches(edit pages, chosen, edit out)
+    count = print_batches(edit pages, chosen, edit out).count
   })
 
   count
@@ -233,15 +236,15 @@ fn get(folder: Path, wanted: Key) {
   }
 }
 
-fn scan(folder: Path, range: Range) { _ = print_messages(folder, range.selection()) }
+fn scan(folder: Path, chosen: Selection) { _ = print_messages(folder, chosen) }
 
-fn delete(folder: Path, range: Range) {
+fn delete(folder: Path, chosen: Selection) {
   // It only reports success once that's committed, and the archive is closed.
   claim before print_now(_) { archive.change_existing returned _ }
 
   var count = 0
   archive.change_existing(folder, archive.delete_cache_pages, edits: (edit pages) => {
-    count = deletion.delete(edit pages, range.selection())
+    count = deletion.delete(edit pages, chosen)
   })
 
   print_now(deleted_line(count) + "\n")
@@ -250,9 +253,7 @@ fn delete(folder: Path, range: Range) {
 // Writers go on while it prints, so it leaves the messages that they store meanwhile.
 fn print_and_delete(folder: Path, chosen: Selection) {
   // It deletes nothing until all is written, and then nothing that wasn't there to be printed.
-  claim before deletion.delete(_, deleting, limit) {
-    print_in_full(_, deleting) returned limit and deleting == chosen
-  }
+  claim before deletion.delete(_, deleting) { print_in_full(_, chosen) returned deleting }
 
   // It only reports success once that's committed, and the archive is closed.
   claim before io.print_error(_) { archive.read_then_change returned _ }
@@ -262,31 +263,27 @@ fn print_and_delete(folder: Path, chosen: Selection) {
     folder,
     archive.delete_cache_pages,
     reads: (edit pages) => print_in_full(edit pages, chosen),
-    edits: (edit pages, arrived_before) => {
-      count = deletion.delete(edit pages, chosen, arrived_before)
-    },
+    edits: (edit pages, printed) => count = deletion.delete(edit pages, printed),
   )
 
   io.print_error(deleted_line(count))
 }
 
-// Returns an arrival count. Each chosen message that came before it, and is still stored, has been
-// written out.
-fn print_in_full(edit pages: Pager, chosen: Selection) -> Int {
+// Prints the chosen messages that have arrived so far, and returns the selection of just those.
+// Each of them that's still stored has been written out by then.
+fn print_in_full(edit pages: Pager, chosen: Selection) -> Selection {
   // The scan has reached its end, and no write has failed.
   claim if succeeds {
-    tree.scan(_, chosen, _) returned _ and io.with_stdout never failed
+    tree.scan(_, chosen, _) returned result and io.with_stdout never failed
   }
 
-  // The count is the one that the scan went by.
-  claim if succeeds { result == old pages.header.arrival_count() }
-  claim before tree.scan(scanned, _, _) { scanned.header == old pages.header }
+  // It went by the archive as that stood at the start.
+  claim if succeeds { result == chosen.as_of(old pages.header.arrival_count()) }
 
-  count_at_start = pages.header.arrival_count()
   var out = List<u8>()
-  _ = print_batches(edit pages, chosen, edit out)
+  scanned = print_batches(edit pages, chosen, edit out)
   pages.unlock_during(() => print_now(out))
-  count_at_start
+  scanned.chosen
 }
 
 fn deleted_line(count: Int) -> Text { "deleted {count.with_noun("message", "messages")}" }
@@ -319,10 +316,10 @@ fn run(command: Command) {
       add(folder.path(), Key { conversation, time }, text.text())
     :import_lines(folder, file) => import_lines(folder.path(), file?.path())
     :get(folder, conversation, time) => get(folder.path(), Key { conversation, time })
-    :scan(folder, range) => scan(folder.path(), range)
+    :scan(folder, range) => scan(folder.path(), range.selection())
     :delete(folder, range, output) if output.print =>
       print_and_delete(folder.path(), range.selection())
-    :delete(folder, range, _) => delete(folder.path(), range)
+    :delete(folder, range, _) => delete(folder.path(), range.selection())
     :report(folder) => print_report(folder.path())
     :leaves(folder) => print_leaves(folder.path())
     :check(folder) => check(folder.path())

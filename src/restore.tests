@@ -80,7 +80,7 @@ fn after_kills(command: Command, before: Files) -> List<Files> {
 
 fn scanned() -> Messages {
   var pages = archive.open_to_read("db"), found: Messages = []
-  tree.scan(edit pages, selection.everything, (edit _open, stored, text) => {
+  _ = tree.scan(edit pages, selection.everything, (edit _open, stored, text) => {
     found.push((stored, copy text))
   })
 

@@ -91,32 +91,40 @@ pub fn each_leaf<E>(edit pages: Pager, visit: fn(edit Pager, Spot, Leaf) fails E
 
 // Calls `visit` with each chosen message, in order. `visit` may let writers in. They never change a
 // message, so to give what's left of the archive as it stood at the start, it's enough to go on by
-// key, and to pass over the messages that arrived since.
-pub fn scan<E>(edit pages: Pager, chosen: Selection, visit: fn(edit Pager, Key, [u8]) fails E) {
+// key, and to pass over the messages that arrived since. Returns the selection that it went by.
+pub fn scan<E>(
+  edit pages: Pager,
+  asked: Selection,
+  visit: fn(edit Pager, Key, [u8]) fails E,
+) -> Selection {
+  claim if succeeds { result == asked.as_of(old pages.header.arrival_count()) }
+
   // Whatever the pages hold, no key is visited twice, out of order or without being chosen.
   claim before deliver(_, found, _) {
-    chosen.has(found.key) and every deliver(_, earlier, _) returned _ { earlier.key < found.key }
+    asked.covers(found.key) and every deliver(_, earlier, _) returned _ { earlier.key < found.key }
   }
 
   // It makes no message up.
   claim before deliver(_, found, _) { last leaf_for returned (_, held) and held.entries.has(found) }
 
-  // It gives none that arrived after it began.
-  claim before deliver(_, found, _) { found.arrival < old pages.header.arrival_count() }
+  // It gives none that arrived after it began, or later than was asked for.
+  claim before deliver(_, found, _) {
+    found.arrival < old pages.header.arrival_count() and found.arrival < asked.arrived_before
+  }
 
   // It passes over no other in the leaf that's responsible for it.
   claim if succeeds {
     every wanted: Key {
-      if chosen.has(wanted) { was_covered(wanted, old pages.header.arrival_count()) }
+      if asked.covers(wanted) { was_covered(wanted, result) }
     }
   }
 
-  count_at_start = pages.header.arrival_count()
-  var from = chosen.first_from(key.lowest) else return
+  chosen = asked.as_of(pages.header.arrival_count())
+  var from = chosen.first_from(key.lowest) else return chosen
   loop {
     invariant every deliver(_, earlier, _) returned _ { earlier.key < from }
     invariant every wanted: Key {
-      if chosen.has(wanted) and wanted < from { was_covered(wanted, count_at_start) }
+      if chosen.covers(wanted) and wanted < from { was_covered(wanted, chosen) }
     }
 
     (spot, held) = leaf_for(edit pages, from)
@@ -128,7 +136,9 @@ pub fn scan<E>(edit pages: Pager, chosen: Selection, visit: fn(edit Pager, Key, 
       }
 
       invariant every done in held.entries[start..position] {
-        if chosen.has(done.key) and done.arrival < count_at_start { was_visited(done.key) }
+        if chosen.covers(done.key) and done.arrival < chosen.arrived_before {
+          was_visited(done.key)
+        }
       }
 
       // After a delete, this copy of the leaf may lead to text pages that have been used again.
@@ -138,12 +148,10 @@ pub fn scan<E>(edit pages: Pager, chosen: Selection, visit: fn(edit Pager, Key, 
         break
       }
 
-      if chosen.has(found.key) and found.arrival < count_at_start {
-        deliver(edit pages, found, visit)
-      }
+      if chosen.has(found.key, found.arrival) { deliver(edit pages, found, visit) }
     }
 
-    from = chosen.first_from(end else return) else return
+    from = chosen.first_from(end else return chosen) else return chosen
   }
 }
 
@@ -151,13 +159,14 @@ spec fn was_visited(wanted: Key) -> Bool {
   any deliver(_, found, _) returned _ { found.key == wanted }
 }
 
-// The key's leaf has been read, and its message has been visited if it has one there that was among
-// the first `count` to arrive.
-spec fn was_covered(wanted: Key, count: Int) -> Bool {
+// The key's leaf has been read, and its message has been visited if it has one there that came in
+// time.
+spec fn was_covered(wanted: Key, chosen: Selection) -> Bool {
   any leaf_for(_, _) returned (spot, held) {
     spot.covers(wanted)
-      and (was_visited(wanted)
-        or every found in held.entries { found.key != wanted or found.arrival >= count })
+      and (was_visited(wanted) or every found in held.entries {
+        found.key != wanted or found.arrival >= chosen.arrived_before
+      })
   }
 }
 

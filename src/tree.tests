@@ -14,7 +14,7 @@ type Message = (Key, List<u8>)
 
 fn scanned(chosen: Selection = selection.everything) -> List<Message> {
   var pages = archive.open_to_read("db"), found = List<Message>()
-  scan(edit pages, chosen, (edit _open, stored, text) => found.push((stored, copy text)))
+  _ = scan(edit pages, chosen, (edit _open, stored, text) => found.push((stored, copy text)))
   found
 }
 
@@ -217,7 +217,7 @@ fn try_to_store(messages: [Message], failing_step: Int) {
 // Scans the archive, and has `meanwhile` write to it after each message.
 fn scanned_slowly(chosen: Selection, meanwhile: fn(Int)) -> List<Message> {
   var pages = archive.open_to_read("db"), found = List<Message>()
-  scan(edit pages, chosen, (edit open, stored, text) => {
+  _ = scan(edit pages, chosen, (edit open, stored, text) => {
     found.push((stored, copy text))
     open.unlock_during(() => meanwhile(found.size))
   })
