@@ -6,6 +6,8 @@ import server/scenarios {
   CommandResult, check_all_or_nothing, check_concurrent, kill, read_file_bytes, remove_file,
   run_command, start_command, write_file,
 }
+import ./output
+import ./tree
 
 fn with_tool(scene: fn()) { scenarios.run(main, autostart: false, scene) }
 
@@ -699,7 +701,7 @@ test "a scan's waits don't add up, however many writers there are and however lo
     } else {
       _ = Timer.sleep(turn * 2 + 1ms)  // The writers are under way by then.
       began = Clock.monotonic()
-      expect print_messages("db", selection.everything) == 1000
+      expect output.print_messages("db", selection.everything) == 1000
 
       // Each change of turns takes a little time too.
       round = (turn + turn / 20 + 2ms) * writer_count
