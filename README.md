@@ -282,7 +282,7 @@ The rules below are proved. Several of them rely on these jobs, which are only t
 ## Where things are
 From the top down, in src/:
 - `main` reads the command line, and `commands` carries it out, with `input`, `output`, `lines`,
-  `report`, `halving` and `audit`.
+  `report`, `halving` and `audit`. `access` claims which code may touch files.
 - `tree` inserts and scans, `deletion` deletes, and `selection` says which messages.
 - `index` finds leaves through the branches, and `texts` keeps long texts.
 - `pattern` notices runs, and `crossing` follows one over its leaf's fence.

@@ -1,87 +1,13 @@
-// The command that drives the engine.
+// Reads the command line, and turns a command's failure into a message and an exit code.
+part access
+
 import cli
-import file_changes
 import io
 import system
-import ./archive
 import ./commands
-import ./input
 import ./key { Key }
-import ./leaf { Leaf }
 import ./page
-import ./page_file { PageFile }
-import ./pager { Pager }
 import ./selection { Selection }
-import ./texts
-import ./transaction { Transaction }
-import ./turns
-
-// Only these change an archive's files, and each has claims about when it may. A spool is no
-// part of an archive.
-claim never uses files except [
-  files.read,
-  io.make_folders,
-  file_changes.spool_with,
-  file_changes.Spool.add,
-  file_changes.Spool.next,
-  page_file.open_shared,
-  page_file.open_exclusive,
-  page_file.open_or_create_exclusive,
-  page_file.reopen_exclusive,
-  PageFile.unlock_during,
-  transaction.begin,
-  Transaction.write,
-  Transaction.discard,
-  Transaction.sync_tidying,
-  Transaction.commit,
-]
-
-claim never uses page_file.open_or_create_exclusive except [archive.change]
-claim never uses page_file.open_exclusive except [archive.change_existing, archive.read_then_change]
-claim never uses page_file.reopen_exclusive except [archive.read_then_change]
-claim never uses transaction.begin except [archive.change_file]
-claim never uses pager.reader_of except [archive.checked_reader]
-claim never uses io.Folder.rename except [Transaction.commit]
-
-// Those claims are about `write_at` and `resize`, and nothing else changes an existing file's
-// bytes. No file is changed by its path, which may lead to another archive by then.
-claim never uses files except [
-  files.read,
-  io.make_folders,
-  file_changes.spool_with,
-  file_changes.Spool.add,
-  file_changes.Spool.next,
-  io.Folder.open_to_edit,
-  io.Folder.lock,
-  system.Disk.lock,
-  io.Folder.save_new,
-  io.Folder.open_to_write,
-  io.Folder.create_new,
-  io.Folder.sync,
-  io.Folder.rename,
-  io.Folder.remove,
-  io.File.write_at,
-  io.File.resize,
-  io.File.sync,
-]
-
-// An archive's folder is only looked up as it's opened, and `io.open` is only for an import's
-// input.
-claim never uses io.Folder.open_to_edit except [
-  page_file.open_exclusive,
-  page_file.open_or_create_exclusive,
-]
-
-claim never uses io.Folder.open_to_read except [page_file.open_shared]
-claim never uses io.open except [input.with_whole]
-
-// No command gets ahead of those that are waiting.
-claim never uses io.Folder.lock except [turns.take_turn]
-
-// Nothing but a delete takes a message out of its leaf, erases a text or frees a page.
-claim never uses Leaf.remove except [commands.delete, commands.print_and_delete]
-claim never uses texts.erase except [commands.delete, commands.print_and_delete]
-claim never uses Pager.free except [commands.delete, commands.print_and_delete]
 
 // Keeps a chat archive in a folder. A line of input or output is CONVERSATION, TIME and TEXT, with
 // tabs between them.
