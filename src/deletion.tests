@@ -4,49 +4,13 @@ import io
 import random
 import system { FakeDisk }
 import ./archive
-import ./audit
 import ./header { Header }
 import ./leaf { Leaf }
 import ./page
-import ./samples { at }
-import ./tree
+import ./sample_archive { checked_leaves, delete_all, scanned, store_all }
+import ./samples { Message, at, overhead, room, wide }
 
 with Fs, Disk, FileInfo, FileControl = FakeDisk.new()
-
-// A leaf has 4,065 bytes for entries, and each takes 26 beside its text.
-const room = 4065
-const overhead = 26
-
-type Message = (Key, List<u8>)
-
-fn store_all(messages: [Message], cache_pages: Size = 4) {
-  archive.change("db", cache_pages, (edit pages) => {
-    for (new, text) in messages { _ = tree.insert(edit pages, new, text) }
-  })
-}
-
-fn delete_all(chosen: Selection, cache_pages: Size = 4) -> Int {
-  var count = 0
-  archive.change("db", cache_pages, (edit pages) => count = delete(edit pages, chosen))
-  count
-}
-
-// Each leaf of an archive that has passed `check`.
-fn leaves() -> List<Leaf> {
-  var pages = archive.open_to_read("db"), found = List<Leaf>()
-  audit.check(edit pages)
-  tree.each_leaf(edit pages, visit: (edit _open, _, held) => found.push(held))
-  found
-}
-
-fn scanned() -> List<Message> {
-  var pages = archive.open_to_read("db"), found = List<Message>()
-  _ = tree.scan(edit pages, selection.everything, (edit _open, stored, text) => {
-    found.push((stored, copy text))
-  })
-
-  found
-}
 
 fn committed() -> Header { archive.open_to_read("db").header }
 
@@ -109,7 +73,7 @@ fn expect_closed_up(before: [Leaf], options: Options) {
     survivors.extend(held.entries.map(entry => entry.key))
   }
 
-  after = leaves()
+  after = checked_leaves()
   for i in 1..after.size {
     pair = after[i - 1].entries + after[i].entries
     expect after[i - 1].entries.size > 0 and after[i].entries.size > 0
@@ -128,7 +92,7 @@ test "deletes agree with a plain map, erase their texts and close up the leaves"
     expect io.read("db/pages").size == size_before or committed().free_count == 0
     if rng.below(3) == 0 { continue }
 
-    (options, before, had) = (draw_options(edit rng), leaves(), committed())
+    (options, before, had) = (draw_options(edit rng), checked_leaves(), committed())
     expect delete_all(options.selection(), rng.below(20))
       == model.count((stored, _) => options.names(stored))
     model.retain((stored, _) => not options.names(stored))
@@ -142,7 +106,7 @@ test "deletes agree with a plain map, erase their texts and close up the leaves"
   }
 
   _ = delete_all(selection.everything)
-  expect leaves().size == 1 and committed().free_count == committed().page_count - 2
+  expect checked_leaves().size == 1 and committed().free_count == committed().page_count - 2
   expect serials_on_disk().is_empty()
 }
 
@@ -170,11 +134,7 @@ test "a delete can leave what has arrived since, even under a key that came back
 
   model.retain((stored, _) => not (options.names(stored) and early.has(stored)))
   expect scanned() == model.map((stored, text) => (stored, copy text)).sorted_by(kept => kept.0)
-  expect leaves().sum(held => held.entries.size) == model.size
-}
-
-fn wide(conversation: Int, times: [Int]) -> List<Message> {
-  times.map(time => (at(conversation, time), List.filled(990, u8('x'))))
+  expect checked_leaves().sum(held => held.entries.size) == model.size
 }
 
 test "a tall tree shrinks to what remains, and grows again in the pages that it had" {
@@ -182,11 +142,13 @@ test "a tall tree shrinks to what remains, and grows again in the pages that it 
   store_all(messages)
   (had, (from, to)) = (committed(), each((0, 1597), (2, 1599), (1, 1598)))
   expect had.height == 2 and delete_all(Selection { from, to }) == 1598
-  expect leaves().size == 1 and committed().free_count == had.page_count - 2
+  expect checked_leaves().size == 1 and committed().free_count == had.page_count - 2
 
   _ = delete_all(selection.everything)
   store_all(messages)
-  expect scanned() == messages and leaves().size == 400 and committed().page_count == had.page_count
+  expect scanned() == messages
+    and checked_leaves().size == 400
+    and committed().page_count == had.page_count
 }
 
 test "keys at the ends of their range are deleted like any others" {
@@ -211,7 +173,7 @@ fn expect_evens_erased() {
   _ = delete_all(evens)
   for _ in 0..2 {
     expect serials_on_disk().keys().all(serial => serial % 2 == 1)
-    expect scanned() == numbered([1, 3, 5, 7]) and leaves().size == 1
+    expect scanned() == numbered([1, 3, 5, 7]) and checked_leaves().size == 1
     Disk.restart(each(0..3))
   }
 }
@@ -311,7 +273,7 @@ test "a run whose latest message remains goes on, and fills the pages behind it"
 
     // No insert was taken for a scattered one.
     expect committed().tally.three_way_splits == had.tally.three_way_splits
-    for held in leaves() {
+    for held in checked_leaves() {
       is_passed =
         held.entries.any(entry => entry.arrival >= had.arrival_count() or tips.has(entry.key))
       has_tip = runs.any(run => held.get(run.key_at(run.count - 1)) is not none)
@@ -358,7 +320,7 @@ test "messages of an earlier version are deleted in any order, and their pages u
   ]
 
   while kept.size > 0 {
-    expect scanned() == kept and leaves().size == 1
+    expect scanned() == kept and checked_leaves().size == 1
     (gone, text) = kept.remove(each(0..kept.size))
     expect delete_all(selection.only(gone)) == 1 and not io.read("db/pages").contains(text[..5])
 
@@ -367,5 +329,5 @@ test "messages of an earlier version are deleted in any order, and their pages u
     _ = delete_all(selection.only(at(3, 0)))
   }
 
-  expect leaves().size == 1 and committed().free_count == committed().page_count - 2
+  expect checked_leaves().size == 1 and committed().free_count == committed().page_count - 2
 }

@@ -9,14 +9,11 @@ import ./index { Spot }
 import ./key { Key }
 import ./leaf { Leaf }
 import ./pager { Pager }
-import ./samples { at }
+import ./sample_archive { put }
+import ./samples { at, overhead, room }
 import ./tree
 
 with Fs, Disk, FileInfo, FileControl = FakeDisk.new()
-
-// A leaf has 4,065 bytes for entries, and each takes 26 beside its text.
-const room = 4065
-const overhead = 26
 
 // Its times are even, which leaves the odd ones for messages that come late.
 type Run {
@@ -59,10 +56,6 @@ fn Traffic.new(shapes: Shapes, seed: u64) -> Traffic {
   }
 
   Traffic { rng, runs, turns }
-}
-
-fn put(edit pages: Pager, new: Key, size: Size) {
-  _ = tree.insert(edit pages, new, List.filled(size, u8('x')))
 }
 
 fn Traffic.extend(edit self, edit pages: Pager, which: Size) {

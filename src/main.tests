@@ -118,7 +118,7 @@ fn during_turn<T>(command: Str, meanwhile: concurrent fn() -> T) -> T {
 
 test "an import whose file is rewritten while it waits for its turn stores nothing" with scenarios {
   with_tool(() => {
-    _ = output_of("import db", wide(2, List.filled_by(160, i => i)))
+    _ = output_of("import db", wide_lines(2, List.filled_by(160, i => i)))
     write_file("in", version("a"))
     waiting = during_turn("check db", () => {
       started = start_command("import db in")
@@ -329,13 +329,13 @@ test "a reader that goes away ends a scan with 141" with scenarios {
 }
 
 // Lines for messages so wide that four of them fill a leaf.
-fn wide(conversation: Int, times: [Int]) -> Text {
+fn wide_lines(conversation: Int, times: [Int]) -> Text {
   times.map(time => "{conversation}\t{time}\t{"x".repeat(990)}\n").join("")
 }
 
 test "a delete whose reader has gone deletes nothing" with scenarios {
   // The larger takes several batches.
-  input = wide(1, List.filled_by(each(1, 200), i => i))
+  input = wide_lines(1, List.filled_by(each(1, 200), i => i))
   with_tool(() => {
     _ = output_of("import db", input)
     process = start_command("delete db -c 1 --print")
@@ -348,8 +348,8 @@ test "a delete whose reader has gone deletes nothing" with scenarios {
 test "the report replays the archive's own history with plain halving" with scenarios {
   with_tool(() => {
     // Halving leaves two behind at each split, so these 40 take 18 leaves of 2 and one of 4.
-    _ = output_of("import db", wide(1, List.filled_by(25, i => i)))
-    _ = output_of("import db", wide(1, List.filled_by(15, i => 25 + i)))
+    _ = output_of("import db", wide_lines(1, List.filled_by(25, i => i)))
+    _ = output_of("import db", wide_lines(1, List.filled_by(15, i => 25 + i)))
     expect output_of("report db") == """
       messages                        40
       pages of all kinds              12
@@ -369,14 +369,14 @@ test "the report replays the archive's own history with plain halving" with scen
       """
 
     // Backward, it leaves three behind, so the order of arrival has to count.
-    _ = output_of("import back", wide(1, List.filled_by(40, i => -i)))
+    _ = output_of("import back", wide_lines(1, List.filled_by(40, i => -i)))
     expect output_of("report back").contains("with plain halving            13  76.9% full")
   })
 }
 
 test "after a delete it replays what remains, and counts the free pages" with scenarios {
   with_tool(() => {
-    _ = output_of("import db", wide(1, List.filled_by(1240, i => i)))
+    _ = output_of("import db", wide_lines(1, List.filled_by(1240, i => i)))
     expect output_of("delete db --to 1199") == "deleted 1,200 messages\n"
     expect output_of("report db") == """
       messages                        40
@@ -398,7 +398,7 @@ test "after a delete it replays what remains, and counts the free pages" with sc
 
     // These come back last, and backward.
     _ = output_of("delete db --to 1238")
-    _ = output_of("import db", wide(1, List.filled_by(39, i => 1238 - i)))
+    _ = output_of("import db", wide_lines(1, List.filled_by(39, i => 1238 - i)))
     expect output_of("report db").contains("with plain halving            13  76.9% full")
   })
 }
@@ -507,7 +507,7 @@ const every_command: List<Text> = [
 ]
 
 test "a backup that's restored after a crash is refused until the journal is gone" with scenarios {
-  messages = wide(1, List.filled_by(40, i => i))
+  messages = wide_lines(1, List.filled_by(40, i => i))
   with_tool(() => {
     _ = output_of("import db", messages)
     backup = read_file_bytes("db/pages") else panic("it was just made")
@@ -529,7 +529,7 @@ test "a backup that's restored after a crash is refused until the journal is gon
 
 // Leaves two full leaves, so that a wide message at time 15 has to make three of them.
 fn store_two_full_leaves() {
-  _ = output_of("import db", wide(1, List.filled_by(8, i => 10 * i)))
+  _ = output_of("import db", wide_lines(1, List.filled_by(8, i => 10 * i)))
 }
 
 const state: List<Text> = ["scan db", "check db", "leaves db"]
@@ -537,9 +537,9 @@ const state: List<Text> = ["scan db", "check db", "leaves db"]
 test "a three-page change is all or nothing, whatever fails" with scenarios {
   with_tool(() => {
     store_two_full_leaves()
-    check_all_or_nothing("import db", input: wide(1, [15]), reads: state)
+    check_all_or_nothing("import db", input: wide_lines(1, [15]), reads: state)
     expect output_of("report db").contains("two pages into three           1")
-    expect output_of("scan db") == wide(1, [0, 10, 15, 20, 30, 40, 50, 60, 70])
+    expect output_of("scan db") == wide_lines(1, [0, 10, 15, 20, 30, 40, 50, 60, 70])
   })
 }
 
@@ -547,8 +547,9 @@ test "so is an import with every kind of change" with scenarios {
   with_tool(() => {
     store_two_full_leaves()
     _ = output_of("add db 3 1 {"y".repeat(2000)}")
-    input =
-      wide(1, [15, 16, 17, 5]) + wide(2, List.filled_by(12, i => -i)) + "3\t2\t{"z".repeat(5000)}\n"
+    input = wide_lines(1, [15, 16, 17, 5])
+      + wide_lines(2, List.filled_by(12, i => -i))
+      + "3\t2\t{"z".repeat(5000)}\n"
     check_all_or_nothing("import db", input: input, reads: state)
   })
 }
@@ -556,14 +557,14 @@ test "so is an import with every kind of change" with scenarios {
 // Long texts that share a page, beside three leaves of wide messages.
 fn store_every_kind() {
   long = List.filled_by(3, i => "2\t{15 * i}\t{"y".repeat(3000)}\n").join("")
-  _ = output_of("import db", wide(1, List.filled_by(12, i => 10 * i)) + long)
+  _ = output_of("import db", wide_lines(1, List.filled_by(12, i => 10 * i)) + long)
 }
 
 test "so is a delete that frees every kind of page" with scenarios {
   with_tool(() => {
     store_every_kind()
     check_all_or_nothing("delete db --from 10 --to 100", reads: state)
-    expect output_of("scan db") == wide(1, [0, 110]) + "2\t0\t{"y".repeat(3000)}\n"
+    expect output_of("scan db") == wide_lines(1, [0, 110]) + "2\t0\t{"y".repeat(3000)}\n"
   })
 }
 
@@ -571,7 +572,7 @@ test "and one that prints" with scenarios {
   with_tool(() => {
     store_every_kind()
     check_all_or_nothing("delete db --from 10 --to 100 --print", reads: state)
-    expect output_of("scan db") == wide(1, [0, 110]) + "2\t0\t{"y".repeat(3000)}\n"
+    expect output_of("scan db") == wide_lines(1, [0, 110]) + "2\t0\t{"y".repeat(3000)}\n"
   })
 }
 
@@ -593,18 +594,18 @@ test "and an import into free pages" with scenarios {
   with_tool(() => {
     store_every_kind()
     _ = output_of("delete db --from 10 --to 100")
-    input = wide(1, [1, 2, 3, 4]) + "3\t2\t{"z".repeat(20_000)}\n"
+    input = wide_lines(1, [1, 2, 3, 4]) + "3\t2\t{"z".repeat(20_000)}\n"
     check_all_or_nothing("import db", input: input, reads: state)
   })
 }
 
 test "a failure while an archive is created doesn't stop the next try" with scenarios {
   with_tool(() => {
-    first_try = simulate(() => run_command("import db", input: wide(1, [1, 2, 3, 4, 5])))
-    stored = output_of("import db", wide(1, [1, 2, 3, 4, 5]))
+    first_try = simulate(() => run_command("import db", input: wide_lines(1, [1, 2, 3, 4, 5])))
+    stored = output_of("import db", wide_lines(1, [1, 2, 3, 4, 5]))
     expect stored == "stored 0 messages, skipped 5 already there\n"
       or (first_try.exit_code != 0 and stored == "stored 5 messages, skipped 0 already there\n")
-    expect output_of("scan db") == wide(1, [1, 2, 3, 4, 5])
+    expect output_of("scan db") == wide_lines(1, [1, 2, 3, 4, 5])
   })
 }
 
@@ -625,8 +626,8 @@ test "two commands at once act as if one ran after the other" with scenarios {
       first.arguments,
       second.arguments,
       reads: state,
-      first_input: wide(1, first.times),
-      second_input: wide(1, second.times),
+      first_input: wide_lines(1, first.times),
+      second_input: wide_lines(1, second.times),
     )
   })
 }
@@ -639,7 +640,7 @@ test "a delete that prints loses nothing to a command that runs at any point in 
       "delete db --from 15 --to 80 --print",
       other.arguments,
       reads: ["scan db"],
-      second_input: wide(1, other.times),
+      second_input: wide_lines(1, other.times),
     )
   })
 }
@@ -663,7 +664,7 @@ test "commands that have to wait get their turns in the order that they came" (v
   holder = each("check db", "delete db -c 2")
   commands = List.filled_by(visitors.size, i => visitors[i].arguments.replace("TIME", "{i}"))
   with_tool(() => {
-    _ = output_of("import db", wide(2, List.filled_by(160, i => i)))
+    _ = output_of("import db", wide_lines(2, List.filled_by(160, i => i)))
     before = read_file_bytes("db/pages") else panic("it was just made")
     started = during_turn(holder, () => commands.map(command => {
       process = start_command(command)
@@ -720,7 +721,7 @@ test "an import that waits for its input keeps no other command waiting" with sc
   other = each(state + ["get db 1 10", "report db", "add db 3 1 hi", "import db", "delete db -c 1"])
 
   // The largest is more than an import keeps in memory.
-  input = wide(2, List.filled_by(each(1, 1200), i => i))
+  input = wide_lines(2, List.filled_by(each(1, 1200), i => i))
   given = each(0, input.size - 10, input.size)
   with_tool(() => {
     store_two_full_leaves()

@@ -4,26 +4,12 @@ import system { FakeDisk }
 import ./archive
 import ./halving
 import ./key { Key }
-import ./samples { at }
-import ./tree
+import ./sample_archive { leaves, put }
+import ./samples { at, overhead, room }
 
 with Fs, Disk, FileInfo, FileControl = FakeDisk.new()
 
-// A leaf has 4,065 bytes for entries, and each takes 26 beside its text.
-const room = 4065
-const overhead = 26
-
 type TextSize = Int where 0 <= it <= 990
-
-fn put(edit pages: Pager, new: Key, size: TextSize) {
-  _ = tree.insert(edit pages, new, List.filled(size, u8('x')))
-}
-
-fn leaves(edit pages: Pager) -> List<Leaf> {
-  var found = List<Leaf>()
-  tree.each_leaf(edit pages, visit: (edit _open, _, held) => found.push(held))
-  found
-}
 
 fn is_full(held: Leaf, size: TextSize) -> Bool { held.used + overhead + size > room }
 

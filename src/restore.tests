@@ -5,15 +5,13 @@ import system { FakeDisk }
 import ./archive
 import ./audit
 import ./deletion
-import ./header
-import ./key { Key }
 import ./page { Damaged }
-import ./samples { at }
+import ./sample_archive { scanned }
+import ./samples { Message, at }
 import ./selection
 import ./tree
 
 type Files = Map<Text, List<u8>>
-type Messages = List<(Key, List<u8>)>
 
 // Each letter is a message's text, over and over.
 type Command = store(conversation: Int, from: Int, letters: List<u8>) | delete(from: Int, to: Int)
@@ -78,18 +76,9 @@ fn after_kills(command: Command, before: Files) -> List<Files> {
   }
 }
 
-fn scanned() -> Messages {
-  var pages = archive.open_to_read("db"), found: Messages = []
-  _ = tree.scan(edit pages, selection.everything, (edit _open, stored, text) => {
-    found.push((stored, copy text))
-  })
-
-  found
-}
-
 // Returns none if it's refused as it's opened. A reader and a writer have to agree, and an archive
 // that they accept has to be sound.
-fn messages_in(files: Files) -> Messages? {
+fn messages_in(files: Files) -> List<Message>? {
   with Fs, Disk, FileInfo, FileControl = disk_with(files) {
     _ = archive.open_to_read("db") catch Damaged(_) {
       expect archive.change("db", edits: (edit _pages) => {}) fails Damaged { .. }

@@ -4,25 +4,11 @@ import system { FakeDisk }
 import ./archive
 import ./audit
 import ./branch
-import ./deletion
 import ./page { Damaged }
-import ./samples { at }
+import ./sample_archive { delete_all, scanned, store_all }
+import ./samples { Message, at, wide }
 
 with Fs, Disk, FileInfo, FileControl = FakeDisk.new()
-
-type Message = (Key, List<u8>)
-
-fn scanned(chosen: Selection = selection.everything) -> List<Message> {
-  var pages = archive.open_to_read("db"), found = List<Message>()
-  _ = scan(edit pages, chosen, (edit _open, stored, text) => found.push((stored, copy text)))
-  found
-}
-
-fn store_all(messages: [Message], cache_pages: Size = 4) {
-  archive.change("db", cache_pages, (edit pages) => {
-    for (new, text) in messages { _ = insert(edit pages, new, text) }
-  })
-}
 
 test "a repeat is skipped, and another text under the same key is refused" {
   text = List.filled(each(0, 5, 5000), u8('a'))
@@ -112,26 +98,22 @@ test "a leaf that has another's keys is damage" {
 // A disk may say that it has written a page, and keep the old one.
 test "a branch whose split was lost is damage, and no scan passes over it" {
   per_branch = 4 * (branch.max_fences + 1)
-  store_all(wide(List.filled_by(per_branch, i => 2 * i)))
+  store_all(wide(1, List.filled_by(per_branch, i => 2 * i)))
   (old_root, old_contents) = (archive.open_to_read("db").header.root, io.read("db/pages"))
 
   // This adds a leaf in the middle, so the fence that rises to the new root is new too.
-  store_all(wide([per_branch - 5]))
+  store_all(wide(1, [per_branch - 5]))
   start = old_root * page.size
   io.open_to_write("db/pages").write_at(start, old_contents[start..start + page.size])
   expect scanned() fails Damaged { page: old_root, .. }
 }
 
-fn wide(times: [Int]) -> List<Message> {
-  times.map(time => (at(1, time), List.filled(990, u8.wrap(time))))
-}
-
 // Two full leaves, and the start of a text page.
 const committed: List<Message> =
-  wide(List.filled_by(8, i => 10 * i)) + [(at(0, 0), List.filled(1000, u8('y')))]
+  wide(1, List.filled_by(8, i => 10 * i)) + [(at(0, 0), List.filled(1000, u8('y')))]
 
 // These shift entries, turn two leaves into three and go on in that text page.
-const pending: List<Message> = wide([15, 55, 5, 35]) + [(at(0, 1), List.filled(5000, u8('z')))]
+const pending: List<Message> = wide(1, [15, 55, 5, 35]) + [(at(0, 1), List.filled(5000, u8('z')))]
 
 fn in_order(messages: [Message]) -> List<Message> { messages.sorted_by(message => message.0) }
 
@@ -246,27 +228,23 @@ test "so it does if writers stop at any step, before it and during it" {
   store_all(committed)
   try_to_store(pending, each(0..=max_steps))
   (expected, steps) = (scanned(), each(0..=2 * max_steps))
-  later = wide([45, 46, 65, 75, 80, 25])
+  later = wide(1, [45, 46, 65, 75, 80, 25])
   seen = scanned_slowly(selection.everything, count => if count == 1 { try_to_store(later, steps) })
   expect seen == expected
   expect steps < 2 * max_steps or scanned() == in_order(expected + later)
 }
 
 test "a scan goes on when the tree grows taller under it" {
-  before = wide(List.filled_by(each(3, 12), i => 1000 * i))
+  before = wide(1, List.filled_by(each(3, 12), i => 1000 * i))
   store_all(before)
-  more = wide(List.filled_by(4 * (branch.max_fences + 2), i => 1 + i))
+  more = wide(1, List.filled_by(4 * (branch.max_fences + 2), i => 1 + i))
   expect scanned_slowly(selection.everything, count => if count == 1 { store_all(more) }) == before
   expect archive.open_to_read("db").header.height == 2
 }
 
-fn delete_all(chosen: Selection) {
-  archive.change("db", 4, (edit pages) => { _ = deletion.delete(edit pages, chosen) })
-}
-
 fn try_to_delete(chosen: Selection, failing_step: Int) {
   Disk.failing_changes = [failing_step]
-  delete_all(chosen) catch io.Error(_) {}
+  _ = delete_all(chosen) catch io.Error(_) {}
   Disk.failing_changes = []
 }
 
@@ -297,11 +275,11 @@ test "a scan leaves out only deleted messages, and gives none that took their pl
 }
 
 test "a scan goes on when the tree shrinks to one leaf under it, and its pages are used again" {
-  before = wide(List.filled_by(4 * (branch.max_fences + 2), i => i))
+  before = wide(1, List.filled_by(4 * (branch.max_fences + 2), i => i))
   store_all(before)
   seen = scanned_slowly(selection.everything, count => {
     if count > 1 { return }
-    delete_all(Selection { to: before.size - 2 })
+    _ = delete_all(Selection { to: before.size - 2 })
     store_all([(at(1, 1), List.filled(1_000_000, u8('z')))])
   })
 
