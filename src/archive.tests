@@ -50,14 +50,14 @@ test "a change after a read builds on what a writer left between them, wherever 
   expect times_of("db") == [-1] + between and io.list_names("db") == ["pages"]
 }
 
-test "it isn't made if the read fails" {
+test "a change after a read isn't made if the read fails" {
   insert_at(1)
   before = io.read("db/pages")
   expect mirror(() => fail Stop {}) fails Stop {}
   expect io.read("db/pages") == before
 }
 
-test "it stays with the archive that was read, though another has taken its name" {
+test "a change after a read stays with its archive, though another has taken its name" {
   insert_at(1)
   mirror(() => {
     io.rename("db", "moved")
@@ -67,7 +67,7 @@ test "it stays with the archive that was read, though another has taken its name
   expect times_of("moved") == [-1, 1] and times_of("db") == [2]
 }
 
-test "it's refused if another archive has been made in the same folder" {
+test "a change after a read is refused if another archive has been made in the same folder" {
   insert_at(1)
   expect mirror(() => {
     io.remove("db/pages")

@@ -63,7 +63,7 @@ test "a page of any kind that's neither free nor in use is found" {
   expect check_file() fails Damaged { page: 7, problem: "it's neither free nor in use" }
 }
 
-test "so is one that's both" {
+test "a page that's both free and in use is found" {
   build()
   (number, is_erased) = (each(1..7), each(true, false))
   archive.change("db", edits: (edit pages) => {

@@ -80,7 +80,7 @@ test "a delete takes what a scan with its options shows, and frees those keys" w
   })
 }
 
-test "with --print it writes what it takes, and importing that brings it back" with scenarios {
+test "delete --print writes what it takes, and importing that brings it back" with scenarios {
   (escaped, long) = ("1\t20\ttwo\\nlines, a \\t and a \\\\\n", "3\t12\t{"long ".repeat(220)}end\n")
   input = "2\t10\tbye\n1\t30\tlater\n{escaped}-1\t15\t\n1\t9\tearly\n2\t21\tkept\n{long}"
   taken = "-1\t15\t\n{escaped}2\t10\tbye\n{long}"

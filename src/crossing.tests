@@ -30,11 +30,11 @@ test "an ascending run takes the fence along, as long as it's the nearer one" {
   expect fence_after(rising, min(time, 20), falling, at(1, time)) == at(1, fence)
 }
 
-test "so does a descending run" {
+test "a descending run takes the fence along, as long as it's the nearer one" {
   (time, fence) = each((99, 55), (56, 33), (55, 90))
   expect fence_after(rising, max(time + 1, 90), falling, at(1, time)) == at(1, fence)
 }
 
-test "a trail that's too short for a run doesn't" {
+test "a trail that's too short for a run leaves the fence where it is" {
   expect fence_after(rising[1..], 11, falling, at(1, 11)) == at(1, 11)
 }

@@ -151,7 +151,7 @@ test "runs in a drawn order leave full pages behind them" (
   for (held, size) in traffic.pages_behind() { expect held.used + overhead + size > room }
 }
 
-test "most of those pages are judged, in spite of the strays" {
+test "strays excuse fewer than half of the messages from being in full pages" {
   var traffic = Traffic([:both_ways, :forward, :backward], each(1, 2, 3))
   traffic.play(10)
   judged = traffic.pages_behind().sum(behind => behind.0.entries.size)

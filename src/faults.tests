@@ -58,7 +58,7 @@ test "a three-page change is all or nothing, whatever fails" with scenarios {
   })
 }
 
-test "so is an import with every kind of change" with scenarios {
+test "an import with every kind of change is all or nothing" with scenarios {
   with_tool(() => {
     store_two_full_leaves()
     _ = output_of("add db 3 1 {"y".repeat(2000)}")
@@ -75,7 +75,7 @@ fn store_every_kind() {
   _ = output_of("import db", wide_lines(1, List.filled_by(12, i => 10 * i)) + long)
 }
 
-test "so is a delete that frees every kind of page" with scenarios {
+test "a delete that frees every kind of page is all or nothing" with scenarios {
   with_tool(() => {
     store_every_kind()
     check_all_or_nothing("delete db --from 10 --to 100", reads: state)
@@ -83,7 +83,7 @@ test "so is a delete that frees every kind of page" with scenarios {
   })
 }
 
-test "and an import into free pages" with scenarios {
+test "an import into free pages is all or nothing" with scenarios {
   with_tool(() => {
     store_every_kind()
     _ = output_of("delete db --from 10 --to 100")
@@ -92,7 +92,7 @@ test "and an import into free pages" with scenarios {
   })
 }
 
-test "and one that prints" with scenarios {
+test "a delete that prints is all or nothing" with scenarios {
   with_tool(() => {
     store_every_kind()
     check_all_or_nothing("delete db --from 10 --to 100 --print", reads: state)
@@ -100,7 +100,7 @@ test "and one that prints" with scenarios {
   })
 }
 
-test "whatever fails, a message that's gone has been printed" with scenarios {
+test "whatever fails, a message that delete --print has taken has been printed" with scenarios {
   with_tool(() => {
     store_every_kind()
     (before, chosen) = (output_of("scan db"), output_of("scan db -c 2"))

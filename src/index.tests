@@ -39,7 +39,7 @@ test "leaves stay in a row as branches split and fences move" {
   })
 }
 
-test "they stay in a row as leaves are removed, and the branches go with them" {
+test "leaves stay in a row as some are removed, and the branches go with them" {
   stride = each(1, leaf_count - 1, 7_919)
   archive.change("db", edits: (edit pages) => {
     var page_of: List<PageNumber> = [1], is_kept = List.filled(leaf_count, true)

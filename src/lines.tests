@@ -21,7 +21,7 @@ test "a text may be empty, or have plain tabs" {
   expect parse("1\t2\ta\tb\\x41\\n").text == "a\tbA\n".bytes
 }
 
-test "each mistake is named" {
+test "each mistake in a line is named" {
   expect parse(each("", "1", "1\t2", "1 2 hi")) fails Problem.missing_field
   expect parse(each("\t2\thi", "ann\t2\thi")) fails Problem.bad_conversation
   expect parse(each("1\t2.5\thi", "1\t9223372036854775808\thi")) fails Problem.bad_time

@@ -211,7 +211,7 @@ test "conversations that are imported in turn, each newest first, fill their pag
   expect fullness_after_batches(count, (batch, i) => at(batch, count - i)) >= least
 }
 
-test "so does history that comes newest batch first, with each batch oldest first" {
+test "history that comes newest batch first, with each batch oldest first, fills its pages" {
   expect fullness_after_batches(100, (batch, i) => at(1, i - 100 * batch)) >= 81
 }
 

@@ -117,7 +117,7 @@ test "a leaf keeps its layout" {
   ])
 }
 
-test "so do a branch and a text page" {
+test "a branch and a text page keep their layouts" {
   expect Node.branch(branch.above(5, at(1, 2), 6)).encode()
     == from_hex(["42 01 0500000000000000  0100000000000000 0200000000000000 0600000000000000"])
   expect Node.text(TextPage { bytes: copy "hi".bytes, next: 9 }).encode()

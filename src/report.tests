@@ -31,7 +31,7 @@ test "the report replays the archive's own history with plain halving" with scen
   })
 }
 
-test "after a delete it replays what remains, and counts the free pages" with scenarios {
+test "after a delete, the report replays what remains, and counts the free pages" with scenarios {
   with_tool(() => {
     _ = output_of("import db", wide_lines(1, List.filled_by(1240, i => i)))
     expect output_of("delete db --to 1199") == "deleted 1,200 messages\n"

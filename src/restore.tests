@@ -155,7 +155,9 @@ test "a restore gives the backup's messages or is refused, whatever the backup i
 }
 
 // Less can be told about what an earlier version wrote, so a restore may be undone as a whole.
-test "it's never mixed, even if an earlier version wrote the pages or the journal" (seed: u64) {
+test "an earlier version's pages or journal aren't mixed with a backup that can be told apart" (
+  seed: u64,
+) {
   set_time_limit(120s)
   var rng = random.new(seed)
   (history, killed) = (draw_history(edit rng), draw_command(edit rng))

@@ -135,7 +135,7 @@ test "a change that outgrows the cache leaves the committed pages alone until it
   expect scanned() == in_order(committed + pending)
 }
 
-test "a power cut in such a change stores all of its messages or none" {
+test "a power cut in a change that outgrows the cache stores all of its messages or none" {
   store_all(committed)
   steps = each(0..=50)
   Disk.power_loss_after = steps
@@ -223,7 +223,7 @@ test "a scan gives the archive as it began, whatever is stored meanwhile" (seed:
   expect seen == expected
 }
 
-test "so it does if writers stop at any step, before it and during it" {
+test "a scan gives the archive as it began, if writers stop at any step before or during it" {
   max_steps = 24
   store_all(committed)
   try_to_store(pending, each(0..=max_steps))
