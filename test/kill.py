@@ -3,15 +3,11 @@
 import os
 import random
 import re
-import subprocess
 import time
 
-PROGRAM = os.environ["PROGRAM"]
+from program import output_of, start
+
 rng = random.Random(1)
-
-
-def output_of(*arguments):
-    return subprocess.run([PROGRAM, *arguments], stdout=subprocess.PIPE, check=True).stdout
 
 
 def lines(keys):
@@ -28,7 +24,7 @@ def write_batch(count):
 def kill(attempt, *arguments):
     """The kills take turns at landing just before the commit and just after it."""
     awaited = "chat/journal" if attempt % 2 else "chat/journal.new"
-    process = subprocess.Popen([PROGRAM, *arguments], stdout=subprocess.DEVNULL)
+    process = start(*arguments)
     while process.poll() is None and not os.path.exists(awaited):
         pass
     time.sleep(rng.random() / 500)

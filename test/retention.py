@@ -4,15 +4,11 @@ import os
 import random
 import re
 import shutil
-import subprocess
 
-PROGRAM = os.environ["PROGRAM"]
+from program import output_of
+
 PER_DAY = 10_000
 rng = random.Random(1)
-
-
-def run(*arguments, input=b""):
-    return subprocess.run([PROGRAM, *arguments], input=input, stdout=subprocess.PIPE, check=True).stdout
 
 
 def lines(messages):
@@ -24,19 +20,19 @@ days, file_sizes = [], []
 for day in range(120):
     times = range(day * PER_DAY, (day + 1) * PER_DAY)
     days.append([(rng.randrange(500), time, 3000 if rng.randrange(50) == 0 else 74) for time in times])
-    run("import", "chat", input=lines(days[-1]))
-    deleted = run("delete", "chat", "--to", str((day - 29) * PER_DAY - 1))
+    output_of("import", "chat", input=lines(days[-1]))
+    deleted = output_of("delete", "chat", "--to", str((day - 29) * PER_DAY - 1))
     assert deleted == (b"deleted 10,000 messages\n" if day >= 30 else b"deleted 0 messages\n"), day
     file_sizes.append(os.path.getsize("chat/pages"))
 
-assert run("scan", "chat") == lines(sorted(message for day in days[-30:] for message in day))
-assert run("check", "chat").startswith(b"ok: 300,000 messages")
+assert output_of("scan", "chat") == lines(sorted(message for day in days[-30:] for message in day))
+assert output_of("check", "chat").startswith(b"ok: 300,000 messages")
 
 assert os.listdir("chat") == ["pages"]
 with open("chat/pages", "rb") as pages:
     assert min(re.findall(rb"<(\d{7})>", pages.read())) == b"%07d" % (90 * PER_DAY)
 
-ours, halving = map(float, re.findall(rb"([\d.]+)% full", run("report", "chat")))
+ours, halving = map(float, re.findall(rb"([\d.]+)% full", output_of("report", "chat")))
 growth = 100 * (file_sizes[119] / file_sizes[30] - 1)
 print(f"{ours}% full, and {halving}% with halving")
 print(f"{file_sizes[30]:,} bytes after 31 days, and {growth:.1f}% more after 120")

@@ -6,10 +6,10 @@ A simulated machine can't show this, since its standard input is never a file.
 import os
 import shutil
 import signal
-import subprocess
 import time
 
-PROGRAM = os.environ["PROGRAM"]
+from program import run, start
+
 HEADING = b"conversation\ttime\ttext\n"
 
 
@@ -34,11 +34,7 @@ def try_import(way, second, keeps_time=False):
 
     with open("in", "r+b" if way == "open for writing too" else "rb", buffering=0) as given:
         given.read(len(heading))
-        process = subprocess.Popen(
-            [PROGRAM, "import", "chat"] + (["in"] if way == "by name" else []),
-            stdin=subprocess.DEVNULL if way == "by name" else given,
-            stdout=subprocess.DEVNULL,
-        )
+        process = start("import", "chat", "in") if way == "by name" else start("import", "chat", stdin=given)
 
     if second is not None:
         while process.poll() is None and bytes_read(process) < 500_000:
@@ -52,7 +48,7 @@ def try_import(way, second, keeps_time=False):
         process.send_signal(signal.SIGCONT)
 
     exit_code = process.wait()
-    stored = subprocess.run([PROGRAM, "scan", "chat"], capture_output=True).stdout
+    stored = run("scan", "chat").stdout
     is_whole = exit_code == 0 and stored in (FIRST, second)
     assert is_whole or (second is not None and exit_code == 2 and stored == b""), (way, exit_code)
 
@@ -69,7 +65,7 @@ for rest in [b"1\t2\tsecond\n", b""]:
     with open("in", "wb", buffering=0) as file:
         file.write(b"1\t1\tfirst\n")
         began = time.monotonic()
-        process = subprocess.Popen([PROGRAM, "import", "chat", "in"], stdout=subprocess.DEVNULL)
+        process = start("import", "chat", "in")
         time.sleep(0.2)
         file.write(rest)
         pause = time.monotonic() - began
@@ -77,6 +73,6 @@ for rest in [b"1\t2\tsecond\n", b""]:
     if rest and pause >= 1:
         print("This machine is too busy to make a short pause.")
         continue
-    stored = subprocess.run([PROGRAM, "scan", "chat"], capture_output=True).stdout
+    stored = run("scan", "chat").stdout
     assert (exit_code, stored) == (0, b"1\t1\tfirst\n" + rest) or (rest and (exit_code, stored) == (2, b""))
 shutil.rmtree("chat", ignore_errors=True)

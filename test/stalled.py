@@ -5,20 +5,22 @@ The writers have to finish, and the output has to be what it would have been wit
 simulated machine can't show this, since its output never fills up.
 """
 import fcntl
+import functools
 import os
 import random
 import select
 import shutil
 import signal
-import subprocess
+from subprocess import PIPE, TimeoutExpired
 
-PROGRAM = os.environ["PROGRAM"]
+import program
+from program import start
+
 WAIT_SECONDS = 20
 rng = random.Random(1)
 
-
-def run(*arguments, input=b""):
-    return subprocess.run([PROGRAM, *arguments], input=input, capture_output=True, timeout=WAIT_SECONDS)
+# A command that's held up by an unread output would otherwise wait for ever.
+run = functools.partial(program.run, timeout=WAIT_SECONDS)
 
 
 def store(keys, sizes=(0, 100, 100, 900, 900, 3000)):
@@ -42,16 +44,12 @@ def fresh_archive():
     shutil.copytree("original", "chat")
 
 
-def start(command, output):
-    return subprocess.Popen([PROGRAM, *command], stdin=subprocess.DEVNULL, stdout=output, stderr=output)
-
-
 def check_slow_reader(command, meanwhile):
     """Calls `meanwhile` once the command has begun to print, and again as more is read."""
     fresh_archive()
     expected = run(*command)
     assert expected.returncode == 0 and len(expected.stdout) > 2 << 16, command
-    with start(command, subprocess.PIPE) as process:
+    with start(*command, stdout=PIPE, stderr=PIPE) as process:
         try:
             assert select.select([process.stdout], [], [], WAIT_SECONDS)[0], command
             seen = b""
@@ -67,7 +65,7 @@ def check_scan_under_deletes():
     """It may leave out what's deleted while it waits, but gives all the rest, and nothing else."""
     fresh_archive()
     before = run("scan", "chat").stdout.splitlines()
-    with start(["scan", "chat"], subprocess.PIPE) as process:
+    with start("scan", "chat", stdout=PIPE, stderr=PIPE) as process:
         try:
             seen = b""
             for _ in range(10):
@@ -87,8 +85,7 @@ def check_scan_under_deletes():
 def printing_delete(meanwhile, is_read_to_end=True):
     """Returns what `delete --print` of every message printed, its exit code and its last words."""
     fresh_archive()
-    command = [PROGRAM, "delete", "chat", "--from", str(-1 << 63), "--print"]
-    with subprocess.Popen(command, stdout=subprocess.PIPE, stderr=subprocess.PIPE) as process:
+    with start("delete", "chat", "--from", str(-1 << 63), "--print", stdout=PIPE, stderr=PIPE) as process:
         try:
             seen = b""
             for act in meanwhile:
@@ -154,13 +151,13 @@ def check_full_pipe(command, exit_code=0, room=0):
         os.set_blocking(writing, True)
     assert len(os.read(reading, room)) == room
 
-    with start(command, writing) as process, open(reading, "rb") as output:
+    with start(*command, stdout=writing, stderr=writing) as process, open(reading, "rb") as output:
         try:
             os.close(writing)
             try:
                 process.wait(0.5)
                 raise AssertionError(f"{command} ended with its output unread")
-            except subprocess.TimeoutExpired:
+            except TimeoutExpired:
                 assert run("add", "chat", "-1", str(rng.getrandbits(60)), "live").returncode == 0
             assert output.read().endswith(b"\n") and process.wait() == exit_code, command
         finally:

@@ -9,15 +9,9 @@ import subprocess
 import threading
 import time
 
-PROGRAM = os.environ["PROGRAM"]
+from program import cost_of, output_of, start
+
 COUNT = 3_000_000
-
-
-def run(command, timeout=120):
-    """Returns how many seconds it took."""
-    began = time.monotonic()
-    subprocess.run([PROGRAM, *command.split()], stdout=subprocess.DEVNULL, check=True, timeout=timeout)
-    return time.monotonic() - began
 
 
 def write_lines(name, keys):
@@ -28,7 +22,7 @@ def write_lines(name, keys):
 def fresh_archive(keys):
     shutil.rmtree("chat", ignore_errors=True)
     write_lines("in", keys)
-    run("import chat in")
+    output_of("import", "chat", "in", timeout=120)
     os.remove("in")
 
 
@@ -39,7 +33,7 @@ def loops(commands):
 
     def repeat(command, seconds):
         while not stop.is_set():
-            seconds.append(run(command))
+            seconds.append(cost_of(*command.split(), timeout=120).clock_seconds)
 
     threads = [threading.Thread(target=repeat, args=pair) for pair in zip(commands, runs)]
     try:
@@ -57,25 +51,24 @@ def loops(commands):
 def check_writer_among_readers():
     fresh_archive((i, i) for i in range(1, COUNT + 1))
     with loops(["scan chat --to 5"] * 3):
-        print(f"an add among scans: {run('add chat 1 2 hello', timeout=5):.1f} s")
+        cost = cost_of("add", "chat", "1", "2", "hello", timeout=5)
+        print(f"an add among scans: {cost.clock_seconds:.1f} s")
 
 
 def cost_into_gzip(command):
     """Returns how many seconds it took, its most memory in KB, and the size of what it printed."""
-    began = time.monotonic()
     with open("out.gz", "w+b") as out, subprocess.Popen(["gzip", "-1"], stdin=subprocess.PIPE, stdout=out) as gzip:
-        with subprocess.Popen(["timeout", "100", PROGRAM, *command.split()], stdout=gzip.stdin) as process:
-            _, status, usage = os.wait4(process.pid, 0)
+        cost = cost_of(*command.split(), stdout=gzip.stdin, timeout=100)
         gzip.communicate()
-        assert status == 0 and gzip.returncode == 0, command
+        assert gzip.returncode == 0, command
         out.seek(-4, os.SEEK_END)
-        return time.monotonic() - began, usage.ru_maxrss, int.from_bytes(out.read(), "little")
+        return cost.clock_seconds, cost.memory_kb, int.from_bytes(out.read(), "little")
 
 
 def check_scan_among_writers():
     fresh_archive((i % 3000, i) for i in range(1, COUNT + 1))
     write_lines("recent", ((i % 3000, -i) for i in range(100_000)))
-    run("import chat recent")
+    output_of("import", "chat", "recent", timeout=120)
 
     # Where a scan takes 1.4 s by itself, it may take 15 s. Other tests may slow this machine down.
     alone, _, size = cost_into_gzip("scan chat --from 1")
@@ -98,15 +91,15 @@ def check_stuck_waiters():
     os.write(writing, b"." * fcntl.fcntl(writing, fcntl.F_SETPIPE_SZ, 1 << 20))
     folder = os.open("chat", os.O_RDONLY)
     fcntl.flock(folder, fcntl.LOCK_EX)
-    suspended = subprocess.Popen([PROGRAM, "add", "chat", "1", "2", "suspended"])
-    unread = subprocess.Popen([PROGRAM, "check", "chat"], stdout=writing, stderr=writing)
+    suspended = start("add", "chat", "1", "2", "suspended")
+    unread = start("check", "chat", stdout=writing, stderr=writing)
     try:
         os.close(writing)
         time.sleep(1)
         suspended.send_signal(signal.SIGSTOP)
         time.sleep(11)
         os.close(folder)
-        run("add chat 1 3 later", timeout=20)
+        output_of("add", "chat", "1", "3", "later", timeout=20)
 
         suspended.send_signal(signal.SIGCONT)
         with open(reading, "rb") as output:
