@@ -110,6 +110,6 @@ fn fit_together(edit pages: Pager, left: Spot, right: Spot) -> Bool {
 
 fn join(edit pages: Pager, left: Spot, right: Spot) {
   upper = replace(edit pages.edit_leaf(right.page), leaf.empty())
-  pages.edit_leaf(left.page).join(upper)
+  pages.edit_leaf(left.page).append(upper, keep: :longest_trails)
   index.remove_leaf(edit pages, right)
 }

@@ -4,7 +4,7 @@ part proofs/leaf
 import ./entry { Entry }
 import ./key { Key }
 import ./page
-import ./pattern { Direction, History, Trail, TrailLength }
+import ./pattern { Direction, History, Keep, Trail, TrailLength }
 import ./selection { Selection }
 
 // The payload starts with the number of entries, the number of trails, and room for each trail's
@@ -117,7 +117,7 @@ pub fn Leaf.comes_before(self, other: Leaf) -> Bool {
   @entries.is_empty() or other.entries.is_empty() or @last_key() < other.first_key()
 }
 
-pub fn Leaf.append(edit self, take upper: Leaf) {
+pub fn Leaf.append(edit self, take upper: Leaf, keep: Keep) {
   require @comes_before(upper)
   claim @entries == old @entries + old upper.entries
   claim @used == old @used + old upper.used
@@ -125,18 +125,7 @@ pub fn Leaf.append(edit self, take upper: Leaf) {
   Leaf { entries, used, history } = take upper
   @entries.append(entries)
   @used += used
-  @history.merge(history)
-}
-
-// Appends the whole of a neighbor, whose runs and its own are all to go on.
-pub fn Leaf.join(edit self, take upper: Leaf) {
-  require @comes_before(upper)
-  claim @entries == old @entries + old upper.entries
-  claim @used == old @used + old upper.used
-
-  history = @history.joined(upper.history)
-  @append(upper)
-  @history = history
+  @history.merge(history, keep)
 }
 
 pub fn Leaf.first_key(self) -> Key {

@@ -41,7 +41,7 @@ test "splitting and appending lose nothing" {
   var lower = copy whole
   upper = lower.split_off(each(0..5))
   expect lower.used + upper.used == 500
-  lower.append(upper)
+  lower.append(upper, keep: :latest_trails)
   expect lower == whole
 }
 
@@ -66,7 +66,7 @@ test "a run outlasts the later strays of a leaf that's joined to its own" {
   }
 
   expect strays.history.trails.size == pattern.max_trails
-  held.join(strays)
+  held.append(strays, keep: :longest_trails)
   expect held.insert(entry_of(10, 100, arrival: 20)).trail.as_run() == :ascending
 }
 

@@ -85,25 +85,27 @@ pub fn History.split_off(edit self, first: Key) -> History {
   upper
 }
 
-pub fn History.merge(edit self, take other: History) {
+// Which trails to keep, when two leaves have more between them than one can follow.
+pub type Keep =
+  | latest_trails   // as an insert would, for when entries move to make room for one
+  | longest_trails  // so that a run outlasts another leaf's strays, for when a delete joins them
+
+pub fn History.merge(edit self, take other: History, keep: Keep) {
   claim @trails.size <= max_trails
   claim every trail in @trails { (old @trails).has(trail) or other.trails.has(trail) }
 
   @trails.append(other.trails)
-  @trails.sort_by(trail => trail.arrival)
-  @forget_oldest()
-}
-
-// Like `merge`, but it forgets the shortest trails, so that a run outlasts another leaf's strays.
-pub fn History.joined(self, other: History) -> History {
-  claim result.trails.size <= max_trails
-  claim every trail in result.trails { @trails.has(trail) or other.trails.has(trail) }
-
-  var trails = @trails + other.trails
-  trails.sort_by(trail => (-trail.length, -trail.arrival))
-  trails.truncate(max_trails)
-  trails.sort_by(trail => trail.arrival)
-  History { trails }
+  match keep {
+    :latest_trails => {
+      @trails.sort_by(trail => trail.arrival)
+      @forget_oldest()
+    }
+    :longest_trails => {
+      @trails.sort_by(trail => (-trail.length, -trail.arrival))
+      @trails.truncate(max_trails)
+      @trails.sort_by(trail => trail.arrival)
+    }
+  }
 }
 
 fn History.forget_oldest(edit self) {

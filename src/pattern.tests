@@ -54,7 +54,7 @@ fn lone(time: Size) -> Trail {
 
 test "trails go with their tips, and a merge keeps the latest" {
   var history = History { trails: [1, 3, 5, 7, 9, 11].map(time => lone(time)) }
-  history.merge(History { trails: [0, 2, 4, 6].map(time => lone(time)) })
+  history.merge(History { trails: [0, 2, 4, 6].map(time => lone(time)) }, keep: :latest_trails)
   upper = history.split_off(at(1, 6))
   expect history.trails.map(trail => trail.tip.time) == [2, 3, 4, 5]
   expect upper.trails.map(trail => trail.tip.time) == [6, 7, 9, 11]

@@ -56,7 +56,7 @@ pub fn split_in_three(edit left: Leaf, edit right: Leaf) -> Leaf {
   claim left.fits() and result.fits() and right.fits()
   claim left.entries.size > 0 and result.entries.size > 0 and right.entries.size > 0
 
-  left.append(replace(edit right, leaf.empty()))
+  left.append(replace(edit right, leaf.empty()), keep: :latest_trails)
   var middle = left.split_off(cut_near(left, left.used / 3))
   right = middle.split_off(cut_near(middle, middle.used / 2))
   middle

@@ -108,7 +108,7 @@ pub fn move_left(edit left: Leaf, edit own: Leaf, from: Size) {
   claim own.entries == (old own.entries)[from..]
 
   kept = own.split_off(from)
-  left.append(replace(edit own, kept))
+  left.append(replace(edit own, kept), keep: :latest_trails)
 }
 
 // Moves the entries from `to` on to the start of the right neighbor.
@@ -118,5 +118,5 @@ pub fn move_right(edit own: Leaf, edit right: Leaf, to: Size) {
   claim right.entries == (old own.entries)[to..] + old right.entries
 
   had = replace(edit right, own.split_off(to))
-  right.append(had)
+  right.append(had, keep: :latest_trails)
 }
