@@ -34,7 +34,8 @@ pub fn follow(edit pages: Pager, spot: Spot, new: Key, suspect: Crossing) {
   }
 
   neighbor = beside else return
-  trail = index.read_leaf(edit pages, neighbor, held => held.trail_leaving(direction)) else return
+  trail =
+    index.read_checked_leaf(edit pages, neighbor, held => held.trail_leaving(direction)) else return
   if trail.length + 1 < pattern.run_length { return }
 
   match direction {

@@ -32,7 +32,7 @@ pub fn delete(edit pages: Pager, chosen: Selection) -> Int {
 
     pages.trim()
     spot = index.locate(edit pages, from)
-    has_any = index.read_leaf(edit pages, spot, held => {
+    has_any = index.read_checked_leaf(edit pages, spot, held => {
       held.entries.any(each => chosen.has(each.key, each.arrival))
     })
 
@@ -104,8 +104,8 @@ fn close_up(edit pages: Pager, inside: Key) {
 }
 
 fn fit_together(edit pages: Pager, left: Spot, right: Spot) -> Bool {
-  left_used = index.read_leaf(edit pages, left, held => held.used)
-  left_used + index.read_leaf(edit pages, right, held => held.used) <= leaf.capacity
+  left_used = index.read_checked_leaf(edit pages, left, held => held.used)
+  left_used + index.read_checked_leaf(edit pages, right, held => held.used) <= leaf.capacity
 }
 
 fn join(edit pages: Pager, left: Spot, right: Spot) {

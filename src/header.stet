@@ -13,7 +13,7 @@ pub data Tally {
   ascending_splits: Size = 0,
   descending_splits: Size = 0,
   shifts: Size = 0,
-  three_way_splits: Size = 0,
+  three_way_splits: Size = 0,  // with the splits at a leaf's edge, which take their place
   half_splits: Size = 0,
 }
 

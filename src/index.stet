@@ -48,7 +48,7 @@ fn step_down(spot: Spot, parent: Branch, wanted: Key) -> Spot {
 }
 
 // Lends `use` the leaf at a spot, once it's been checked against its fences.
-pub fn read_leaf<T: Owned>(edit pages: Pager, spot: Spot, use: fn(Leaf) -> T) -> T {
+pub fn read_checked_leaf<T: Owned>(edit pages: Pager, spot: Spot, use: fn(Leaf) -> T) -> T {
   pages.read_leaf(spot.page, held => {
     check_leaf(spot, held)
     use(held)

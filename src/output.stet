@@ -25,12 +25,17 @@ pub fn read_then_print<E>(folder: Path, gather: fn(edit Pager, edit List<u8>) fa
 // This leaves nothing in a buffer, to be flushed once the archive is locked again.
 pub fn print_now(bytes: [u8]) { io.with_stdout(print => print(bytes)) }
 
-// The smaller is what a pipe holds, and the larger bounds a scan's memory.
-type BatchSize = Int where 1 << 16 <= it <= 1 << 25
+// The smallest batch is what a pipe holds, and the largest bounds a scan's memory.
+const min_batch_size = 64 * 1024
+const max_batch_size = 32 * 1024 * 1024
+type BatchSize = Int where min_batch_size <= it <= max_batch_size
 
-// How much a scan gathers before it lets writers in and prints. A turn that it had to wait for is
-// used for longer, so that its waits come to about 16 ms for each megabyte.
-fn batch_size(waited: Duration) -> BatchSize { (waited.ms() + 1).clamp(1, 1 << 9) << 16 }
+// How much a scan gathers before it lets writers in and prints. Each millisecond that it had to
+// wait for its turn adds the smallest batch, so that its waits come to about 16 ms for each
+// megabyte.
+fn batch_size(waited: Duration) -> BatchSize {
+  (waited.ms() + 1).clamp(1, max_batch_size / min_batch_size) * min_batch_size
+}
 
 // What a scan went by, and the number of messages that it gave.
 data Scanned { chosen: Selection, count: Int }

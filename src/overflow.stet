@@ -57,14 +57,14 @@ spec fn is_room_for(wanted: Key, room: Int) -> Bool {
 // neighbors and has to split anyway, so there it's enough that all of them are one trail.
 fn run_of(edit pages: Pager, own: Spot, trail: Trail) -> Direction? {
   is_whole_tree = pages.header.height == 0
-    and pages.read_leaf(own.page, held => held.entries.size == trail.length)
+    and index.read_checked_leaf(edit pages, own, held => held.entries.size == trail.length)
   if is_whole_tree { trail.direction } else { trail.as_run() }
 }
 
 fn cut_for_run(edit pages: Pager, row: Row, at: Size, direction: Direction) {
   Row { left, own, right } = row
   (to_left, to_right) = (neighbor_at(edit pages, left), neighbor_at(edit pages, right))
-  planned = index.read_leaf(edit pages, own, held => {
+  planned = index.read_checked_leaf(edit pages, own, held => {
     shifting.plan_for_run(held, at, direction, to_left, to_right)
   })
 
@@ -87,7 +87,7 @@ fn shift_or_split(edit pages: Pager, row: Row, insertion: Insertion) {
 
   Row { left, own, right } = row
   (to_left, to_right) = (neighbor_at(edit pages, left), neighbor_at(edit pages, right))
-  planned = index.read_leaf(edit pages, own, held => shifting.plan(held, to_left, to_right))
+  planned = index.read_checked_leaf(edit pages, own, held => shifting.plan(held, to_left, to_right))
   if planned is some(shift) {
     shift_sideways(edit pages, row, shift)
   } else if insertion.is_at_edge and (left is not none or right is not none) {
@@ -105,7 +105,7 @@ fn shift_or_split(edit pages: Pager, row: Row, insertion: Insertion) {
 
 fn neighbor_at(edit pages: Pager, spot: Spot?) -> Neighbor {
   found = spot else return shifting.no_neighbor
-  index.read_leaf(edit pages, found, shifting.neighbor)
+  index.read_checked_leaf(edit pages, found, shifting.neighbor)
 }
 
 fn shift_sideways(edit pages: Pager, row: Row, shift: Shift) {
@@ -137,6 +137,8 @@ fn shift_sideways(edit pages: Pager, row: Row, shift: Shift) {
 fn split_at_edge(edit pages: Pager, own: Spot, at: Size) {
   upper = placement.split_at_edge(edit pages.edit_leaf(own.page), at)
   add_after(edit pages, own, upper)
+
+  // It takes the place of a split in three, and the report counts it as one.
   pages.header.tally.three_way_splits += 1
 }
 
@@ -151,6 +153,7 @@ fn split_in_three(edit pages: Pager, left: Spot, right: Spot) {
 
 // Gives a page of its own to a leaf that was split off the one at `lower`.
 fn add_after(edit pages: Pager, lower: Spot, take new: Leaf) {
+  // A split in three may have moved keys over this leaf's old fence, so it can't be checked yet.
   fence = pages.read_leaf(lower.page, held => leaf.fence_between(held, new))
   index.add_leaf(edit pages, fence, pages.add(:leaf(new)))
 }

@@ -233,7 +233,8 @@ fn Pager.load(edit self, number: PageNumber) -> Int {
 }
 
 // A `read_` call lends its page to `use`, which can't change it. So every change is made through an
-// `edit_` call, which marks the page to be saved.
+// `edit_` call, which marks the page to be saved. The pager knows nothing of fences, so a leaf is
+// usually read by `index.read_checked_leaf`.
 pub fn Pager.read_leaf<T: Owned, E>(
   edit self,
   number: PageNumber,

@@ -38,7 +38,7 @@ pub fn insert(edit pages: Pager, new: Key, text: [u8]) -> Outcome {
 
   pages.trim()
   var spot = index.locate(edit pages, new)
-  (stored, suspect) = index.read_leaf(edit pages, spot, held => {
+  (stored, suspect) = index.read_checked_leaf(edit pages, spot, held => {
     (held.get(new)?.body, crossing.suspected(spot, held, new))
   })
 
@@ -76,7 +76,7 @@ fn leaf_for(edit pages: Pager, wanted: Key) -> (Spot, Leaf) {
 
   pages.trim()
   spot = index.locate(edit pages, wanted)
-  (spot, index.read_leaf(edit pages, spot, held => held))
+  (spot, index.read_checked_leaf(edit pages, spot, held => held))
 }
 
 // Calls `visit` with each leaf, in order.

@@ -49,8 +49,13 @@ fn pause_after(in_line: Duration, as_first: Duration) -> Duration {
   min(max(in_line / 1000 + as_first / 50, 1ms), 50ms)
 }
 
-// A row has room for any time in microseconds. The rows come round again after about four minutes.
-fn row_start(second: Int) -> Int { second.floor_mod(256) << 54 }
+// A row has a byte for each microsecond of 570 years. The rows come round again after about four
+// minutes. Other versions of the program stand in
+// the same line, so these sizes have to stay.
+const row_size = 2.pow(54)
+const row_count = 256
+
+fn row_start(second: Int) -> Int { second.floor_mod(row_count) * row_size }
 
 // On a disk that has no such locks, turns are as safe, but in no order.
 fn renew(line: io.File, place: Int, second: Int) {
