@@ -60,8 +60,7 @@ claim never uses turns.take_turn except [
   PageFile.unlock_during,
 ]
 
-// Once an archive exists, only a transaction changes it. Each of these has claims about when it
-// may.
+// Once an archive exists, only a transaction changes it. Its claims say when it may.
 claim never uses Folder.rename except [Transaction.commit]
 claim never uses Folder.create_new except [Transaction.write, Transaction.commit]
 claim never uses Folder.remove except [transaction.begin, Transaction.discard, Transaction.commit]

@@ -1,4 +1,5 @@
-// The ways to open an archive. Each begins by reading it as the last commit left it.
+// The ways to open an archive. Each begins with a reader, whose journal has been checked, and a
+// change goes on from that.
 import ./audit
 import ./page_file { PageFile }
 import ./pager { Pager }

@@ -21,7 +21,7 @@ pub type PageFile {
   lock: io.Lock?,  // none while it lets writers in
   pub readonly pages: io.File,
   pub readonly journal: Journal?,
-  pub readonly doubt: Doubt?,  // about that journal, for whoever opens the archive to settle
+  pub readonly doubt: Doubt?,  // about that journal, which is only settled as the archive opens
 }
   claim if @journal is some(left) { is_committed(@folder, left.file) }
   claim every method {

@@ -48,8 +48,7 @@ pub fn Doubt.settle<E>(self, in_journal: Header, audit: fn() fails E) {
   audit()
 }
 
-// Whether one command could have made `next` of `base`. A command stores or deletes, but never
-// both.
+// Whether one command could have made `next` of `base`. None both stores and deletes.
 fn may_follow(base: Header, next: Header) -> Bool {
   stored = next.arrival_count() - base.arrival_count()
   deleted = next.deleted_count - base.deleted_count

@@ -11,7 +11,7 @@ import ./page_file { PageFile, draft_name, is_committed, journal_name, pages_nam
 
 pub type Transaction {
   folder: Folder,
-  lock: io.Lock,
+  lock: io.Lock,  // held until it ends
   pages: io.File,
   fresh_from: PageNumber,  // the first page that no commit refers to
   draft: Journal? = none,  // none until a committed page is written

@@ -50,8 +50,7 @@ fn pause_after(in_line: Duration, as_first: Duration) -> Duration {
 }
 
 // A row has a byte for each microsecond of 570 years. The rows come round again after about four
-// minutes. Other versions of the program stand in
-// the same line, so these sizes have to stay.
+// minutes. Other versions of the program stand in the same line, so these sizes have to stay.
 const row_size = 2.pow(54)
 const row_count = 256
 
